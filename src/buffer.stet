@@ -1,0 +1,87 @@
+// The text that's being edited, and its cursor. It keeps every byte as it was given, including tabs
+// and each line's own ending. Lines count from 0.
+import unicode
+import extra/tui
+
+pub type Buffer {
+  editor: tui.Editor,
+  pub readonly text: Text,
+  line_starts: List<Size>,
+  // The column that moving up and down aims for, so that a short line doesn't lose it.
+  goal_column: Size? = none,
+}
+
+fn find_line_starts(text: Str) -> List<Size> {
+  var starts: List<Size> = [0]
+  for at, byte in text.bytes {
+    if byte == '\n' { starts.push(at + 1) }
+  }
+
+  starts
+}
+
+pub fn Buffer.new(text: Str) -> Buffer {
+  var editor = tui.Editor.with_text(text, [])
+  editor.set_cursor(0)
+  Buffer { editor, text, line_starts: find_line_starts(text) }
+}
+
+pub fn Buffer.line_count(self) -> Size { @line_starts.size }
+
+// Returns a line without its ending.
+pub fn Buffer.line(self, line: Size) -> Str {
+  start = @line_starts[line]
+  next = @line_starts.get(line + 1) else return @text[start..]
+  @text[start..next - 1].trim_suffix("\r")
+}
+
+fn Buffer.cursor(self) -> Size { @editor.before_cursor.size }
+
+pub fn Buffer.cursor_line(self) -> Size {
+  @line_starts.partition_point(start => start <= @cursor()) - 1
+}
+
+// Returns the cursor's column on the screen, where a tab or a wide character takes several.
+pub fn Buffer.cursor_column(self) -> Size {
+  tui.display_width(@text[@line_starts[@cursor_line()]..@cursor()])
+}
+
+fn Buffer.move_to(edit self, offset: Int) {
+  @editor.set_cursor(offset)
+  @goal_column = none
+}
+
+pub fn Buffer.move_left(edit self) { @move_to(max(@cursor() - 1, 0)) }
+
+pub fn Buffer.move_right(edit self) {
+  @move_to(@cursor() + unicode.first_graphemes(@editor.after_cursor, 1).size)
+}
+
+pub fn Buffer.move_to_line(edit self, line: Size) { @move_to(@line_starts[line]) }
+
+pub fn Buffer.move_to_line_end(edit self) {
+  line = @cursor_line()
+  @move_to(@line_starts[line] + @line(line).size)
+}
+
+pub fn Buffer.move_to_end(edit self) { @move_to(@text.size) }
+
+// Returns how many bytes of the line fit in this many columns.
+fn bytes_before_column(line: Str, column: Size) -> Size {
+  var size = 0, width = 0
+  for grapheme in unicode.graphemes(line) {
+    width += if grapheme == "\t" { 8 - width % 8 } else { tui.display_width(grapheme) }
+    if width > column { break }
+    size += grapheme.size
+  }
+
+  size
+}
+
+// Moves down, or up if `lines` is negative, and stops at the first or the last line.
+pub fn Buffer.move_by_lines(edit self, lines: Int) {
+  column = @goal_column else @cursor_column()
+  line = (@cursor_line() + lines).clamp(0, @line_count() - 1)
+  @move_to(@line_starts[line] + bytes_before_column(@line(line), column))
+  @goal_column = column
+}
