@@ -9,6 +9,9 @@ pub type Buffer {
   line_starts: List<Size>,
   // The column that moving up and down aims for, so that a short line doesn't lose it.
   goal_column: Size? = none,
+  cut_lines: Text = "",
+  // True right after a cut, so that the next one adds to `cut_lines`.
+  is_cutting: Bool = false,
 }
 
 fn find_line_starts(text: Str) -> List<Size> {
@@ -48,7 +51,7 @@ pub fn Buffer.cursor_column(self) -> Size {
 
 fn Buffer.move_to(edit self, offset: Int) {
   @editor.set_cursor(offset)
-  @goal_column = none
+  (@goal_column, @is_cutting) = (none, false)
 }
 
 pub fn Buffer.move_left(edit self) { @move_to(max(@cursor() - 1, 0)) }
@@ -84,4 +87,64 @@ pub fn Buffer.move_by_lines(edit self, lines: Int) {
   line = (@cursor_line() + lines).clamp(0, @line_count() - 1)
   @move_to(@line_starts[line] + bytes_before_column(@line(line), column))
   @goal_column = column
+}
+
+// This has to follow every change to the editor's text.
+fn Buffer.refresh(edit self) {
+  @text = @editor.text()
+  @line_starts = find_line_starts(@text)
+  (@goal_column, @is_cutting) = (none, false)
+}
+
+// Replaces part of the text as one step for undo, and leaves the cursor after the new part.
+fn Buffer.replace(edit self, from: Size, to: Size, replacement: Str) -> Text {
+  @editor.end_undo_step()
+  removed = @editor.replace(from, to, replacement)
+  @editor.end_undo_step()
+  @refresh()
+  removed
+}
+
+// New lines end as the first line does.
+fn Buffer.line_ending(self) -> Text {
+  if @line_starts.get(1) is some(next) and @text[..next].ends_with("\r\n") { "\r\n" } else { "\n" }
+}
+
+// Handles a character, Backspace or Delete. A run of characters is undone together.
+pub fn Buffer.type_key(edit self, key: tui.Key) {
+  _ = @editor.handle_event(:key(key, :plain))
+  @refresh()
+}
+
+// Inserts text at the cursor. Its lines may end in CR, as they do in a paste.
+pub fn Buffer.insert(edit self, text: Str) {
+  lines = text.replace("\r\n", "\n").replace("\r", "\n")
+  _ = @replace(@cursor(), @cursor(), lines.replace("\n", @line_ending()))
+}
+
+pub fn Buffer.cut_line(edit self) {
+  line = @cursor_line()
+  (start, end) = (@line_starts[line], @line_starts.get(line + 1) else @text.size)
+  if start == end { return }
+
+  if not @is_cutting { @cut_lines.clear() }
+  ending = @line_ending()
+  removed = @replace(start, end, "")
+  @cut_lines.add(removed)
+  if not removed.ends_with("\n") { @cut_lines.add(ending) }
+  @is_cutting = true
+}
+
+// Puts the lines that were last cut above the cursor's line.
+pub fn Buffer.paste_lines(edit self) {
+  start = @line_starts[@cursor_line()]
+  _ = @replace(start, start, @cut_lines)
+}
+
+pub fn Buffer.undo(edit self) {
+  if @editor.undo() { @refresh() }
+}
+
+pub fn Buffer.redo(edit self) {
+  if @editor.redo() { @refresh() }
 }

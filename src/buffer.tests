@@ -28,3 +28,46 @@ test "the editor holds any text exactly" (text: Text) {
   expect Buffer.new(text).editor.text() == text
   expect Buffer.new("\u{feff}\r{text}\x1b\r\n").editor.text() == "\u{feff}\r{text}\x1b\r\n"
 }
+
+test "new lines end as the file's do" {
+  var buffer = Buffer.new("a\r\n")
+  buffer.move_to_end()
+  buffer.insert("b\rc\nd\r\n")
+  expect buffer.text == "a\r\nb\r\nc\r\nd\r\n"
+  buffer.type_key(:backspace)
+  expect buffer.text == "a\r\nb\r\nc\r\nd"
+}
+
+test "lines that are cut one after another are pasted together" {
+  var buffer = Buffer.new("a\nb\nc")
+  buffer.move_by_lines(1)
+  for _ in 0..3 { buffer.cut_line() }
+  buffer.move_to_line(0)
+  buffer.paste_lines()
+  expect buffer.text == "b\nc\na\n"
+}
+
+type Action = key(Char) | backspace | delete | enter | cut | paste | left | right | lines(i8)
+
+test "undo goes back to the first text, and redo to the last" (first: Text, actions: List<Action>) {
+  var buffer = Buffer.new(first)
+  for action in actions {
+    match action {
+      :key(char) => buffer.type_key(:char(char))
+      :backspace => buffer.type_key(:backspace)
+      :delete => buffer.type_key(:delete)
+      :enter => buffer.insert("\n")
+      :cut => buffer.cut_line()
+      :paste => buffer.paste_lines()
+      :left => buffer.move_left()
+      :right => buffer.move_right()
+      :lines(count) => buffer.move_by_lines(count)
+    }
+  }
+
+  last = buffer.text
+  for _ in actions { buffer.undo() }
+  expect buffer.text == first
+  for _ in actions { buffer.redo() }
+  expect buffer.text == last
+}

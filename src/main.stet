@@ -43,6 +43,8 @@ fn main() -> u8 {
 
   match ending {
     :quit => 0
-    :interrupted => 130  // as a shell reports Ctrl-C
+    :interrupted if screen.app.has_unsaved_edits() =>
+      io.report(1, "zoned: interrupted, and the edits weren't saved")
+    :interrupted => 1
   }
 }

@@ -1,11 +1,11 @@
 // What the screen shows, and what each key does.
 import extra/term_ui as ui
-import extra/tui { Style }
+import extra/tui { Run, Style }
 import ./app { App }
 import ./buffer { Buffer }
 import ./page { Scroll }
 
-pub type Screen { pub app: App, scroll: Scroll = Scroll {} }
+pub type Screen { pub app: App, scroll: Scroll = Scroll {}, is_quitting: Bool = false }
 
 pub fn Screen.new(take app: App) -> Screen { Screen { app } }
 
@@ -28,20 +28,71 @@ fn move_cursor(edit buffer: Buffer, event: tui.Event, page_rows: Size) -> Bool {
   true
 }
 
+// Returns false if the event isn't one that changes the text.
+fn change_text(edit buffer: Buffer, event: tui.Event) -> Bool {
+  match event {
+    :key(key, :plain) if key is :char(_) | :backspace | :delete => buffer.type_key(key)
+    :key(:char('h'), :ctrl) => buffer.type_key(:backspace)
+    :key(:enter, :plain) | :key(:char('j'), :ctrl) => buffer.insert("\n")
+    :key(:tab, :plain) => buffer.insert("\t")
+    :paste(text) => buffer.insert(text)
+    :key(:char('k'), :ctrl) => buffer.cut_line()
+    :key(:char('u'), :ctrl) => buffer.paste_lines()
+    :key(:char('z'), :ctrl) => buffer.undo()
+    :key(:char('y'), :ctrl) => buffer.redo()
+    else => return false
+  }
+
+  true
+}
+
+fn show_title(app: App) {
+  style = Style { reverse: true }
+  ui.row(gap: 2, style: style, () => {
+    ui.label(" {app.file_name}", style: style)
+    if app.has_unsaved_edits() { ui.label("[unsaved]", style: style) }
+  })
+}
+
 fn show_text(edit screen: Screen) {
   ui.control("text", height: :fill, _ => ui.with_size((_, rows) => {
-    ui.on_event(event => move_cursor(edit screen.app.buffer, event, rows))
+    ui.on_event(event => {
+      move_cursor(edit screen.app.buffer, event, rows) or change_text(edit screen.app.buffer, event)
+    })
+
     ui.canvas((edit frame) => page.draw(edit frame, screen.app, edit screen.scroll))
   }))
 }
 
+// Lists each key with what it does.
+fn show_keys(keys: [(Str, Str)]) {
+  ui.styled_text(keys.flat_map(((key, action)) => {
+    runs: List<Run> = [Run { text: key, style: Style { bold: true } }, Run { text: " {action}  " }]
+    runs
+  }))
+}
+
+fn show_quit_dialog(edit screen: Screen) {
+  ui.dialog("quit", "Quit without saving?", gap: 1, () => {
+    ui.text("Your edits will be lost.")
+    show_keys([("y", "quit"), ("Esc", "keep editing")])
+    if ui.is_pressed(:char('y')) { ui.quit() }
+    if ui.is_pressed(:escape) or ui.is_pressed(:char('n')) { screen.is_quitting = false }
+  })
+}
+
 // This runs again after every key, so it changes the app only inside a handler.
 pub fn show(edit screen: Screen) {
-  ui.row(style: Style { reverse: true }, () => {
-    ui.label(" {screen.app.file_name}", style: Style { reverse: true })
+  show_title(screen.app)
+  show_text(edit screen)
+  show_keys([("^K", "cut"), ("^U", "paste"), ("^Z", "undo"), ("^Y", "redo"), ("^Q", "quit")])
+
+  // Ctrl-C is taken even in a dialog, where it would otherwise quit without asking.
+  ui.intercept_keys(event => {
+    if event is not :key(:char('q' | 'c'), :ctrl) { return false }
+    if screen.app.has_unsaved_edits() { screen.is_quitting = true } else { ui.quit() }
+    true
   })
 
-  show_text(edit screen)
-  if ui.is_pressed(:char('q'), mods: :ctrl, help: "quit") { ui.quit() }
-  ui.key_help()
+  if screen.is_quitting { show_quit_dialog(edit screen) }
 }
