@@ -1,0 +1,95 @@
+// Domain names. Each has one spelling, so two Names are equal just when DNS takes them for the
+// same.
+import ./escapes
+
+const max_label_bytes = 63  // Both limits come from RFC 1035.
+const max_name_bytes = 255
+
+const plain = ascii_set_where(c => c is '!'..='~' and c is not '.' | '\\' | '"' | ';' | '(' | ')')
+
+// `text` is in lower case, and has a dot after each label. A dot inside a label is written \046.
+pub type Name { pub readonly text: Text }
+
+pub Name is Equal
+
+pub table NameError | message: Str {
+  no_origin         | "needs an origin: add an $ORIGIN line above it, or start with --origin"
+  empty_label       | "has a dot with nothing before it"
+  long_label        | "has a label of more than 63 characters"
+  long_name         | "is longer than a name may be"
+  bad_escape        | "has a bad backslash escape"
+  bad_character     | "has a character that isn't plain ASCII, which may be invisible"
+}
+
+pub fn root() -> Name { Name { text: "." } }
+
+pub fn Name.is_root(self) -> Bool { @text == "." }
+
+// Counts the bytes that DNS would send for a name's text.
+fn wire_size(text: Str) -> Int { text.size - 3 * text.count("\\") + 1 }
+
+// Returns the word's labels in their one spelling. It ends in a dot only if the word is a full
+// name.
+fn spell(word: Str) -> Text {
+  var text = "", label_size = 0, at = 0
+  while word.get(at) is some(written) {
+    if written is not ' '..='~' { fail NameError.bad_character }
+    if written == '.' {
+      if label_size == 0 { fail NameError.empty_label }
+      text.push('.')
+      (label_size, at) = (0, at + 1)
+      continue
+    }
+
+    (byte, next) = if written == '\\' {
+      escapes.read(word, at) else fail NameError.bad_escape
+    } else {
+      (written, at + 1)
+    }
+
+    escapes.write(edit text, byte.lower_ascii(), plain)
+    (label_size, at) = (label_size + 1, next)
+    if label_size > max_label_bytes { fail NameError.long_label }
+  }
+
+  if text.is_empty() { fail NameError.empty_label }
+  text
+}
+
+// Returns what a word in a zone file means. `@` is the origin, and a word with no final dot has the
+// origin added to it.
+pub fn resolve(word: Str, origin: Name?) -> Name {
+  if word == "." { return root() }
+  if word == "@" { return origin else fail NameError.no_origin }
+
+  var text = spell(word)
+  if not text.ends_with(".") {
+    suffix = origin else fail NameError.no_origin
+    text.push('.')
+    if not suffix.is_root() { text.add(suffix.text) }
+  }
+
+  if wire_size(text) > max_name_bytes { fail NameError.long_name }
+  Name { text }
+}
+
+// Reads a name that's meant to be a full one, with or without its final dot.
+pub fn full(word: Str) -> Name { resolve(word, root()) }
+
+// Returns true if this is `ancestor`, or a name below it.
+pub fn Name.is_within(self, ancestor: Name) -> Bool {
+  if ancestor.is_root() { return true }
+  front = @text.strip_suffix(ancestor.text) else return false
+  front.is_empty() or front.ends_with(".")
+}
+
+pub fn Name.parent(self) -> Name? {
+  if @is_root() { return none }
+  rest = @text[@text.find_or_end('.') + 1..]
+  if rest.is_empty() { root() } else { Name { text: rest } }
+}
+
+// Returns the wildcard that's directly below this name.
+pub fn Name.wildcard(self) -> Name {
+  Name { text: if @is_root() { "*." } else { "*.{@text}" } }
+}
