@@ -14,6 +14,9 @@ pub fn write(edit out: Text, byte: u8, plain: AsciiSet) {
   if plain.has(byte) { out.push_char(Char(byte)) } else { out.add("\\{Int(byte).zero_pad(3)}") }
 }
 
+// Counts the bytes that went into a text that `write` made.
+pub fn byte_count(text: Str) -> Int { text.size - 3 * text.count("\\") }
+
 expect read(`a\.b`, 1) == ('.', 3)
 expect read(`\0651`, 0) == ('A', 4)
 expect read(each(`\`, `\12`, `\12x`, `\256`), 0) is none

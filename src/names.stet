@@ -25,9 +25,6 @@ pub fn root() -> Name { Name { text: "." } }
 
 pub fn Name.is_root(self) -> Bool { @text == "." }
 
-// Counts the bytes that DNS would send for a name's text.
-fn wire_size(text: Str) -> Int { text.size - 3 * text.count("\\") + 1 }
-
 // Returns the word's labels in their one spelling. It ends in a dot only if the word is a full
 // name.
 fn spell(word: Str) -> Text {
@@ -69,8 +66,15 @@ pub fn resolve(word: Str, origin: Name?) -> Name {
     if not suffix.is_root() { text.add(suffix.text) }
   }
 
-  if wire_size(text) > max_name_bytes { fail NameError.long_name }
+  // DNS sends a length in place of each dot, and one more byte for the root.
+  if escapes.byte_count(text) + 1 > max_name_bytes { fail NameError.long_name }
   Name { text }
+}
+
+// Returns true if the word depends on the origin. A final dot doesn't count if it's escaped.
+pub fn is_relative(word: Str) -> Bool {
+  front = word.strip_suffix(".") else return true
+  (front.size - front.trim_end_chars("\\").size) % 2 == 1
 }
 
 // Reads a name that's meant to be a full one, with or without its final dot.

@@ -9,6 +9,7 @@ expect in_example(`\087ww`) == "www.example.com."
 
 // An escaped dot isn't a final dot.
 expect in_example(`john\.`) == `john\046.example.com.`
+expect is_relative(each("@", "a.b", `john\.`)) and not is_relative(each(".", "a.", `a\\.`))
 
 expect resolve(each("www", "@"), none) fails :no_origin
 expect in_example(each("", "a..b", ".a", "a..")) fails :empty_label

@@ -1,0 +1,137 @@
+// Reads what follows a record's type. The result has one spelling for each meaning, so two records
+// that are only written differently compare as equal.
+import addr
+import ./entries { Word }
+import ./escapes
+import ./lifetimes
+import ./names { Name }
+import ./record_types { Field }
+
+// Why an entry can't be read, as a sentence for the user.
+pub data Mistake { message: Text }
+
+// `is_relative` means that the origin was added to what was written.
+pub data Target { name: Name, written: Text, is_relative: Bool }
+
+// A serial number, and where its digits are in the file.
+pub data SerialField { number: u32, start: Size, end: Size }
+
+pub data RecordData {
+  // Every field, with names in full. An SOA's serial is left out, since saving looks after that.
+  fields: List<Text> = [],
+  target: Target? = none,
+  serial: SerialField? = none,
+}
+
+const max_string_bytes = 255  // RFC 1035, section 3.3
+
+const plain_in_string = ascii_set_where(c => c is ' '..='~' and c is not '"' | '\\')
+const hex_digits = ascii_set("0123456789abcdefABCDEF")
+const base64_digits = ascii_set_where(c => c is 'a'..='z' | 'A'..='Z' | '0'..='9' | '+' | '/' | '=')
+
+pub fn read_name(word: Word, origin: Name?) -> Name {
+  if word.is_quoted {
+    fail Mistake { message: "The name \"{word.text}\" can't be in quotes." }
+  }
+
+  names.resolve(word.text, origin) catch e {
+    fail Mistake { message: "The name {word.text} {e.message}." }
+  }
+}
+
+fn read_string(word: Word) -> Text {
+  var text = "", at: Size = 0
+  while word.text.get(at) is some(written) {
+    (byte, next) = if written == '\\' {
+      escapes.read(word.text, at) else fail Mistake { message: "A string has a bad escape." }
+    } else {
+      (written, at + 1)
+    }
+
+    escapes.write(edit text, byte, plain_in_string)
+    at = next
+  }
+
+  text
+}
+
+// Reads a string that DNS sends with a length of one byte.
+fn read_short_string(word: Word) -> Text {
+  text = read_string(word)
+  size = escapes.byte_count(text)
+  if size > max_string_bytes {
+    fail Mistake { message: "A string has {size} bytes. Split it into strings of 255 or fewer." }
+  }
+
+  text
+}
+
+// Spaces may break up a long run of digits, and mean nothing.
+fn read_digits(words: [Word], digits: AsciiSet) -> Text? {
+  text = words.map(word => word.text).join("")
+  if text.bytes.all(byte => digits.has(byte)) { text } else { none }
+}
+
+// Returns the field that these words spell, or none if they don't suit it.
+fn read_field(field: Field, words: [Word], origin: Name?) -> Text? {
+  word = words[0]
+  if word.is_quoted and field is not :string | :strings | :words { return none }
+
+  match field {
+    :ipv4 => if addr.parse(word.text) is some(ip) and ip is :v4(_) { "{ip}" } else { none }
+    :ipv6 => if addr.parse(word.text) is some(ip) and ip is :v6(..) { "{ip}" } else { none }
+    :byte => "{try u8.of(try word.text.parse_digits(10))}"
+    :number => "{try u16.of(try word.text.parse_digits(10))}"
+    :serial => "{try u32.of(try word.text.parse_digits(10))}"
+    :period => "{try lifetimes.parse_seconds(word.text)}"
+    :target | :other_name => read_name(word, origin).text
+    :tag => word.text.lower_ascii()
+    :string => "\"{read_string(word)}\""
+    :strings => words.map(part => "\"{read_short_string(part)}\"").join(" ")
+    :hex => (try read_digits(words, hex_digits)).lower_ascii()
+    :base64 => read_digits(words, base64_digits)
+    :words => entries.join(words)
+  }
+}
+
+pub fn read(fields: [Field], words: [Word], origin: Name?) -> RecordData {
+  var content = RecordData {}, at: Size = 0
+  for field in fields {
+    if at == words.size and field is :words { break }
+    word = words.get(at) else fail Mistake { message: "Expected {field.description} at the end." }
+    end = if field is :strings | :hex | :base64 | :words { words.size } else { at + 1 }
+    text = read_field(field, words[at..end], origin) else fail Mistake {
+      message: "Expected {field.description}, but found {entries.join(words[at..end])}",
+    }
+
+    at = end
+    if field is :serial and text.parse_digits(10) is some(number) {
+      content.serial = SerialField {
+        number: u32(number),
+        start: word.at,
+        end: word.at + word.text.size,
+      }
+
+      continue
+    }
+
+    if field is :target {
+      is_relative = names.is_relative(word.text)
+      content.target = Target { name: read_name(word, origin), written: word.text, is_relative }
+    }
+
+    content.fields.push(text)
+  }
+
+  if at < words.size {
+    fail Mistake { message: "There's more than this type takes: {entries.join(words[at..])}" }
+  }
+
+  content
+}
+
+// Writes the fields as a zone file would, with the serial in its place after the SOA's two names.
+pub fn RecordData.spelled_out(self) -> Text {
+  serial = @serial else return @fields.join(" ")
+  "{@fields[..2].join(" ")} {serial.number} {@fields[2..].join(" ")}"
+}

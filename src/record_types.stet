@@ -1,0 +1,56 @@
+// The types of record, and the fields that each has after its name.
+
+// Each field's description finishes the sentence "Expected …". The last four take all the words
+// that are left.
+pub table Field | description: Str {
+  ipv4          | "an IPv4 address"
+  ipv6          | "an IPv6 address"
+  byte          | "a number from 0 to 255"
+  number        | "a number from 0 to 65535"
+  serial        | "a serial number from 0 to 4294967295"
+  period        | "a period such as 3600 or 1h"
+  target        | "a name"
+  other_name    | "a name"
+  tag           | "a word"
+  string        | "a string"
+  strings       | "a string"
+  hex           | "hexadecimal digits"
+  base64        | "a key in base64"
+  words         | "anything"
+}
+
+// A `:target` is the name that a record sends its reader on to. These are only as exact as it takes
+// to find the names, and to tell when a record has changed.
+table fields_by_name(name: Str) -> List<Field>? {
+  "A"                                 => [:ipv4]
+  "AAAA"                              => [:ipv6]
+  "CNAME" or "DNAME" or "NS" or "PTR" => [:target]
+  "MX" or "AFSDB" or "KX" or "RT"     => [:number, :target]
+  "SRV"                               => [:number, :number, :number, :target]
+  "SOA"                               => [:target, :other_name, :serial, :period, :period, :period, :period]
+  "TXT" or "SPF"                      => [:strings]
+  "CAA"                               => [:byte, :tag, :string]
+  "HINFO"                             => [:string, :string]
+  "URI"                               => [:number, :number, :string]
+  "RP"                                => [:other_name, :other_name]
+  "NAPTR"                             => [:number, :number, :string, :string, :string, :target]
+  "HTTPS" or "SVCB"                   => [:number, :target, :words]
+  "SSHFP"                             => [:byte, :byte, :hex]
+  "TLSA" or "SMIMEA"                  => [:byte, :byte, :byte, :hex]
+  "DS" or "CDS"                       => [:number, :tag, :tag, :hex]
+  "DNSKEY" or "CDNSKEY"               => [:number, :byte, :tag, :base64]
+  "DHCID" or "OPENPGPKEY"             => [:base64]
+  "RRSIG"                             => [:tag, :tag, :byte, :period, :tag, :tag, :number, :other_name, :base64]
+  "NSEC"                              => [:other_name, :words]
+  "CERT" or "CSYNC" or "LOC"          => [:tag, :words]
+  "NSEC3" or "NSEC3PARAM" or "ZONEMD" => [:tag, :words]
+  else                                => none
+}
+
+// Returns the fields of a type, given in capitals, or none if there's no such type. RFC 3597 lets
+// any type be written by its number, as TYPE65534 is.
+pub fn fields(name: Str) -> List<Field>? {
+  number = name.strip_prefix("TYPE") else return fields_by_name(name)
+  _ = try u16.of(try number.parse_digits(10))
+  [:tag, :words]
+}
