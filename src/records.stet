@@ -1,0 +1,213 @@
+// Works out what each entry of a zone file means, by RFC 1035 and RFC 2308. Where those leave it
+// open, this does as BIND does. Lines count from 0.
+import ./entries { Entry, Word }
+import ./lifetimes { Lifetime }
+import ./names { Name }
+import ./record_data { Mistake, RecordData }
+import ./record_types
+
+// The origin at the top of the file. A name server gets it from its own settings.
+pub type FirstOrigin = given(Name) | guessed(Name) | unknown
+
+// Where a record's name and its lifetime came from. Each number is a line.
+pub type OwnerSource = written | relative_to(Name) | inherited(Size)
+pub type LifetimeSource = written | directive(Size) | earlier_record(Size) | soa_minimum(Size)
+
+pub data Record {
+  line: Size,
+  last_line: Size,
+  owner: Name,
+  owner_source: OwnerSource,
+  lifetime: Lifetime,
+  lifetime_source: LifetimeSource,
+  kind: Text,  // The type, in capitals.
+  content: RecordData,
+}
+
+pub type Setting = origin(Name) | lifetime(Lifetime)
+pub data Directive { line: Size, setting: Setting }
+
+// An entry with a mistake in it, or, if `mistake` is none, an $INCLUDE or a $GENERATE.
+pub data Unread { line: Size, last_line: Size, mistake: Text? }
+
+// All that a file says, in the order of its lines.
+pub data Listing {
+  records: List<Record> = [],
+  directives: List<Directive> = [],
+  unread: List<Unread> = [],
+}
+
+// What an entry inherits from those above it. A part that couldn't be read becomes none, so that
+// the entries below don't quietly take an older value.
+type Context {
+  origin: Name?,
+  is_origin_stated: Bool,
+  owner: (Name, Size)? = none,
+  default_lifetime: (Lifetime, LifetimeSource)? = none,
+  last_lifetime: (Lifetime, LifetimeSource)? = none,
+}
+
+// Guesses the zone from a file that's named db.ZONE, ZONE.zone or ZONE.db.
+pub fn guess_origin(file_name: Str) -> FirstOrigin {
+  stem = file_name.trim_prefix("db.").trim_suffix(".zone").trim_suffix(".db")
+  (_, some(top_level)) = stem.cut_last('.') else return :unknown
+  if stem == file_name or top_level.parse_digits(10) is not none { return :unknown }
+  :guessed(names.full(stem) catch _ { return :unknown })
+}
+
+fn read_lifetime(word: Word) -> Lifetime {
+  if not word.is_quoted and lifetimes.parse(word.text) is some(lifetime) { return lifetime }
+  fail Mistake { message: "Expected a lifetime such as 3600 or 1h, but found {word.text}" }
+}
+
+// Returns none for a directive that stands for records which this editor doesn't read.
+fn Context.read_directive(edit self, entry: Entry) -> Setting? {
+  directive = entry.words[0].text.upper_ascii()
+  match directive[..] {
+    "$ORIGIN" => {
+      previous = @origin.take()
+      @is_origin_stated = true
+      [_, word] = entry.words[..] else fail Mistake { message: "$ORIGIN takes one name." }
+      origin = record_data.read_name(word, previous)
+      @origin = origin
+      :origin(origin)
+    }
+    "$TTL" => {
+      (@default_lifetime, @last_lifetime) = (none, none)
+      [_, word] = entry.words[..] else fail Mistake { message: "$TTL takes one lifetime." }
+      lifetime = read_lifetime(word)
+      @default_lifetime = (lifetime, :directive(entry.line))
+      :lifetime(lifetime)
+    }
+    "$INCLUDE" | "$GENERATE" => none
+    else => fail Mistake { message: "There's no directive called {directive}." }
+  }
+}
+
+fn Context.read_owner(edit self, entry: Entry) -> (Name, OwnerSource) {
+  if entry.is_indented {
+    (name, line) = @owner else fail Mistake {
+      message: "An indented line takes the name above it, and there's none that can be read.",
+    }
+
+    return (name, :inherited(line))
+  }
+
+  @owner = none
+  word = entry.words[0]
+  name = record_data.read_name(word, @origin)
+  @owner = (name, entry.line)
+  if names.is_relative(word.text) and @origin is some(origin) {
+    return (name, :relative_to(origin))
+  }
+
+  (name, :written)
+}
+
+// Reads the lifetime and the class, which are both optional and may come in either order. Leaves
+// `at` on the type.
+fn read_lifetime_and_class(words: [Word], edit at: Size) -> Lifetime? {
+  var lifetime: Lifetime? = none, has_class = false
+  while words.get(at) is some(word) and not word.is_quoted {
+    if not has_class and word.text.equals_no_case_ascii("IN") {
+      has_class = true
+    } else if lifetime is none and word.text[0].is_digit() {
+      lifetime = read_lifetime(word)
+    } else {
+      break
+    }
+
+    at += 1
+  }
+
+  lifetime
+}
+
+fn Context.inherit_lifetime(
+  edit self,
+  line: Size,
+  content: RecordData,
+) -> (Lifetime, LifetimeSource) {
+  if (@default_lifetime else @last_lifetime) is some(inherited) { return inherited }
+
+  // Files from before $TTL use the SOA's last number as the default.
+  if content.serial is not none and content.fields.last() is some(field) {
+    minimum = lifetimes.parse(field)
+      else fail Mistake { message: "{field} is too long a lifetime." }
+    @default_lifetime = (minimum, :soa_minimum(line))
+    return (minimum, :soa_minimum(line))
+  }
+
+  fail Mistake { message: "This record has no lifetime. Give it one, or add a $TTL line above." }
+}
+
+fn Context.read_record(edit self, entry: Entry) -> Record {
+  (owner, owner_source) = @read_owner(entry)
+  var at: Size = if entry.is_indented { 0 } else { 1 }
+  written_lifetime = read_lifetime_and_class(entry.words, edit at)
+  if written_lifetime is some(seconds) { @last_lifetime = (seconds, :earlier_record(entry.line)) }
+
+  word = entry.words.get(at) else fail Mistake { message: "Expected a type such as A or MX." }
+  kind = entries.join([word]).upper_ascii()
+  fields = record_types.fields(kind) else {
+    hint = if entry.is_indented and at == 0 { " A name can't be indented." } else { "" }
+    fail Mistake { message: "Expected a type such as A or MX, but found {word.text}.{hint}" }
+  }
+
+  // An SOA is at the top of its zone, so its name is better than a guess.
+  if kind == "SOA" and not @is_origin_stated { (@origin, @is_origin_stated) = (owner, true) }
+
+  content = record_data.read(fields, entry.words[at + 1..], @origin)
+  (lifetime, lifetime_source) = if written_lifetime is some(seconds) {
+    (seconds, LifetimeSource.written)
+  } else {
+    @inherit_lifetime(entry.line, content)
+  }
+
+  (line, last_line) = (entry.line, entry.last_line)
+  Record { line, last_line, owner, owner_source, lifetime, lifetime_source, kind, content }
+}
+
+fn is_directive(entry: Entry) -> Bool {
+  not entry.is_indented and not entry.words[0].is_quoted and entry.words[0].text.starts_with("$")
+}
+
+fn Listing.add(edit self, entry: Entry, edit context: Context) {
+  if entry.fault is some(fault) {
+    // The lines below still inherit from this one's name.
+    if not entry.words.is_empty() and not is_directive(entry) { _ = context.read_owner(entry) }
+    fail Mistake { message: fault.message }
+  }
+
+  if not is_directive(entry) {
+    @records.push(context.read_record(entry))
+  } else if context.read_directive(entry) is some(setting) {
+    @directives.push(Directive { line: entry.line, setting })
+  } else {
+    @add_unread(entry, none)
+  }
+}
+
+fn Listing.add_unread(edit self, entry: Entry, take mistake: Text?) {
+  @unread.push(Unread { line: entry.line, last_line: entry.last_line, mistake })
+}
+
+pub fn read(text: Str, first_origin: FirstOrigin) -> Listing {
+  var listing = Listing {}
+  var context = match first_origin {
+    :given(origin) => Context { origin, is_origin_stated: true }
+    :guessed(origin) => Context { origin, is_origin_stated: false }
+    :unknown => Context { origin: none, is_origin_stated: false }
+  }
+
+  for entry in entries.split(text) {
+    listing.add(entry, edit context) catch e { listing.add_unread(entry, e.message) }
+  }
+
+  listing
+}
+
+// Writes the record with nothing left out.
+pub fn Record.spelled_out(self) -> Text {
+  "{@owner.text} {@lifetime} IN {@kind} {@content.spelled_out()}"
+}
