@@ -1,15 +1,38 @@
 // The editor's state. This module knows nothing about the screen or the disk.
 import ./buffer { Buffer }
+import ./records { FirstOrigin, Listing }
+
+// What a text means. It's frozen in the App, which is copied for every key.
+type Analysis { text: Text, listing: Listing }
 
 pub type App {
   pub readonly file_name: Text,
-  pub buffer: Buffer,
+  first_origin: FirstOrigin,
+  pub readonly buffer: Buffer,
+  analysis: Frozen<Analysis>,
   // What the file held when it was opened.
   pub readonly saved_text: Text,
 }
+  // Nothing that's shown comes from an older text.
+  claim @analysis.text == @buffer.text
 
-pub fn App.new(file_name: Str, text: Str) -> App {
-  App { file_name, buffer: Buffer.new(text), saved_text: text }
+fn analyze(text: Str, first_origin: FirstOrigin) -> Frozen<Analysis> {
+  Frozen.of(Analysis { text, listing: records.read(text, first_origin) })
 }
 
+pub fn App.new(file_name: Str, text: Str, first_origin: FirstOrigin) -> App {
+  buffer = Buffer.new(text)
+  analysis = analyze(buffer.text, first_origin)
+  App { file_name, first_origin, buffer, analysis, saved_text: text }
+}
+
+pub fn App.listing(self) -> read Listing { @analysis.listing }
+
 pub fn App.has_unsaved_edits(self) -> Bool { @buffer.text != @saved_text }
+
+// Every edit goes through here. Returns what `change` does.
+pub fn App.edit_buffer<T: Plain>(edit self, change: fn(edit Buffer) -> T) -> T {
+  outcome = change(edit @buffer)
+  if @buffer.text != @analysis.text { @analysis = analyze(@buffer.text, @first_origin) }
+  outcome
+}

@@ -1,4 +1,4 @@
-// zoned FILE
+// zoned FILE [--origin ZONE]
 //
 // Edits a DNS zone file on the terminal.
 import cli
@@ -7,12 +7,17 @@ import screen_io { ScreenIo }
 import terminal
 import extra/term_ui as ui
 import ./app { App }
+import ./names
+import ./records { FirstOrigin }
 import ./view { Screen }
 
 // Edits a DNS zone file.
-data Options { file: cli.File }
+data Options {
+  file: cli.File,
+  origin: Text?,  // the zone's name, if neither the file nor its name gives it
+}
 
-Options is cli.Cli { file as "FILE" }
+Options is cli.Cli { file as "FILE", origin as "--origin ZONE" }
 
 // How long the program has to finish after a signal such as SIGTERM.
 const time_to_stop = 5s
@@ -32,11 +37,24 @@ fn run_on_terminal(edit screen: Screen) -> ui.Ending {
   ending
 }
 
+fn file_name(file: cli.File) -> Text {
+  (before_slash, after_slash) = file.text().cut_last('/')
+  after_slash else before_slash
+}
+
+fn first_origin(options: Options) -> FirstOrigin {
+  zone = options.origin else return records.guess_origin(file_name(options.file))
+  :given(names.full(zone))
+}
+
 fn main() -> u8 {
   options = cli.read<Options>("zoned") catch e { return cli.report(e) }
+  origin = first_origin(options) catch _ {
+    return cli.report(cli.invalid("zoned", "--origin isn't a domain name"))
+  }
+
   text = io.read_text(options.file.path()) catch e { return io.report(1, "zoned: {e}") }
-  (before_slash, after_slash) = options.file.text().cut_last('/')
-  var screen = Screen.new(App.new(after_slash else before_slash, text))
+  var screen = Screen.new(App.new(file_name(options.file), text, origin))
   ending = run_on_terminal(edit screen) catch e {
     return io.report(1, "zoned: can't use the terminal: {e}")
   }

@@ -45,6 +45,14 @@ test "it shows the file until Ctrl-Q" with scenarios {
   })
 }
 
+test "the origin comes from the file's name, or from --origin" with scenarios {
+  with_machine(() => {
+    press(start_editor(), "", "ns.example.com.")
+    press(start_editor("{path} --origin other.net"), "", "ns.other.net.")
+    expect run_command("{path} --origin a..b").exit_code == 2
+  })
+}
+
 test "it says why it can't start" with scenarios {
   with_machine(() => {
     write_file("binary", [0xff, 0xfe])

@@ -211,3 +211,9 @@ pub fn read(text: Str, first_origin: FirstOrigin) -> Listing {
 pub fn Record.spelled_out(self) -> Text {
   "{@owner.text} {@lifetime} IN {@kind} {@content.spelled_out()}"
 }
+
+// Returns the record that this line is part of.
+pub fn Listing.record_at(self, line: Size) -> read Record? {
+  record = try @records.get(@records.partition_point(earlier => earlier.last_line < line))
+  if record.line <= line { record } else { none }
+}

@@ -1,9 +1,11 @@
 // What the screen shows, and what each key does.
 import extra/term_ui as ui
-import extra/tui { Run, Style }
+import extra/tui { Run }
 import ./app { App }
 import ./buffer { Buffer }
+import ./explain
 import ./page { Scroll }
+import ./styles
 
 pub type Screen { pub app: App, scroll: Scroll = Scroll {}, is_quitting: Bool = false }
 
@@ -47,7 +49,7 @@ fn change_text(edit buffer: Buffer, event: tui.Event) -> Bool {
 }
 
 fn show_title(app: App) {
-  style = Style { reverse: true }
+  style = styles.title
   ui.row(gap: 2, style: style, () => {
     ui.label(" {app.file_name}", style: style)
     if app.has_unsaved_edits() { ui.label("[unsaved]", style: style) }
@@ -56,18 +58,39 @@ fn show_title(app: App) {
 
 fn show_text(edit screen: Screen) {
   ui.control("text", height: :fill, _ => ui.with_size((_, rows) => {
-    ui.on_event(event => {
-      move_cursor(edit screen.app.buffer, event, rows) or change_text(edit screen.app.buffer, event)
-    })
+    ui.on_event(event => screen.app.edit_buffer((edit buffer) => {
+      move_cursor(edit buffer, event, rows) or change_text(edit buffer, event)
+    }))
 
     ui.canvas((edit frame) => page.draw(edit frame, screen.app, edit screen.scroll))
   }))
 }
 
+fn show_meaning(app: App, line: Size) {
+  if app.listing().record_at(line) is some(record) {
+    ui.text(record.spelled_out(), style: styles.meaning)
+    ui.text(explain.sources(record))
+  }
+
+  if app.listing().directives.first_where(directive => directive.line == line) is some(directive) {
+    ui.text(explain.directive(directive))
+  }
+}
+
+// Explains the cursor's line.
+fn show_details(app: App) {
+  ui.separator()
+  ui.row(height: :at_most(10), () => {
+    // This props the row open, so that it's the same height for most lines.
+    ui.column(width: :fixed(0), height: :fixed(4), () => {})
+    ui.column(width: :fill, () => show_meaning(app, app.buffer.cursor_line()))
+  })
+}
+
 // Lists each key with what it does.
 fn show_keys(keys: [(Str, Str)]) {
   ui.styled_text(keys.flat_map(((key, action)) => {
-    runs: List<Run> = [Run { text: key, style: Style { bold: true } }, Run { text: " {action}  " }]
+    runs: List<Run> = [Run { text: key, style: styles.strong }, Run { text: " {action}  " }]
     runs
   }))
 }
@@ -85,6 +108,7 @@ fn show_quit_dialog(edit screen: Screen) {
 pub fn show(edit screen: Screen) {
   show_title(screen.app)
   show_text(edit screen)
+  show_details(screen.app)
   show_keys([("^K", "cut"), ("^U", "paste"), ("^Z", "undo"), ("^Y", "redo"), ("^Q", "quit")])
 
   // Ctrl-C is taken even in a dialog, where it would otherwise quit without asking.

@@ -1,4 +1,5 @@
 // A Session runs the view with no terminal.
+import ./records
 
 const down = "\x1b[B"
 const page_down = "\x1b[6~"
@@ -7,6 +8,18 @@ const escape = "\x1b"
 const ctrl_c = "\x03"
 const ctrl_q = "\x11"
 const ctrl_z = "\x1a"
+
+const sample = """
+  $TTL 1h
+  @    SOA ns hostmaster ( 41 ; serial
+           1d 2h 4w 1h )
+       NS  ns
+       MX  10 mail
+  ns   A   192.0.2.1
+  mail 300 A 192.0.2.2
+  www  CNAME mail
+
+  """
 
 type Trial { screen: Screen, session: ui.Session }
 
@@ -17,7 +30,7 @@ fn Trial.press(edit self, keys: Str) -> Text {
 }
 
 fn open(text: Str, size: (Int, Int) = (80, 24)) -> Trial {
-  app = App.new("example.com.zone", text)
+  app = App.new("example.com.zone", text, records.guess_origin("example.com.zone"))
   var trial = Trial { screen: Screen.new(app), session: ui.Session.new(size) }
   _ = trial.press("")
   trial
@@ -52,4 +65,38 @@ test "quitting asks first if there are unsaved edits" {
   expect not trial.press(escape).contains("Quit without saving?") and not trial.session.has_quit()
   _ = trial.press("{quit}y")
   expect trial.session.has_quit() and trial.screen.app.buffer.text == "x"
+}
+
+test "the margin has each record's full name and lifetime" {
+  expect open(sample).press("").lines()[1..9] == [
+    "1                      │$TTL 1h",
+    "2 example.com.      1h │@    SOA ns hostmaster ( 41 ; serial",
+    "3                      │         1d 2h 4w 1h )",
+    "4 example.com.      1h │     NS  ns",
+    "5 example.com.      1h │     MX  10 mail",
+    "6 ns.example.com.   1h │ns   A   192.0.2.1",
+    "7 mail.example.com. 5m │mail 300 A 192.0.2.2",
+    "8 www.example.com.  1h │www  CNAME mail",
+  ]
+}
+
+test "the margin follows an edit" {
+  expect open(sample).press("{end}30m").contains("ns.example.com.   1h30m │")
+}
+
+test "a long name is shown in full, on more rows" {
+  expect open("selector._domainkey 1 TXT a\nb TXT b").press("").lines()[1..4] == [
+    "1 selector._domainkey.exam 1s │selector._domainkey 1 TXT a",
+    "  ple.com.                    │",
+    "2 b.example.com.           1s │b TXT b",
+  ]
+}
+
+test "the cursor's line is spelled out" {
+  shown = open(sample).press(down.repeat(4))
+  expect shown.contains("example.com. 3600 IN MX 10 mail.example.com.")
+  expect shown.contains(
+    "The name is inherited from line 2. The lifetime, 1h, is from $TTL on line 1."
+  )
+  expect shown.contains("mail, has no final dot")
 }

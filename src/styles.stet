@@ -1,0 +1,9 @@
+import extra/tui { Style }
+
+pub const title = Style { reverse: true }
+pub const strong = Style { bold: true }
+pub const muted = Style { dim: true }
+
+// What the margin adds to a line, and the parts of that which come from another line.
+pub const meaning = Style { color: :cyan }
+pub const inherited = Style { color: :cyan, italic: true, dim: true }
