@@ -88,6 +88,8 @@ pub fn Name.is_within(self, ancestor: Name) -> Bool {
 }
 
 pub fn Name.parent(self) -> Name? {
+  claim if result is some(parent) { parent.text.size < @text.size }
+
   if @is_root() { return none }
   rest = @text[@text.find_or_end('.') + 1..]
   if rest.is_empty() { root() } else { Name { text: rest } }

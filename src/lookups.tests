@@ -1,0 +1,71 @@
+// Returns each row's name and data, the last name and how the lookup ended.
+fn look_up(lines: Str, typed: Str) -> (List<Text>, Text, Ending) {
+  zone = Zone.new("$TTL 1\n{lines}", :given(names.full("example")))
+  found = answer(zone, read_question(zone, typed))
+  rows = found.rows.map(row => {
+    "{row.name.text} {zone.listing.records[row.record].content.spelled_out()}"
+  })
+
+  (rows, found.last_name.text, found.ending)
+}
+
+const chain = "a CNAME B\nb CNAME c\nc A 192.0.2.1\n TXT t"
+
+expect look_up(chain, "A a")
+  == (
+    ["a.example. b.example.", "b.example. c.example.", "c.example. 192.0.2.1"],
+    "c.example.",
+    :answered,
+  )
+
+expect look_up(chain, "a CNAME") == (["a.example. b.example."], "a.example.", :answered)
+expect look_up(chain, each("c", "c any")).0 == ["c.example. 192.0.2.1", `c.example. "t"`]
+expect look_up(chain, "a MX").2 == :no_records
+expect look_up(chain, "d").2 == :no_such_name
+
+expect look_up("a CNAME a", "a") == (["a.example. a.example."], "a.example.", :alias_loop)
+expect look_up("a CNAME b\nb CNAME c\nc CNAME b", "a").2 == :alias_loop
+expect look_up("* CNAME gone", "a").2 == :alias_loop
+
+test "a name outside the zone is unchecked, even if the file has a record for it" {
+  expect look_up("a CNAME b.net.\nb.net. A 192.0.2.1", "a")
+    == (["a.example. b.net."], "b.net.", :unchecked(:outside))
+}
+
+test "a delegation hides all that's below it but its DS" {
+  lines = "sub NS ns.sub\n DS 1 2 3 ab\nns.sub A 192.0.2.1\nx.sub NS ns"
+  expect look_up(lines, each("sub A", "ns.sub A", "a.x.sub", "x.sub DS")).2
+    == :unchecked(:delegated(names.full("sub.example")))
+  expect look_up(lines, "sub DS").2 == :answered
+}
+
+expect look_up("old DNAME new", "a.old").2 == :unchecked(:renamed(names.full("old.example")))
+expect look_up("old DNAME new", "old").2 == :answered
+
+test "the wildcard examples in RFC 4592, section 2.2.1" {
+  lines = """
+    @ NS ns.example.com.
+    * TXT "this is a wildcard"
+    * MX 10 host1
+    sub.* TXT "this is not a wildcard"
+    host1 A 192.0.2.1
+    _ssh._tcp.host1 SRV 0 0 22 host1
+    _ssh._tcp.host2 SRV 0 0 22 host2
+    subdel NS ns.example.com.
+    """
+  expect look_up(lines, "host3.example. MX").0 == ["host3.example. 10 host1.example."]
+  expect look_up(lines, "host3.example. A").2 == :no_records
+  expect look_up(lines, "foo.bar.example. TXT").2 == :answered
+  expect look_up(lines, each("host1 MX", "sub.* MX", "host2 MX")).2 == :no_records
+  expect look_up(lines, each("_telnet._tcp.host1 SRV", "ghost.* MX")).2 == :no_such_name
+  expect look_up(lines, "host.subdel A").2 is :unchecked(:delegated(_))
+}
+
+test "a typed name needs no final dot" {
+  lines = "_sip._tcp SRV 0 0 1 www\nwww A 192.0.2.1"
+  expect look_up(lines, each("www", "www.example", " WWW.example. ")).1 == "www.example."
+  expect look_up(lines, each("@", "example")).1 == "example."
+  expect look_up(lines, "_sip._tcp").1 == "_sip._tcp.example."
+  expect look_up(lines, "www.google.com") == ([], "www.google.com.", :unchecked(:outside))
+  expect look_up(lines, each("", "a b c", "a..b", "www BOGUS")) fails BadQuestion { .. }
+}
