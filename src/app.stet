@@ -1,9 +1,10 @@
 // The editor's state. This module knows nothing about the screen or the disk.
 import ./buffer { Buffer }
 import ./records { FirstOrigin, Listing }
+import ./zones { Zone }
 
 // What a text means. It's frozen in the App, which is copied for every key.
-type Analysis { text: Text, listing: Listing }
+type Analysis { text: Text, zone: Zone }
 
 pub type App {
   pub readonly file_name: Text,
@@ -17,7 +18,7 @@ pub type App {
   claim @analysis.text == @buffer.text
 
 fn analyze(text: Str, first_origin: FirstOrigin) -> Frozen<Analysis> {
-  Frozen.of(Analysis { text, listing: records.read(text, first_origin) })
+  Frozen.of(Analysis { text, zone: Zone.new(text, first_origin) })
 }
 
 pub fn App.new(file_name: Str, text: Str, first_origin: FirstOrigin) -> App {
@@ -26,7 +27,9 @@ pub fn App.new(file_name: Str, text: Str, first_origin: FirstOrigin) -> App {
   App { file_name, first_origin, buffer, analysis, saved_text: text }
 }
 
-pub fn App.listing(self) -> read Listing { @analysis.listing }
+pub fn App.zone(self) -> read Zone { @analysis.zone }
+
+pub fn App.listing(self) -> read Listing { @analysis.zone.listing }
 
 pub fn App.has_unsaved_edits(self) -> Bool { @buffer.text != @saved_text }
 

@@ -1,6 +1,8 @@
 // Says in words what a line means, and where its hidden parts came from.
 import ./lifetimes
+import ./names { Name }
 import ./records { Directive, Record }
+import ./zones { Unchecked }
 
 fn owner_source(record: Record) -> Text {
   match record.owner_source {
@@ -35,5 +37,13 @@ pub fn directive(line: Directive) -> Text {
     :origin(origin) => "From here on, a name with no final dot is relative to {origin.text}"
     :lifetime(lifetime) =>
       "From here on, a record with no lifetime of its own lives for {lifetimes.format(lifetime)}."
+  }
+}
+
+pub fn unchecked(name: Name, reason: Unchecked) -> Text {
+  match reason {
+    :outside => "Unchecked: {name.text} is outside the zone."
+    :delegated(cut) => "Unchecked: {name.text} is left to the name servers of {cut.text}"
+    :renamed(owner) => "Unchecked: {name.text} is renamed by the DNAME at {owner.text}"
   }
 }

@@ -212,6 +212,13 @@ pub fn Record.spelled_out(self) -> Text {
   "{@owner.text} {@lifetime} IN {@kind} {@content.spelled_out()}"
 }
 
+// Returns the target if it's a machine, which needs an address. A target of . means that there's no
+// such service (RFC 7505 and RFC 2782).
+pub fn Record.host(self) -> Name? {
+  name = try @content.target?.name
+  if @kind[..] is "MX" | "NS" | "SRV" and not name.is_root() { name } else { none }
+}
+
 // Returns the record that this line is part of.
 pub fn Listing.record_at(self, line: Size) -> read Record? {
   record = try @records.get(@records.partition_point(earlier => earlier.last_line < line))

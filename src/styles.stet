@@ -7,3 +7,8 @@ pub const muted = Style { dim: true }
 // What the margin adds to a line, and the parts of that which come from another line.
 pub const meaning = Style { color: :cyan }
 pub const inherited = Style { color: :cyan, italic: true, dim: true }
+
+pub const good = Style { color: :green }
+pub const unchecked = Style { color: :magenta }
+pub const warning = Style { color: :yellow }
+pub const error = Style { color: :red, bold: true }

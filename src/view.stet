@@ -4,10 +4,17 @@ import extra/tui { Run }
 import ./app { App }
 import ./buffer { Buffer }
 import ./explain
+import ./lookup_view
 import ./page { Scroll }
 import ./styles
 
-pub type Screen { pub app: App, scroll: Scroll = Scroll {}, is_quitting: Bool = false }
+pub type Screen {
+  pub app: App,
+  scroll: Scroll = Scroll {},
+  // What's typed in the lookup panel, while that's open.
+  question: Text? = none,
+  is_quitting: Bool = false,
+}
 
 pub fn Screen.new(take app: App) -> Screen { Screen { app } }
 
@@ -95,6 +102,31 @@ fn show_keys(keys: [(Str, Str)]) {
   }))
 }
 
+fn show_lookup(edit screen: Screen) {
+  if ui.is_pressed(:char('t'), mods: :ctrl) {
+    if screen.question is none { screen.question = lookup_view.first_question(screen.app) }
+    ui.focus(lookup_view.input)
+  }
+
+  edit typed = screen.question else return
+  if lookup_view.show(screen.app, edit typed) { ui.focus("text") }
+  if ui.is_pressed(:escape) { screen.question = none }
+}
+
+fn show_help() {
+  if ui.has_focus(lookup_view.input) {
+    show_keys([
+      ("Enter", "keep it open and edit"),
+      ("^U", "clear"),
+      ("PgDn", "more"),
+      ("Esc", "close"),
+    ])
+    return
+  }
+
+  show_keys([("^T", "lookup"), ("^K/^U", "cut/paste"), ("^Z/^Y", "undo/redo"), ("^Q", "quit")])
+}
+
 fn show_quit_dialog(edit screen: Screen) {
   ui.dialog("quit", "Quit without saving?", gap: 1, () => {
     ui.text("Your edits will be lost.")
@@ -108,8 +140,9 @@ fn show_quit_dialog(edit screen: Screen) {
 pub fn show(edit screen: Screen) {
   show_title(screen.app)
   show_text(edit screen)
-  show_details(screen.app)
-  show_keys([("^K", "cut"), ("^U", "paste"), ("^Z", "undo"), ("^Y", "redo"), ("^Q", "quit")])
+  if not ui.has_focus(lookup_view.input) { show_details(screen.app) }
+  show_lookup(edit screen)
+  show_help()
 
   // Ctrl-C is taken even in a dialog, where it would otherwise quit without asking.
   ui.intercept_keys(event => {

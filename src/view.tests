@@ -7,6 +7,8 @@ const end = "\x1b[F"
 const escape = "\x1b"
 const ctrl_c = "\x03"
 const ctrl_q = "\x11"
+const ctrl_t = "\x14"
+const ctrl_u = "\x15"
 const ctrl_z = "\x1a"
 
 const sample = """
@@ -99,4 +101,24 @@ test "the cursor's line is spelled out" {
     "The name is inherited from line 2. The lifetime, 1h, is from $TTL on line 1."
   )
   expect shown.contains("mail, has no final dot")
+}
+
+test "a lookup starts from the cursor's record, and follows a mail server to its address" {
+  shown = open(sample).press(down.repeat(4) + ctrl_t)
+  expect shown.contains("example.com. 1h MX 10 mail.example.com.  (line 5)")
+  expect shown.contains("→ mail.example.com. is at 192.0.2.2")
+}
+
+test "a lookup that's left open answers from the unsaved text" {
+  var trial = open(sample)
+  expect trial.press("{ctrl_t}www a\r").contains("mail.example.com. 5m A 192.0.2.2  (line 7)")
+  expect trial.press("{down.repeat(7)}{end}x").contains("mailx.example.com. doesn't exist.")
+  expect trial.press(".net.").contains("Unchecked: mailx.net. is outside the zone.")
+  expect trial.press("{ctrl_t}{ctrl_u}ns mx").contains("ns.example.com. has no MX record.")
+  expect not trial.press(escape).contains("Trial lookup")
+  expect trial.press(" ; back").contains("mailx.net. ; back")
+}
+
+test "a lookup admits to lines that it couldn't use" {
+  expect open("{sample}$INCLUDE more").press("{ctrl_t}ftp").contains("line 9 isn't understood")
 }

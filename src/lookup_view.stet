@@ -1,0 +1,97 @@
+// The panel for trial lookups. It's answered again after every key, so it follows each edit.
+import extra/term_ui as ui
+import extra/tui { Run }
+import ./app { App }
+import ./explain
+import ./lifetimes
+import ./lookups { Answer, Question, Row }
+import ./names { Name }
+import ./styles
+import ./zones { Zone }
+
+// The name of the panel's input, for moving the focus.
+pub const input = "question"
+
+fn outcome(answer: Answer, wanted: Str) -> Run {
+  name = answer.last_name.text
+  match answer.ending {
+    :answered => Run { text: "Answered from this zone.", style: styles.good }
+    :no_records => Run { text: "{name} has no {wanted}.", style: styles.error }
+    :no_such_name => Run { text: "{name} doesn't exist.", style: styles.error }
+    :alias_loop => Run { text: "Alias loop: this comes back to {name}", style: styles.error }
+    :unchecked(reason) => Run {
+      text: explain.unchecked(answer.last_name, reason),
+      style: styles.unchecked,
+    }
+  }
+}
+
+// Says which addresses a mail server or another host has.
+fn follow_host(zone: Zone, host: Name) -> Run {
+  answer = lookups.answer(zone, Question { name: host })
+  if answer.ending is not :answered { return outcome(answer, "address") }
+
+  addresses = answer.rows.filter_map(row => {
+    record = zone.listing.records[row.record]
+    if record.kind[..] is "A" | "AAAA" { record.content.spelled_out() } else { none }
+  })
+
+  if addresses.is_empty() {
+    return outcome(Answer { ..answer, ending: :no_records }, "address")
+  }
+
+  Run { text: "{host.text} is at {addresses.join(", ")}", style: styles.good }
+}
+
+fn show_row(zone: Zone, row: Row) {
+  record = zone.listing.records[row.record]
+  lifetime = lifetimes.format(record.lifetime)
+  wildcard = if record.owner == row.name { "" } else { ", by wildcard" }
+  ui.styled_text([
+    Run { text: "{row.name.text} {lifetime} {record.kind} {record.content.spelled_out()}" },
+    Run { text: "  (line {record.line + 1}{wildcard})", style: styles.muted },
+  ])
+
+  if record.host() is some(host) {
+    ui.styled_text([Run { text: "  → " }, follow_host(zone, host)])
+  }
+}
+
+fn show_answer(zone: Zone, typed: Str) {
+  question = lookups.read_question(zone, typed) catch e {
+    ui.text(e.message, style: styles.muted)
+    return
+  }
+
+  answer = lookups.answer(zone, question)
+  wanted = if question.kind is some(kind) { "{kind} record" } else { "records" }
+  ui.styled_text([outcome(answer, wanted)])
+  if not zone.listing.unread.is_empty() {
+    line = zone.listing.unread[0].line + 1
+    ui.text("This may be incomplete, since line {line} isn't understood.", style: styles.warning)
+  }
+
+  ui.scroll_list(
+    "rows",
+    answer.rows.size,
+    takes_focus: false,
+    at => show_row(zone, answer.rows[at]),
+  )
+}
+
+// Suggests looking up the record that the cursor is on.
+pub fn first_question(app: App) -> Text {
+  record = app.listing().record_at(app.buffer.cursor_line()) else return ""
+  if record.kind == "CNAME" { record.owner.text } else { "{record.owner.text} {record.kind}" }
+}
+
+// Returns true when Enter is pressed.
+pub fn show(app: App, edit typed: Text) -> Bool {
+  var is_entered = false
+  ui.panel("Trial lookup", height: :percent(40), () => {
+    is_entered = ui.text_input(input, edit typed, placeholder: "name and type")
+    ui.component(typed, () => show_answer(app.zone(), typed))
+  })
+
+  is_entered
+}
