@@ -3,6 +3,7 @@
 import extra/tui { Frame, Style }
 import ./app { App }
 import ./lifetimes
+import ./problems
 import ./styles
 
 // The line and the column that are at the top left.
@@ -26,7 +27,7 @@ fn Margin.new(app: App, screen_columns: Size) -> Margin {
   }
 }
 
-fn Margin.name_column(self) -> Int { @number + 1 }
+fn Margin.name_column(self) -> Int { @number + 3 }
 fn Margin.lifetime_column(self) -> Int { @name_column() + @name + 1 }
 fn Margin.width(self) -> Int { @lifetime_column() + @lifetime + 2 }
 
@@ -54,6 +55,10 @@ fn Scroll.follow_cursor(edit self, app: App, margin: Margin, columns: Size, rows
 
 fn Margin.draw_line(self, edit frame: Frame, row: Int, app: App, line: Size) {
   frame.put(0, row, "{line + 1}".pad_start(@number), styles.muted)
+  if problems.on_line(app.problems(), line).first() is some(worst) {
+    frame.put(@number + 1, row, worst.severity.mark, styles.of_severity(worst.severity))
+  }
+
   record = app.listing().record_at(line) else return
   if record.line != line { return }
 

@@ -17,3 +17,20 @@ pub fn error(line: Size, take message: Text) -> Problem {
 pub spec fn has_error_on(problems: [Problem], line: Size) -> Bool {
   any problem in problems { problem.line == line and problem.severity is :error }
 }
+
+// Returns one line's part of a list that's in the order of its lines.
+pub fn on_line(problems: [Problem], line: Size) -> [Problem] {
+  rest = problems[problems.partition_point(problem => problem.line < line)..]
+  rest[..rest.partition_point(problem => problem.line == line)]
+}
+
+// Returns the next line that has an error or a warning, going on from the top after the last.
+pub fn next_line(problems: [Problem], after: Size) -> Size? {
+  lines =
+    problems.filter(problem => problem.severity is not :unchecked).map(problem => problem.line)
+  if lines.first_where(line => line > after) is some(line) { line } else { lines.first() }
+}
+
+pub fn count(problems: [Problem], severity: Severity) -> Int {
+  problems.count(problem => problem.severity == severity)
+}

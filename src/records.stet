@@ -224,3 +224,9 @@ pub fn Listing.record_at(self, line: Size) -> read Record? {
   record = try @records.get(@records.partition_point(earlier => earlier.last_line < line))
   if record.line <= line { record } else { none }
 }
+
+// Returns the first line of the entry that this line is part of, which is where its problems are.
+pub fn Listing.entry_start(self, line: Size) -> Size {
+  if @record_at(line) is some(record) { return record.line }
+  @unread.first_where(entry => entry.line <= line <= entry.last_line)?.line else line
+}

@@ -1,4 +1,5 @@
 import extra/tui { Style }
+import ./problems { Severity }
 
 pub const title = Style { reverse: true }
 pub const strong = Style { bold: true }
@@ -12,3 +13,11 @@ pub const good = Style { color: :green }
 pub const unchecked = Style { color: :magenta }
 pub const warning = Style { color: :yellow }
 pub const error = Style { color: :red, bold: true }
+
+pub fn of_severity(severity: Severity) -> Style {
+  match severity {
+    :error => error
+    :warning => warning
+    :unchecked => unchecked
+  }
+}

@@ -6,6 +6,7 @@ import ./buffer { Buffer }
 import ./explain
 import ./lookup_view
 import ./page { Scroll }
+import ./problems
 import ./styles
 
 pub type Screen {
@@ -60,6 +61,13 @@ fn show_title(app: App) {
   ui.row(gap: 2, style: style, () => {
     ui.label(" {app.file_name}", style: style)
     if app.has_unsaved_edits() { ui.label("[unsaved]", style: style) }
+    ui.spacer()
+    errors = problems.count(app.problems(), :error).with_noun("error", "errors")
+    warnings = problems.count(app.problems(), :warning).with_noun("warning", "warnings")
+    ui.label(
+      "{errors}, {warnings}, {problems.count(app.problems(), :unchecked)} unchecked ",
+      style: style,
+    )
   })
 }
 
@@ -74,6 +82,10 @@ fn show_text(edit screen: Screen) {
 }
 
 fn show_meaning(app: App, line: Size) {
+  for problem in problems.on_line(app.problems(), app.listing().entry_start(line)) {
+    ui.text(problem.message, style: styles.of_severity(problem.severity))
+  }
+
   if app.listing().record_at(line) is some(record) {
     ui.text(record.spelled_out(), style: styles.meaning)
     ui.text(explain.sources(record))
@@ -124,7 +136,13 @@ fn show_help() {
     return
   }
 
-  show_keys([("^T", "lookup"), ("^K/^U", "cut/paste"), ("^Z/^Y", "undo/redo"), ("^Q", "quit")])
+  show_keys([
+    ("^T", "lookup"),
+    ("^N", "next problem"),
+    ("^K/^U", "cut/paste"),
+    ("^Z/^Y", "undo/redo"),
+    ("^Q", "quit"),
+  ])
 }
 
 fn show_quit_dialog(edit screen: Screen) {
@@ -143,6 +161,7 @@ pub fn show(edit screen: Screen) {
   if not ui.has_focus(lookup_view.input) { show_details(screen.app) }
   show_lookup(edit screen)
   show_help()
+  if ui.is_pressed(:char('n'), mods: :ctrl) { screen.app.go_to_next_problem() }
 
   // Ctrl-C is taken even in a dialog, where it would otherwise quit without asking.
   ui.intercept_keys(event => {

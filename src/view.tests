@@ -6,6 +6,7 @@ const page_down = "\x1b[6~"
 const end = "\x1b[F"
 const escape = "\x1b"
 const ctrl_c = "\x03"
+const ctrl_n = "\x0e"
 const ctrl_q = "\x11"
 const ctrl_t = "\x14"
 const ctrl_u = "\x15"
@@ -71,14 +72,14 @@ test "quitting asks first if there are unsaved edits" {
 
 test "the margin has each record's full name and lifetime" {
   expect open(sample).press("").lines()[1..9] == [
-    "1                      │$TTL 1h",
-    "2 example.com.      1h │@    SOA ns hostmaster ( 41 ; serial",
-    "3                      │         1d 2h 4w 1h )",
-    "4 example.com.      1h │     NS  ns",
-    "5 example.com.      1h │     MX  10 mail",
-    "6 ns.example.com.   1h │ns   A   192.0.2.1",
-    "7 mail.example.com. 5m │mail 300 A 192.0.2.2",
-    "8 www.example.com.  1h │www  CNAME mail",
+    "1                        │$TTL 1h",
+    "2   example.com.      1h │@    SOA ns hostmaster ( 41 ; serial",
+    "3                        │         1d 2h 4w 1h )",
+    "4   example.com.      1h │     NS  ns",
+    "5   example.com.      1h │     MX  10 mail",
+    "6   ns.example.com.   1h │ns   A   192.0.2.1",
+    "7   mail.example.com. 5m │mail 300 A 192.0.2.2",
+    "8   www.example.com.  1h │www  CNAME mail",
   ]
 }
 
@@ -88,9 +89,9 @@ test "the margin follows an edit" {
 
 test "a long name is shown in full, on more rows" {
   expect open("selector._domainkey 1 TXT a\nb TXT b").press("").lines()[1..4] == [
-    "1 selector._domainkey.exam 1s │selector._domainkey 1 TXT a",
-    "  ple.com.                    │",
-    "2 b.example.com.           1s │b TXT b",
+    "1   selector._domainkey.exam 1s │selector._domainkey 1 TXT a",
+    "    ple.com.                    │",
+    "2   b.example.com.           1s │b TXT b",
   ]
 }
 
@@ -121,4 +122,20 @@ test "a lookup that's left open answers from the unsaved text" {
 
 test "a lookup admits to lines that it couldn't use" {
   expect open("{sample}$INCLUDE more").press("{ctrl_t}ftp").contains("line 9 isn't understood")
+}
+
+test "a conflict is marked on both lines as it's typed" {
+  var trial = open(sample)
+  expect trial.press("").contains("0 errors")
+  shown = trial.press("{down.repeat(8)} MX 1 mail")
+  expect shown.contains("8 E www.example.com.") and shown.contains("9 E www.example.com.")
+  expect shown.contains("www.example.com. is an alias on line 8, so it can't have MX too.")
+  expect shown.contains("2 errors")
+}
+
+test "Ctrl-N goes round the problems" {
+  var trial = open("{sample}a CNAME a\n$INCLUDE more\nb A (\n 1.2.3 )")
+  expect trial.press(ctrl_n).contains("Alias loop: a.example.com. → a.example.com.")
+  expect trial.press(ctrl_n + down).contains("Expected an IPv4 address, but found 1.2.3")
+  expect trial.press(ctrl_n).contains("Alias loop")
 }

@@ -1,0 +1,36 @@
+// Gathers all of a zone's problems.
+import ./aliases
+import ./chains
+import ./problems { Problem, has_error_on }
+import ./records { Unread }
+import ./zones { Zone }
+
+fn unread_problem(entry: Unread) -> Problem {
+  if entry.mistake is some(message) { return problems.error(entry.line, message) }
+  message = "Unchecked: this editor doesn't read the records that this line stands for."
+  Problem { line: entry.line, severity: :unchecked, message }
+}
+
+// Returns the problems in the order of their lines, and each line's most serious first.
+pub fn check(zone: Zone) -> List<Problem> {
+  // An alias and an address or mail record of the same name are both flagged.
+  claim every alias in zone.listing.records {
+    every other in zone.listing.records {
+      if alias.owner == other.owner
+          and alias.kind == "CNAME"
+          and (other.kind == "A" or other.kind == "AAAA" or other.kind == "MX") {
+        has_error_on(result, alias.line) and has_error_on(result, other.line)
+      }
+    }
+  }
+
+  claim every at, alias in zone.listing.records {
+    if chains.is_endless(aliases.links(zone), at) { has_error_on(result, alias.line) }
+  }
+
+  var found = aliases.conflicts(zone.listing.records)
+  found.append(aliases.loops(zone))
+  found.append(zone.listing.unread.map(unread_problem))
+  found.sort_by(problem => (problem.line, Int(problem.severity)))
+  found
+}
