@@ -14,6 +14,10 @@ pub fn error(line: Size, take message: Text) -> Problem {
   Problem { line, severity: :error, message }
 }
 
+pub fn warning(line: Size, take message: Text) -> Problem {
+  Problem { line, severity: :warning, message }
+}
+
 pub spec fn has_error_on(problems: [Problem], line: Size) -> Bool {
   any problem in problems { problem.line == line and problem.severity is :error }
 }

@@ -1,0 +1,41 @@
+fn findings(lines: Str) -> List<Text> {
+  zone = Zone.new("$TTL 1\nweb A 192.0.2.1\n{lines}", :given(names.full("x.com")))
+  check(zone).map(problem => "{problem.severity.mark} {problem.message}")
+}
+
+expect findings(each("@ MX 1 web", "www CNAME web.x.com.", "@ MX 0 .", "a.b MX 1 web")).is_empty()
+
+test "a target outside the zone is unchecked" {
+  expect findings("a {each("CNAME", "MX 1", "NS", "PTR", "SRV 0 0 1", "HTTPS 1")} webx.com.")
+    == ["? Unchecked: webx.com. is outside the zone."]
+}
+
+test "a missing final dot is caught" {
+  expect findings("@ MX 1 web.x.com")
+    == ["E web.x.com.x.com. doesn't exist. Is the final dot missing from web.x.com?"]
+  expect findings("* A 192.0.2.1\n@ MX 1 mx.net\n MX 2 any")
+    == ["W Only a wildcard answers for mx.net.x.com. Is the final dot missing from mx.net?"]
+  expect findings("x.com MX 1 web")
+    == ["W x.com.x.com. has the zone's name twice. Is a final dot missing?"]
+  expect findings("$ORIGIN sub\nweb.x.com A 192.0.2.1").size == 1
+  expect findings("box.com A 192.0.2.1").is_empty()
+}
+
+expect findings("a CNAME gone") == ["E gone.x.com. doesn't exist."]
+expect findings("a CNAME b\nc.b TXT t") == ["E b.x.com. has no records."]
+expect findings("@ MX 1 a\na TXT t") == ["E a.x.com. has no address."]
+
+expect findings("@ MX 1 a\na CNAME web")
+  == ["W a.x.com. is an alias, which the target of MX mustn't be."]
+
+expect findings("@ MX 1 192.0.2.1.") == ["E MX takes a name, but 192.0.2.1. is an address."]
+
+expect findings("$INCLUDE more\na CNAME gone")
+  == ["? Unchecked: as far as this editor reads, gone.x.com. doesn't exist."]
+
+test "a delegation's own name server needs glue" {
+  expect findings("sub NS ns.sub\nns.sub A 192.0.2.2").is_empty()
+  expect findings("sub NS ns.sub")[0].starts_with("E ns.sub.x.com. needs an address")
+  expect findings("sub NS web\na CNAME b.sub")
+    == ["? Unchecked: b.sub.x.com. is left to the name servers of sub.x.com."]
+}
