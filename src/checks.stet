@@ -3,6 +3,7 @@ import ./aliases
 import ./chains
 import ./problems { Problem, has_error_on }
 import ./records { Unread }
+import ./structure
 import ./targets
 import ./zones { Zone }
 
@@ -32,6 +33,7 @@ pub fn check(zone: Zone) -> List<Problem> {
   var found = aliases.conflicts(zone.listing.records)
   found.append(aliases.loops(zone))
   found.append(zone.listing.unread.map(unread_problem))
+  found.append(structure.check(zone))
   found.append(targets.check(zone))
   found.sort_by(problem => (problem.line, Int(problem.severity)))
   found

@@ -154,8 +154,11 @@ fn Context.read_record(edit self, entry: Entry) -> Record {
     fail Mistake { message: "Expected a type such as A or MX, but found {word.text}.{hint}" }
   }
 
-  // An SOA is at the top of its zone, so its name is better than a guess.
-  if kind == "SOA" and not @is_origin_stated { (@origin, @is_origin_stated) = (owner, true) }
+  // An SOA is at the top of its zone, so if its name is written in full, that's better than a
+  // guess.
+  if kind == "SOA" and owner_source is :written and not @is_origin_stated {
+    (@origin, @is_origin_stated) = (owner, true)
+  }
 
   content = record_data.read(fields, entry.words[at + 1..], @origin)
   (lifetime, lifetime_source) = if written_lifetime is some(seconds) {
@@ -218,6 +221,9 @@ pub fn Record.host(self) -> Name? {
   name = try @content.target?.name
   if @kind[..] is "MX" | "NS" | "SRV" and not name.is_root() { name } else { none }
 }
+
+// Returns true if an $INCLUDE or a $GENERATE adds records that aren't in the listing.
+pub fn Listing.is_partial(self) -> Bool { @unread.any(entry => entry.mistake is none) }
 
 // Returns the record that this line is part of.
 pub fn Listing.record_at(self, line: Size) -> read Record? {

@@ -51,6 +51,7 @@ test "an SOA's full name replaces a guessed origin, but not a stated one" {
   text = "real. 1 SOA . . 1 1 1 1 1\nwww NS ."
   expect spelled(text, each(:unknown, :guessed(names.full("x"))))[1] == "www.real. 1 IN NS ."
   expect spelled(text, :given(names.full("x")))[1] == "www.x. 1 IN NS ."
+  expect spelled(text.replace("real.", "real"), :guessed(names.full("x")))[1] == "www.x. 1 IN NS ."
   expect spelled("$ORIGIN .\n{text}")[1] == "www. 1 IN NS ."
 }
 

@@ -77,7 +77,7 @@ fn check_target(zone: Zone, record: Record, is_partial: Bool) -> Finding? {
 }
 
 pub fn check(zone: Zone) -> List<Problem> {
-  is_partial = zone.listing.unread.any(entry => entry.mistake is none)
+  is_partial = zone.listing.is_partial()
   var found = List<Problem>()
   for record in zone.listing.records {
     if repeats_zone(zone, record.owner) {

@@ -88,8 +88,9 @@ test "the margin follows an edit" {
 }
 
 test "a long name is shown in full, on more rows" {
+  // The mark is there because this zone has no SOA.
   expect open("selector._domainkey 1 TXT a\nb TXT b").press("").lines()[1..4] == [
-    "1   selector._domainkey.exam 1s │selector._domainkey 1 TXT a",
+    "1 E selector._domainkey.exam 1s │selector._domainkey 1 TXT a",
     "    ple.com.                    │",
     "2   b.example.com.           1s │b TXT b",
   ]

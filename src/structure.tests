@@ -1,0 +1,29 @@
+const top = "@ 1 SOA . . 1 1 1 1 1\n NS ns.net.\n"
+
+fn findings(text: Str) -> List<Text> {
+  zone = Zone.new(text, :guessed(names.full("x.com")))
+  check(zone).map(problem => "{problem.line + 1} {problem.severity.mark} {problem.message}")
+}
+
+expect findings("{top}a MX 1 b\n MX 2 c\n 5 TXT t").is_empty()
+expect findings("; nothing\na 1 TXT t") == ["2 E The zone has no SOA that can be read."]
+expect findings("@ 1 SOA . . 1 1 1 1 1") == ["1 E The zone has no NS record at its own name."]
+expect findings("{top}a SOA . . 1 1 1 1 1") == ["3 E An SOA belongs at the zone's name, x.com."]
+expect findings("{top}mail. TXT t") == ["3 E mail. is outside the zone, so it's ignored."]
+
+expect findings("{top}a CNAME b\na CNAME c")
+  == ["4 E A name can have only one CNAME, and there's another on line 3."]
+
+expect findings("{top}a MX 1 b\n 5 MX 2 c")
+  == ["4 W The MX on line 3 has another lifetime, and servers use just one."]
+
+expect findings("{top}sub NS ns.sub\nns.sub A 192.0.2.1\nsub MX 1 a")
+  == ["5 W This is hidden by the NS at sub.x.com."]
+
+expect findings("{top}old DNAME new\na.old TXT t")
+  == ["4 W This is hidden by the DNAME at old.x.com."]
+
+test "a missing dot in the zone's own name is caught" {
+  text = each("$ORIGIN x.com\n{top}", top.replace("@", "x.com"))
+  expect findings(text)[0].contains("The zone's name is x.com.x.com. Is a final dot missing")
+}
