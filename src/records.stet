@@ -28,7 +28,14 @@ pub type Setting = origin(Name) | lifetime(Lifetime)
 pub data Directive { line: Size, setting: Setting }
 
 // An entry with a mistake in it, or, if `mistake` is none, an $INCLUDE or a $GENERATE.
-pub data Unread { line: Size, last_line: Size, mistake: Text? }
+pub data Unread {
+  line: Size,
+  last_line: Size,
+  mistake: Text?,
+  // These two are for telling whether it has changed.
+  words: Text,
+  inherits: Text,
+}
 
 // All that a file says, in the order of its lines.
 pub data Listing {
@@ -123,12 +130,16 @@ fn read_lifetime_and_class(words: [Word], edit at: Size) -> Lifetime? {
   lifetime
 }
 
-fn Context.inherit_lifetime(
+fn Context.inherited_lifetime(self) -> (Lifetime, LifetimeSource)? {
+  @default_lifetime else @last_lifetime
+}
+
+fn Context.supply_lifetime(
   edit self,
   line: Size,
   content: RecordData,
 ) -> (Lifetime, LifetimeSource) {
-  if (@default_lifetime else @last_lifetime) is some(inherited) { return inherited }
+  if @inherited_lifetime() is some(inherited) { return inherited }
 
   // Files from before $TTL use the SOA's last number as the default.
   if content.serial is not none and content.fields.last() is some(field) {
@@ -164,7 +175,7 @@ fn Context.read_record(edit self, entry: Entry) -> Record {
   (lifetime, lifetime_source) = if written_lifetime is some(seconds) {
     (seconds, LifetimeSource.written)
   } else {
-    @inherit_lifetime(entry.line, content)
+    @supply_lifetime(entry.line, content)
   }
 
   (line, last_line) = (entry.line, entry.last_line)
@@ -187,12 +198,22 @@ fn Listing.add(edit self, entry: Entry, edit context: Context) {
   } else if context.read_directive(entry) is some(setting) {
     @directives.push(Directive { line: entry.line, setting })
   } else {
-    @add_unread(entry, none)
+    @add_unread(entry, context, none)
   }
 }
 
-fn Listing.add_unread(edit self, entry: Entry, take mistake: Text?) {
-  @unread.push(Unread { line: entry.line, last_line: entry.last_line, mistake })
+fn Listing.add_unread(edit self, entry: Entry, context: Context, take mistake: Text?) {
+  origin = context.origin?.text else ""
+  owner = if entry.is_indented and context.owner is some((name, _)) { name.text } else { "" }
+  lifetime = context.inherited_lifetime().map(((seconds, _)) => "{seconds}") else ""
+  fault = if entry.fault is some(kind) { " ({kind.name.replace("_", " ")})" } else { "" }
+  @unread.push(Unread {
+    line: entry.line,
+    last_line: entry.last_line,
+    mistake,
+    words: entries.join(entry.words) + fault,
+    inherits: "{origin} {owner} {lifetime}",
+  })
 }
 
 pub fn read(text: Str, first_origin: FirstOrigin) -> Listing {
@@ -204,7 +225,7 @@ pub fn read(text: Str, first_origin: FirstOrigin) -> Listing {
   }
 
   for entry in entries.split(text) {
-    listing.add(entry, edit context) catch e { listing.add_unread(entry, e.message) }
+    listing.add(entry, edit context) catch e { listing.add_unread(entry, context, e.message) }
   }
 
   listing

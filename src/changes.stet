@@ -1,0 +1,116 @@
+// Finds which records really differ between two versions of a zone. Comments, layout, order, the
+// spelling of a name or a lifetime, and the serial don't count.
+import ./lifetimes { Lifetime }
+import ./names { Name }
+import ./records { Listing }
+
+pub data Content { owner: Name, kind: Text, fields: List<Text> }
+
+// One thing that a zone says. An entry that isn't understood may still mean something to a name
+// server, so it's compared by its words and by what it would inherit.
+pub type Fact = record(Content, Lifetime) | unread(words: Text, inherits: Text)
+
+pub fn facts(listing: Listing) -> List<Fact> {
+  known = listing.records.map(record => {
+    content = Content { owner: record.owner, kind: record.kind, fields: record.content.fields }
+    Fact.record(content, record.lifetime)
+  })
+
+  known + listing.unread.map(entry => Fact.unread(entry.words, entry.inherits))
+}
+
+pub spec fn says_the_same(before: Listing, after: Listing) -> Bool {
+  every fact: Fact { facts(before).has(fact) == facts(after).has(fact) }
+}
+
+pub data Changes { removed: List<Fact>, added: List<Fact> }
+
+pub fn Changes.is_empty(self) -> Bool { @removed.is_empty() and @added.is_empty() }
+
+pub fn compare(before: Listing, after: Listing) -> Changes {
+  claim every fact: Fact {
+    result.removed.has(fact) == (facts(before).has(fact) and not facts(after).has(fact))
+  }
+
+  claim every fact: Fact {
+    result.added.has(fact) == (facts(after).has(fact) and not facts(before).has(fact))
+  }
+
+  claim result.is_empty() == says_the_same(before, after)
+
+  (had, has) = (Set.of(facts(before)), Set.of(facts(after)))
+  Changes { removed: had.difference(has).keys(), added: has.difference(had).keys() }
+}
+
+pub table Kind | sign: Str {
+  removed      | "-"
+  added        | "+"
+  retimed      | "~"
+}
+
+// One row of a summary.
+pub data Row { kind: Kind, text: Text }
+
+fn describe(content: Content, lifetime: Str) -> Text {
+  var fields = content.fields
+  if content.kind == "SOA" { fields.insert(2, "(serial)") }
+  "{content.owner.text} {lifetime} {content.kind} {fields.join(" ")}"
+}
+
+fn Fact.describe(self) -> Text {
+  match self {
+    :record(content, lifetime) => describe(content, lifetimes.format(lifetime))
+    :unread(words, _) => "not understood: {words}"
+  }
+}
+
+fn Fact.sort_key(self) -> Text {
+  match self {
+    :record(content, _) => "{content.owner.text} {content.kind}"
+    :unread(..) => ""
+  }
+}
+
+// Lists the changes by name and type, so that a record's old and new data are side by side. A
+// record that only has a new lifetime takes one row.
+pub fn Changes.rows(self) -> List<Row> {
+  var old_lifetimes = Map<Content, Lifetime>(), paired = Set<Fact>(), rows = List<(Text, Row)>()
+  for fact in @removed {
+    if fact is :record(content, lifetime) { old_lifetimes[content] = lifetime }
+  }
+
+  for fact in @added {
+    if fact is :record(content, lifetime) and old_lifetimes.swap_remove(content) is some(earlier) {
+      _ = paired.add(:record(content, earlier))
+      text = describe(content, "{lifetimes.format(earlier)} → {lifetimes.format(lifetime)}")
+      rows.push((fact.sort_key(), Row { kind: :retimed, text }))
+    } else {
+      rows.push((fact.sort_key(), Row { kind: :added, text: fact.describe() }))
+    }
+  }
+
+  for fact in @removed {
+    if not paired.has(fact) {
+      rows.push((fact.sort_key(), Row { kind: :removed, text: fact.describe() }))
+    }
+  }
+
+  rows.sort_by(((key, row)) => (key[..], Int(row.kind)))
+  rows.map(((_, row)) => row)
+}
+
+// Counts the rows of each kind, in a sentence.
+pub fn tally(rows: [Row]) -> Text {
+  if rows.is_empty() { return "No records changed." }
+  labels: List<(Kind, Str)> = [
+    (:added, "added"),
+    (:removed, "removed"),
+    (:retimed, "with a new lifetime"),
+  ]
+  parts = labels.filter_map(((kind, label)) => {
+    count = rows.count(row => row.kind == kind)
+    if count > 0 { "{count} {label}" } else { none }
+  })
+
+  "Records: {parts.join(", ")}."
+}
