@@ -1,0 +1,101 @@
+// Decides what a save will write. Nothing here touches the disk.
+import ./changes { Changes, says_the_same }
+import ./record_data { SerialField }
+import ./records { FirstOrigin, Listing }
+import ./serials { is_later }
+
+// The serial as it is in the file, as it's typed in the editor, and as it will be saved.
+pub data SerialChange { saved: u32?, typed: SerialField, next: u32 }
+
+// `serial` is none if the text has no SOA.
+pub data Plan { text: Text, changes: Changes, serial: SerialChange? }
+
+// The records changed, and there's no one serial to raise.
+pub table Refusal | message: Str {
+  no_soa          | "the zone has no SOA that can be read"
+  several_soas    | "the zone has more than one SOA"
+}
+
+pub fn serial_field(listing: Listing) -> SerialField? {
+  listing.records.first_where(record => record.content.serial is not none)?.content.serial
+}
+
+fn soa_count(listing: Listing) -> Int {
+  listing.records.count(record => record.content.serial is not none)
+}
+
+fn choose_serial(before: Listing, after: Listing, has_changed: Bool, seen: u32?) -> SerialChange? {
+  if has_changed and soa_count(after) > 1 { fail Refusal.several_soas }
+  typed = serial_field(after) else {
+    if has_changed { fail Refusal.no_soa }
+    return none
+  }
+
+  // If the file's SOA was broken, the serial that's typed may be the one that secondaries hold.
+  saved = serial_field(before)?.number
+  base = saved else (seen else typed.number)
+  next = if has_changed { serials.raise(base, seen else base, typed.number) } else { base }
+  SerialChange { saved, typed, next }
+}
+
+// The digits are left alone if they're right, even if they have leading zeros.
+spec fn is_renumbered(draft: [u8], serial: SerialChange, text: [u8]) -> Bool {
+  if serial.next == serial.typed.number { return text == draft }
+  (start, end) = (serial.typed.start, serial.typed.end)
+  start <= draft.size
+    and end <= draft.size
+    and text == draft[..start] + "{serial.next}".bytes + draft[end..]
+}
+
+fn with_serial(draft: Str, serial: SerialChange) -> Text {
+  claim is_renumbered(draft, serial, result)
+
+  if serial.next == serial.typed.number { return draft }
+  "{draft[..serial.typed.start]}{serial.next}{draft[serial.typed.end..]}"
+}
+
+// Plans to replace `on_disk` with `draft`. `seen` is the serial that this editor last read or
+// wrote.
+pub fn plan(on_disk: Str, draft: Str, origin: FirstOrigin, seen: u32?) -> Plan {
+  spec was = records.read(on_disk, origin)
+  spec now = records.read(draft, origin)
+
+  // The draft is saved as it is, apart from the digits of its serial.
+  claim if succeeds {
+    if result.serial is some(serial) {
+      is_renumbered(draft, serial, result.text)
+    } else {
+      result.text == draft
+    }
+  }
+
+  claim if succeeds { result.serial?.typed == serial_field(now) }
+
+  // The serial goes up if the records changed, and otherwise stays as it is in the file.
+  claim if succeeds and not says_the_same(was, now) { result.serial is not none }
+  claim if succeeds and serial_field(was) is some(saved) and result.serial is some(serial) {
+    if says_the_same(was, now) {
+      serial.next == saved.number
+    } else {
+      is_later(serial.next, saved.number)
+    }
+  }
+
+  // It goes up by just one, unless it was typed over or a colleague has changed it.
+  claim if succeeds and serial_field(was) is some(saved) and result.serial is some(serial) {
+    if not says_the_same(was, now)
+        and seen == saved.number
+        and serial.typed.number == saved.number {
+      serial.next == max((saved.number + 1) % (1 << 32), 1)
+    }
+  }
+
+  claim if succeeds { result.changes.is_empty() == says_the_same(was, now) }
+  claim fails == (not says_the_same(was, now) and soa_count(now) != 1)
+
+  (before, after) = (records.read(on_disk, origin), records.read(draft, origin))
+  difference = changes.compare(before, after)
+  serial = choose_serial(before, after, not difference.is_empty(), seen)
+  text = if serial is some(change) { with_serial(draft, change) } else { "{draft}" }
+  Plan { text, changes: difference, serial }
+}
