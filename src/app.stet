@@ -1,8 +1,10 @@
 // The editor's state. This module knows nothing about the screen or the disk.
 import ./buffer { Buffer }
+import ./changes
 import ./checks
 import ./problems { Problem }
 import ./records { FirstOrigin, Listing }
+import ./saving { Plan }
 import ./zones { Zone }
 
 // What a text means. It's frozen in the App, which is copied for every key.
@@ -13,8 +15,9 @@ pub type App {
   first_origin: FirstOrigin,
   pub readonly buffer: Buffer,
   analysis: Frozen<Analysis>,
-  // What the file held when it was opened.
+  // What the file held when it was last opened or saved, and the serial in that.
   pub readonly saved_text: Text,
+  pub readonly saved_serial: u32?,
 }
   // Nothing that's shown comes from an older text.
   claim @analysis.text == @buffer.text
@@ -28,7 +31,8 @@ fn analyze(text: Str, first_origin: FirstOrigin) -> Frozen<Analysis> {
 pub fn App.new(file_name: Str, text: Str, first_origin: FirstOrigin) -> App {
   buffer = Buffer.new(text)
   analysis = analyze(buffer.text, first_origin)
-  App { file_name, first_origin, buffer, analysis, saved_text: text }
+  saved_serial = saving.serial_field(analysis.zone.listing)?.number
+  App { file_name, first_origin, buffer, analysis, saved_text: text, saved_serial }
 }
 
 pub fn App.zone(self) -> read Zone { @analysis.zone }
@@ -49,4 +53,25 @@ pub fn App.edit_buffer<T: Plain>(edit self, change: fn(edit Buffer) -> T) -> T {
 pub fn App.go_to_next_problem(edit self) {
   line = problems.next_line(@problems(), @buffer.cursor_line()) else return
   @edit_buffer((edit buffer) => buffer.move_to_line(line))
+}
+
+// A save that the user has yet to confirm. `on_disk` is none if the file has gone.
+pub data Review { on_disk: Text?, plan: Plan, rows: List<changes.Row> }
+
+pub fn App.review(self, take on_disk: Text?) -> Review {
+  plan = saving.plan(on_disk else @saved_text, @buffer.text, @first_origin, @saved_serial)
+  rows = plan.changes.rows()
+  Review { on_disk, plan, rows }
+}
+
+// Call this only once the plan's text is on the disk, so that a failed save doesn't use up a
+// serial.
+pub fn App.mark_saved(edit self, plan: Plan) {
+  if plan.serial is some(serial) and serial.next != serial.typed.number {
+    @edit_buffer((edit buffer) => {
+      buffer.replace_in_place(serial.typed.start, serial.typed.end, "{serial.next}")
+    })
+  }
+
+  (@saved_text, @saved_serial) = (plan.text, plan.serial?.next)
 }

@@ -105,6 +105,13 @@ fn Buffer.replace(edit self, from: Size, to: Size, replacement: Str) -> Text {
   removed
 }
 
+// Replaces part of a line, and leaves the cursor by the text that it was on.
+pub fn Buffer.replace_in_place(edit self, from: Size, to: Size, replacement: Str) {
+  cursor = @cursor()
+  _ = @replace(from, to, replacement)
+  @move_to(if cursor >= to { cursor - (to - from) + replacement.size } else { min(cursor, from) })
+}
+
 // New lines end as the first line does.
 fn Buffer.line_ending(self) -> Text {
   if @line_starts.get(1) is some(next) and @text[..next].ends_with("\r\n") { "\r\n" } else { "\n" }

@@ -10,6 +10,7 @@ import ./app { App }
 import ./names
 import ./records { FirstOrigin }
 import ./view { Screen }
+import ./zone_file
 
 // Edits a DNS zone file.
 data Options {
@@ -23,12 +24,12 @@ Options is cli.Cli { file as "FILE", origin as "--origin ZONE" }
 const time_to_stop = 5s
 
 // Takes over the terminal, runs the view until it ends, and then puts the terminal back.
-fn run_on_terminal(edit screen: Screen) -> ui.Ending {
+fn run_on_terminal(edit screen: Screen, path: Path) -> ui.Ending {
   // With the mouse left to the terminal, staff can select a record and copy it into a ticket.
   options = ui.Options { uses_mouse: false }
   (ending, received) = terminal.full_screen(time_to_stop, tty => with ScreenIo = tty.io() {
     ui.run(edit screen, options, (edit draft, edit provider) => with ui.View = edit provider {
-      view.show(edit draft)
+      view.show(edit draft, path)
     })
   })
 
@@ -53,9 +54,10 @@ fn main() -> u8 {
     return cli.report(cli.invalid("zoned", "--origin isn't a domain name"))
   }
 
-  text = io.read_text(options.file.path()) catch e { return io.report(1, "zoned: {e}") }
+  path = options.file.path()
+  text = zone_file.open(path) catch e { return io.report(1, "zoned: {e}") }
   var screen = Screen.new(App.new(file_name(options.file), text, origin))
-  ending = run_on_terminal(edit screen) catch e {
+  ending = run_on_terminal(edit screen, path) catch e {
     return io.report(1, "zoned: can't use the terminal: {e}")
   }
 

@@ -10,6 +10,7 @@ pub const meaning = Style { color: :cyan }
 pub const inherited = Style { color: :cyan, italic: true, dim: true }
 
 pub const good = Style { color: :green }
+pub const removed = Style { color: :red }
 pub const unchecked = Style { color: :magenta }
 pub const warning = Style { color: :yellow }
 pub const error = Style { color: :red, bold: true }

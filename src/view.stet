@@ -1,12 +1,14 @@
 // What the screen shows, and what each key does.
 import extra/term_ui as ui
-import extra/tui { Run }
+import extra/tui
 import ./app { App }
 import ./buffer { Buffer }
 import ./explain
+import ./key_help
 import ./lookup_view
 import ./page { Scroll }
 import ./problems
+import ./save_view
 import ./styles
 
 pub type Screen {
@@ -14,6 +16,7 @@ pub type Screen {
   scroll: Scroll = Scroll {},
   // What's typed in the lookup panel, while that's open.
   question: Text? = none,
+  saving: save_view.Step = :editing,
   is_quitting: Bool = false,
 }
 
@@ -106,14 +109,6 @@ fn show_details(app: App) {
   })
 }
 
-// Lists each key with what it does.
-fn show_keys(keys: [(Str, Str)]) {
-  ui.styled_text(keys.flat_map(((key, action)) => {
-    runs: List<Run> = [Run { text: key, style: styles.strong }, Run { text: " {action}  " }]
-    runs
-  }))
-}
-
 fn show_lookup(edit screen: Screen) {
   if ui.is_pressed(:char('t'), mods: :ctrl) {
     if screen.question is none { screen.question = lookup_view.first_question(screen.app) }
@@ -127,7 +122,7 @@ fn show_lookup(edit screen: Screen) {
 
 fn show_help() {
   if ui.has_focus(lookup_view.input) {
-    show_keys([
+    key_help.show([
       ("Enter", "keep it open and edit"),
       ("^U", "clear"),
       ("PgDn", "more"),
@@ -136,9 +131,10 @@ fn show_help() {
     return
   }
 
-  show_keys([
+  key_help.show([
+    ("^S", "save"),
     ("^T", "lookup"),
-    ("^N", "next problem"),
+    ("^N", "problem"),
     ("^K/^U", "cut/paste"),
     ("^Z/^Y", "undo/redo"),
     ("^Q", "quit"),
@@ -148,27 +144,50 @@ fn show_help() {
 fn show_quit_dialog(edit screen: Screen) {
   ui.dialog("quit", "Quit without saving?", gap: 1, () => {
     ui.text("Your edits will be lost.")
-    show_keys([("y", "quit"), ("Esc", "keep editing")])
+    key_help.show([("y", "quit"), ("Esc", "keep editing")])
     if ui.is_pressed(:char('y')) { ui.quit() }
     if ui.is_pressed(:escape) or ui.is_pressed(:char('n')) { screen.is_quitting = false }
   })
 }
 
+fn show_saving(edit screen: Screen, path: Path) {
+  if ui.is_pressed(:char('s'), mods: :ctrl) { screen.saving = save_view.start(screen.app, path) }
+  match screen.saving {
+    :editing => {}
+    :finished(message) => ui.styled_text([message])
+    :reviewing(review) => {
+      if save_view.show(edit screen.app, review.value, path) is some(next) { screen.saving = next }
+    }
+  }
+}
+
+// Sees every key first, even in a dialog. Returns true if it takes the key.
+fn intercept(edit screen: Screen, event: tui.Event, is_in_text: Bool) -> Bool {
+  if screen.saving is :finished(_) { screen.saving = :editing }
+  match event {
+    // Ctrl-C would otherwise quit without asking.
+    :key(:char('q' | 'c'), :ctrl) => {
+      if screen.app.has_unsaved_edits() { screen.is_quitting = true } else { ui.quit() }
+      true
+    }
+
+    // Ctrl-Z means undo here, so it mustn't suspend the program from a dialog or the lookup.
+    :key(:char('z'), :ctrl) => not is_in_text
+    else => false
+  }
+}
+
 // This runs again after every key, so it changes the app only inside a handler.
-pub fn show(edit screen: Screen) {
+pub fn show(edit screen: Screen, path: Path) {
+  is_in_text = ui.has_focus("text")
+  ui.intercept_keys(event => intercept(edit screen, event, is_in_text))
+  if ui.is_pressed(:char('n'), mods: :ctrl) { screen.app.go_to_next_problem() }
+
   show_title(screen.app)
   show_text(edit screen)
   if not ui.has_focus(lookup_view.input) { show_details(screen.app) }
   show_lookup(edit screen)
+  show_saving(edit screen, path)
   show_help()
-  if ui.is_pressed(:char('n'), mods: :ctrl) { screen.app.go_to_next_problem() }
-
-  // Ctrl-C is taken even in a dialog, where it would otherwise quit without asking.
-  ui.intercept_keys(event => {
-    if event is not :key(:char('q' | 'c'), :ctrl) { return false }
-    if screen.app.has_unsaved_edits() { screen.is_quitting = true } else { ui.quit() }
-    true
-  })
-
   if screen.is_quitting { show_quit_dialog(edit screen) }
 }

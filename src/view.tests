@@ -1,6 +1,10 @@
 // A Session runs the view with no terminal.
+import system { FakeDisk }
 import ./records
 
+with Fs, Disk, FileInfo, FileControl = FakeDisk.new()
+
+const path = "example.com.zone"
 const down = "\x1b[B"
 const page_down = "\x1b[6~"
 const end = "\x1b[F"
@@ -8,6 +12,7 @@ const escape = "\x1b"
 const ctrl_c = "\x03"
 const ctrl_n = "\x0e"
 const ctrl_q = "\x11"
+const ctrl_s = "\x13"
 const ctrl_t = "\x14"
 const ctrl_u = "\x15"
 const ctrl_z = "\x1a"
@@ -29,11 +34,14 @@ type Trial { screen: Screen, session: ui.Session }
 // Types the keys, and returns what's then on the screen.
 fn Trial.press(edit self, keys: Str) -> Text {
   @session.send_keys(keys)
-  @session.render((edit provider) => with ui.View = edit provider { show(edit @screen) }).text()
+  @session
+    .render((edit provider) => with ui.View = edit provider { show(edit @screen, path) })
+    .text()
 }
 
 fn open(text: Str, size: (Int, Int) = (80, 24)) -> Trial {
-  app = App.new("example.com.zone", text, records.guess_origin("example.com.zone"))
+  Fs.files[path] = copy text.bytes
+  app = App.new(path, text, records.guess_origin(path))
   var trial = Trial { screen: Screen.new(app), session: ui.Session.new(size) }
   _ = trial.press("")
   trial
@@ -139,4 +147,58 @@ test "Ctrl-N goes round the problems" {
   expect trial.press(ctrl_n).contains("Alias loop: a.example.com. → a.example.com.")
   expect trial.press(ctrl_n + down).contains("Expected an IPv4 address, but found 1.2.3")
   expect trial.press(ctrl_n).contains("Alias loop")
+}
+
+const add_ftp = "{down.repeat(8)}ftp CNAME www"
+
+fn on_disk() -> Text { Fs.files[path].utf8_lossy() }
+
+test "a save shows its changes, and then raises the serial once" {
+  var trial = open(sample)
+  shown = trial.press(add_ftp + ctrl_s)
+  expect shown.contains("Records: 1 added. Serial 41 → 42.")
+  expect shown.contains("+ ftp.example.com. 1h CNAME www.example.com.") and on_disk() == sample
+
+  saved = sample.replace("41", "42") + "ftp CNAME www"
+  expect trial.press("\r").contains("Saved. Records: 1 added. Serial 41 → 42.")
+  expect on_disk() == saved and not trial.screen.app.has_unsaved_edits()
+  expect trial.press(ctrl_s).contains("nothing new to save")
+  expect trial.press(" ; note{ctrl_s}\r")
+    .contains("Saved. No records changed. The serial stays 42.")
+  expect on_disk() == saved + " ; note"
+}
+
+test "undoing past a save doesn't take the serial back" {
+  var trial = open(sample)
+  _ = trial.press("{add_ftp}{ctrl_s}\r{ctrl_z.repeat(9)}")
+  expect trial.screen.app.buffer.text == sample
+  expect trial.press(ctrl_s).contains("The serial in the text, 41, is replaced.")
+  _ = trial.press("\r")
+  expect on_disk() == sample.replace("41", "43")
+}
+
+test "Esc leaves the file alone, and errors take a y" {
+  var trial = open(sample)
+  _ = trial.press(add_ftp + ctrl_s + escape)
+  expect trial.press("x{ctrl_s}\r").contains("The zone has 1 error.") and on_disk() == sample
+  expect trial.press("y").contains("Saved.") and on_disk().ends_with("wwwx")
+}
+
+test "a failed save keeps the edits, and doesn't use up a serial" {
+  var trial = open(sample)
+  Fs.free_bytes = 0
+  expect trial.press("{add_ftp}{ctrl_s}\r").contains("Not saved") and on_disk() == sample
+  Fs.free_bytes = 1 << 20
+  expect trial.press("{ctrl_s}\r").contains("Saved. Records: 1 added. Serial 41 → 42.")
+}
+
+test "a record can't be changed while the SOA is broken" {
+  expect open(sample).press("{down}{end}\rx{ctrl_s}").contains("the serial can't be raised")
+}
+
+test "a file that has gone is saved only after a y" {
+  var trial = open(sample)
+  _ = Fs.files.swap_remove(path)
+  expect trial.press("{ctrl_s}\r").contains("has been removed") and not Fs.files.has(path)
+  expect trial.press("y").contains("The serial stays 41.") and on_disk() == sample
 }

@@ -1,0 +1,116 @@
+// Saving takes two keys. The first shows what would change, and the second writes it.
+import extra/term_ui as ui
+import extra/tui { Run, Style }
+import ./app { App, Review }
+import ./changes
+import ./key_help
+import ./problems
+import ./saving { Plan }
+import ./styles
+import ./zone_file
+
+// What a step of saving leaves on the screen.
+pub type Step = editing | reviewing(Frozen<Review>) | finished(Run)
+
+fn failed(reason: Str) -> Step {
+  :finished(Run { text: "Not saved: {reason}", style: styles.error })
+}
+
+// This compares with what the file holds now, since a colleague may have changed it.
+pub fn start(app: App, path: Path) -> Step {
+  on_disk = zone_file.read_again(path) catch e { return failed("{e}") }
+  if on_disk == app.buffer.text and not app.has_unsaved_edits() {
+    return :finished(Run { text: "There's nothing new to save." })
+  }
+
+  :reviewing(Frozen.of(app.review(on_disk) catch e {
+    return failed("the serial can't be raised, because {e.message}.")
+  }))
+}
+
+fn describe_serial(plan: Plan) -> Text {
+  serial = plan.serial else return "There's no serial."
+  saved = serial.saved else return "Serial {serial.next}."
+  if saved == serial.next { "The serial stays {saved}." } else { "Serial {saved} → {serial.next}." }
+}
+
+fn summary(review: Review) -> Text {
+  "{changes.tally(review.rows)} {describe_serial(review.plan)}"
+}
+
+fn finish(edit app: App, review: Review, path: Path) -> Step {
+  zone_file.replace(path, review.on_disk, review.plan.text) catch e {
+    if e.reason is :changed {
+      return failed("someone has just changed the file. Press ^S again.")
+    }
+
+    return failed("{e}")
+  }
+
+  app.mark_saved(review.plan)
+  :finished(Run { text: "Saved. {summary(review)}", style: styles.good })
+}
+
+// Returns the reasons to think twice.
+fn cautions(app: App, review: Review) -> List<Text> {
+  var found = List<Text>()
+  if review.on_disk is none {
+    found.push("The file has been removed since you opened it. Saving brings it back.")
+  } else if review.on_disk != app.saved_text {
+    found.push(
+      "Someone else has changed the file, and saving throws their changes away. "
+        + "This list is against their version."
+    )
+  }
+
+  errors = problems.count(app.problems(), :error)
+  if errors > 0 {
+    found.push("The zone has {errors.with_noun("error", "errors")}.")
+  }
+
+  found
+}
+
+fn row_style(kind: changes.Kind) -> Style {
+  match kind {
+    :removed => styles.removed
+    :added => styles.good
+    :retimed => styles.warning
+  }
+}
+
+fn show_changes(app: App, review: Review) {
+  ui.text(summary(review), style: styles.strong)
+  if review.plan.serial is some(serial)
+      and serial.typed.number != serial.next
+      and serial.typed.number != app.saved_serial {
+    ui.text("The serial in the text, {serial.typed.number}, is replaced.", style: styles.warning)
+  }
+
+  if review.rows.is_empty() { return }
+  ui.scroll_list("changes", review.rows.size, height: :at_most(12), at => {
+    row = review.rows[at]
+    ui.text("{row.kind.sign} {row.text}", style: row_style(row.kind))
+  })
+}
+
+// Returns the next step once the user has decided.
+pub fn show(edit app: App, review: Review, path: Path) -> Step? {
+  var next: Step? = none
+  ui.dialog("save", "Save {app.file_name}?", width: :percent(90), gap: 1, () => {
+    warnings = cautions(app, review)
+    for warning in warnings { ui.text(warning, style: styles.error) }
+    show_changes(app, review)
+
+    // A habit of pressing Enter mustn't carry anyone past a caution.
+    is_safe = warnings.is_empty()
+    key_help.show([if is_safe { ("Enter", "save") } else { ("y", "save anyway") }, ("Esc", "back")])
+    if ui.is_pressed(:char('y')) or (is_safe and ui.is_pressed(:enter)) {
+      next = finish(edit app, review, path)
+    }
+
+    if ui.is_pressed(:escape) or ui.is_pressed(:char('n')) { next = :editing }
+  })
+
+  next
+}
