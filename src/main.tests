@@ -1,9 +1,13 @@
 // These tests run the real main on a simulated machine.
 import extra/tui
-import server/scenarios { HostProcess, becomes_true, run_command, start_command, write_file }
+import server/scenarios {
+  HostProcess, becomes_true, power_loss, read_file, run_command, start_command, wait, write_file,
+}
 
 const path = "example.com.zone"
 const ctrl_q = "\x11"
+const ctrl_s = "\x13"
+const ctrl_end = "\x1b[1;5F"
 
 const original = """
   $TTL 1h ; an hour
@@ -64,5 +68,69 @@ test "it says why it can't start" with scenarios {
       result = run_command(arguments)
       expect result.exit_code == 1 and result.stderr.contains(reason)
     }
+  })
+}
+
+// What the file holds once this line has been added and saved.
+fn with_line(line: Str, serial: Int) -> Text { original.replace("41", "{serial}") + line }
+
+// Starts an editor, adds a line and stops at the review.
+fn about_to_save(line: Str) -> HostProcess {
+  editor = start_editor()
+  press(editor, ctrl_end + line + ctrl_s, "Serial 41 → 42.")
+  editor
+}
+
+test "a save that's reported survives a power cut" with scenarios {
+  with_machine(() => {
+    press(about_to_save("a TXT a"), "\r", "Saved.")
+    power_loss()
+    expect read_file(path) == with_line("a TXT a", 42)
+  })
+}
+
+test "whatever fails, the file is the old one or the new one" with scenarios {
+  with_machine(() => {
+    editor = about_to_save("a TXT a")
+    simulate(() => {
+      editor.type_text("\r")
+      wait(1s)
+    })
+
+    is_reported = screen(editor).contains("Saved.")
+    power_loss()
+    expect read_file(path) == with_line("a TXT a", 42)
+      or (read_file(path) == original and not is_reported)
+  })
+}
+
+test "of two people who save at once, one wins and the other is told" with scenarios {
+  with_machine(() => {
+    (ann, bob) = (about_to_save("a TXT a"), about_to_save("b TXT b"))
+    simulate(only: [], () => {
+      ann.type_text("\r")
+      bob.type_text("\r")
+      wait(6s)
+    })
+
+    has_ann_won = screen(ann).contains("Saved.")
+    (loser, won, lost) = if has_ann_won { (bob, "a", "b") } else { (ann, "b", "a") }
+    expect screen(loser).contains("Not saved: someone has just changed the file.")
+    expect read_file(path) == with_line("{won} TXT {won}", 42)
+
+    // Trying again shows what would be thrown away, and goes on from the winner's serial.
+    press(loser, "{ctrl_s}\r", "Someone else has changed the file")
+    expect screen(loser).contains("- {won}.example.com. 1h TXT")
+    press(loser, "y", "Saved. Records: 1 added, 1 removed. Serial 42 → 43.")
+    expect read_file(path) == with_line("{lost} TXT {lost}", 43)
+  })
+}
+
+test "a signal never saves half-finished edits" with scenarios {
+  with_machine(() => {
+    editor = about_to_save("a TXT a")
+    editor.signal(:term)
+    expect editor.wait_for_exit(10s) is some(code) and code != 0
+    expect read_file(path) == original
   })
 }

@@ -202,3 +202,47 @@ test "a file that has gone is saved only after a y" {
   expect trial.press("{ctrl_s}\r").contains("has been removed") and not Fs.files.has(path)
   expect trial.press("y").contains("The serial stays 41.") and on_disk() == sample
 }
+
+table Stroke  | keys: Str {
+  up          | "\x1b[A"
+  down        | "\x1b[B"
+  right       | "\x1b[C"
+  end         | "\x1b[F"
+  page_down   | "\x1b[6~"
+  delete      | "\x1b[3~"
+  backspace   | "\x7f"
+  enter       | "\r"
+  tab         | "\t"
+  escape      | "\x1b"
+  dot         | "."
+  digit       | "7"
+  yes         | "y"
+  quote       | "\""
+  bracket     | "("
+  backslash   | "\\"
+  comment     | ";"
+  wide        | "語"
+  accent      | "\u{301}"
+  cut         | "\x0b"
+  paste       | "\x15"
+  undo        | "\x1a"
+  problem     | "\x0e"
+  lookup      | "\x14"
+  save        | "\x13"
+  save_anyway | "\x13y"
+}
+
+test "whatever is pressed, the file is the text last saved" (
+  strokes: List<Stroke>,
+  columns: u8,
+  rows: u8,
+) {
+  set_time_limit(120s)
+  var trial = open(sample, (Int(columns), Int(rows)))
+  for stroke in strokes {
+    before = on_disk()
+    _ = trial.press(stroke.keys)
+    expect on_disk() == trial.screen.app.saved_text
+    if on_disk() != before { expect on_disk() == trial.screen.app.buffer.text }
+  }
+}
