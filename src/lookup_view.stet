@@ -6,6 +6,7 @@ import ./explain
 import ./lifetimes
 import ./lookups { Answer, Question, Row }
 import ./names { Name }
+import ./problems
 import ./styles
 import ./zones { Zone }
 
@@ -43,8 +44,8 @@ fn follow_host(zone: Zone, host: Name) -> Run {
   Run { text: "{host.text} is at {addresses.join(", ")}", style: styles.good }
 }
 
-fn show_row(zone: Zone, row: Row) {
-  record = zone.listing.records[row.record]
+fn show_row(app: App, row: Row) {
+  record = app.listing().records[row.record]
   lifetime = lifetimes.format(record.lifetime)
   wildcard = if record.owner == row.name { "" } else { ", by wildcard" }
   ui.styled_text([
@@ -53,11 +54,19 @@ fn show_row(zone: Zone, row: Row) {
   ])
 
   if record.host() is some(host) {
-    ui.styled_text([Run { text: "  → " }, follow_host(zone, host)])
+    ui.styled_text([Run { text: "  → " }, follow_host(app.zone(), host)])
+  }
+
+  // An alias hides the other records at its name, so the answer alone would look healthy.
+  if record.kind == "CNAME" and app.zone().found_node(record.owner).records.size > 1 {
+    for problem in problems.on_line(app.problems(), record.line) {
+      if problem.severity is :error { ui.text("  {problem.message}", style: styles.error) }
+    }
   }
 }
 
-fn show_answer(zone: Zone, typed: Str) {
+fn show_answer(app: App, typed: Str) {
+  zone = app.zone()
   question = lookups.read_question(zone, typed) catch e {
     ui.text(e.message, style: styles.muted)
     return
@@ -71,12 +80,7 @@ fn show_answer(zone: Zone, typed: Str) {
     ui.text("This may be incomplete, since line {line} isn't understood.", style: styles.warning)
   }
 
-  ui.scroll_list(
-    "rows",
-    answer.rows.size,
-    takes_focus: false,
-    at => show_row(zone, answer.rows[at]),
-  )
+  ui.scroll_list("rows", answer.rows.size, takes_focus: false, at => show_row(app, answer.rows[at]))
 }
 
 // Suggests looking up the record that the cursor is on.
@@ -90,7 +94,7 @@ pub fn show(app: App, edit typed: Text) -> Bool {
   var is_entered = false
   ui.panel("Trial lookup", height: :percent(40), () => {
     is_entered = ui.text_input(input, edit typed, placeholder: "name and type")
-    ui.component(typed, () => show_answer(app.zone(), typed))
+    ui.component(typed, () => show_answer(app, typed))
   })
 
   is_entered

@@ -77,7 +77,7 @@ pub fn read_question(zone: Zone, typed: Str) -> Question {
     fail BadQuestion { message: "The name {words[0]} {e.message}." }
   }
 
-  kind = (words.get(1) else "ANY").upper_ascii()
+  kind = record_types.usual_name(words.get(1) else "ANY")
   if kind == "ANY" { return Question { name } }
   if record_types.fields(kind) is none { fail BadQuestion { message: "There's no type {kind}." } }
   Question { name, kind }

@@ -86,6 +86,7 @@ fn read_field(field: Field, words: [Word], origin: Name?) -> Text? {
     :period => "{try lifetimes.parse_seconds(word.text)}"
     :target | :other_name => read_name(word, origin).text
     :tag => word.text.lower_ascii()
+    :raw_mark => if word.text == `\#` { word.text } else { none }
     :string => "\"{read_string(word)}\""
     :strings => words.map(part => "\"{read_short_string(part)}\"").join(" ")
     :hex => (try read_digits(words, hex_digits)).lower_ascii()

@@ -12,6 +12,7 @@ pub table Field | description: Str {
   target        | "a name"
   other_name    | "a name"
   tag           | "a word"
+  raw_mark      | `\# and the data in hexadecimal`
   string        | "a string"
   strings       | "a string"
   hex           | "hexadecimal digits"
@@ -47,10 +48,33 @@ table fields_by_name(name: Str) -> List<Field>? {
   else                                => none
 }
 
-// Returns the fields of a type, given in capitals, or none if there's no such type. RFC 3597 lets
-// any type be written by its number, as TYPE65534 is.
+// The types that the checks and lookups treat specially.
+table name_by_number(number: Int) -> Str? {
+  1    => "A"
+  2    => "NS"
+  5    => "CNAME"
+  6    => "SOA"
+  12   => "PTR"
+  15   => "MX"
+  28   => "AAAA"
+  33   => "SRV"
+  39   => "DNAME"
+  43   => "DS"
+  46   => "RRSIG"
+  47   => "NSEC"
+  else => none
+}
+
+// RFC 3597 lets any type be written by its number, so TYPE5 is another way to write CNAME.
+pub fn usual_name(word: Str) -> Text {
+  name = word.upper_ascii()
+  number = (name.strip_prefix("TYPE") else "").parse_digits(10) else return name
+  name_by_number(number) else "TYPE{number}"
+}
+
+// Returns the fields of a type, given by its usual name, or none if there's no such type.
 pub fn fields(name: Str) -> List<Field>? {
   number = name.strip_prefix("TYPE") else return fields_by_name(name)
   _ = try u16.of(try number.parse_digits(10))
-  [:tag, :words]
+  [:raw_mark, :words]
 }

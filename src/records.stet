@@ -159,7 +159,7 @@ fn Context.read_record(edit self, entry: Entry) -> Record {
   if written_lifetime is some(seconds) { @last_lifetime = (seconds, :earlier_record(entry.line)) }
 
   word = entry.words.get(at) else fail Mistake { message: "Expected a type such as A or MX." }
-  kind = entries.join([word]).upper_ascii()
+  kind = record_types.usual_name(entries.join([word]))
   fields = record_types.fields(kind) else {
     hint = if entry.is_indented and at == 0 { " A name can't be indented." } else { "" }
     fail Mistake { message: "Expected a type such as A or MX, but found {word.text}.{hint}" }
@@ -188,8 +188,15 @@ fn is_directive(entry: Entry) -> Bool {
 
 fn Listing.add(edit self, entry: Entry, edit context: Context) {
   if entry.fault is some(fault) {
-    // The lines below still inherit from this one's name.
-    if not entry.words.is_empty() and not is_directive(entry) { _ = context.read_owner(entry) }
+    // The lines below still inherit from this one, and not from an older one.
+    if not entry.words.is_empty() {
+      if is_directive(entry) {
+        _ = context.read_directive(entry)
+      } else {
+        _ = context.read_owner(entry)
+      }
+    }
+
     fail Mistake { message: fault.message }
   }
 

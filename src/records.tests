@@ -65,6 +65,13 @@ test "a line whose data is wrong still hands down its name" {
   expect spelled("a. 1 NS .\nb. {each("A 1.2", "TXT \"open", "BOGUS")}\n NS .")[1] == "b. 1 IN NS ."
 }
 
+test "a directive with a stray bracket still ends the one before it" {
+  expect spelled("$ORIGIN a.\n$ORIGIN b. )\nwww 1 NS .") == ["www.b. 1 IN NS ."]
+}
+
+expect spelled("$ORIGIN x.\na 1 type5 b") == ["a.x. 1 IN CNAME b.x."]
+expect mistakes("a. 1 TYPE999 b")[0].1.starts_with(`Expected \# and`)
+
 expect mistakes("a. 1 NS .\n www A 192.0.2.1")
   == [(1, "Expected a type such as A or MX, but found www. A name can't be indented.")]
 

@@ -129,6 +129,10 @@ test "a lookup that's left open answers from the unsaved text" {
   expect trial.press(" ; back").contains("mailx.net. ; back")
 }
 
+test "a lookup through an alias that hides a mail record says so" {
+  expect open("{sample} MX 1 mail").press("{ctrl_t}www mx").contains("has MX on line 9.")
+}
+
 test "a lookup admits to lines that it couldn't use" {
   expect open("{sample}$INCLUDE more").press("{ctrl_t}ftp").contains("line 9 isn't understood")
 }
