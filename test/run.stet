@@ -1,6 +1,5 @@
-// Types into the built program, PROGRAM, on a terminal of its own, and checks what it draws.
-//
-// Keep this to starting, a key or two and quitting. Test whole screens with a ui.Session.
+// Edits a very large zone with the built program, PROGRAM, on a terminal of its own, and checks
+// what it draws and saves.
 import exec
 import io
 import net
@@ -11,9 +10,19 @@ import extra/tui
 // Plays the program's output on `screen`, which is a terminal emulator, until that shows `text`.
 fn wait_for(terminal: net.Conn, edit screen: tui.Pane, text: Str) {
   while not screen.frame(0).text().contains(text) {
-    output = tasks.limit_waits(10s, () => terminal.next()) catch _ { none }
+    output = tasks.limit_waits(30s, () => terminal.next()) catch _ { none }
     _ = screen.push(output else panic("it didn't show {text}, but {screen.frame(0).text()}"))
   }
+}
+
+const aliases = 100_000
+
+// The aliases make one long loop.
+fn large_zone(serial: Int) -> Text {
+  var text =
+    "$TTL 1h\r\n@\tSOA ns admin ( {serial} ; café\r\n 1d 2h 4w 1h )\r\n NS ns.example.net.\r\n"
+  for number in 0..aliases { text.add("n{number}  CNAME n{(number + 1) % aliases}\r\n") }
+  text
 }
 
 fn main() {
@@ -26,14 +35,25 @@ fn main() {
     input_permit: exec.any_input(),
   }
 
-  io.save("example.com.zone", "www 1h A 192.0.2.1\n")
+  io.save("example.com.zone", large_zone(99))
   :started(child) = exec.start("{program} example.com.zone", options) else panic("it didn't start")
   terminal = Exec.stream(child, :input) else panic("it has no terminal")
   var screen = tui.Pane.new(80, 24, 0)
-  wait_for(terminal, edit screen, "192.0.2.1")
+  wait_for(terminal, edit screen, "100,000 errors")
+
+  // Go to the end, and break the loop by putting an x before its last target.
+  terminal.add("\x1b[1;5F\x1b[D\x1b[D\x1b[Dx".bytes)
+  wait_for(terminal, edit screen, " 1 error,")
+  terminal.add("\x14\x15n0\r".bytes)
+  wait_for(terminal, edit screen, "n1.example.com. 1h CNAME n2.example.com.")
+  terminal.add("\x13y".bytes)
+  wait_for(terminal, edit screen, "Saved. Records: 1 added, 1 removed. Serial 99 → 100.")
   terminal.add("\x11".bytes)
 
   // Read to the end, since it can't end while the terminal's buffer is full.
   while tasks.limit_waits(10s, () => terminal.next()) is not none {}
   if not exec.wait_for_end(child) is :exited(0) { panic("it didn't end cleanly") }
+  if io.read_text("example.com.zone") != large_zone(100).replace("CNAME n0\r", "CNAME xn0\r") {
+    panic("it saved something else")
+  }
 }
