@@ -30,8 +30,6 @@ proof fn a_repeat_goes_on(links: [Size?], start: Int, first: Int, again: Int, st
     walks_join(links, start, again, steps - again)
     walks_join(links, start, first, steps - again)
     a_repeat_goes_on(links, start, first, again, first + steps - again)
-  } else if steps >= 0 {
-    walks_join(links, start, steps, again - steps)
   }
 }
 
