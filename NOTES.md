@@ -16,3 +16,24 @@
 6. A trial lookup answers from the text on the screen, always ends, and calls a name outside the
    zone unchecked, never right or wrong.
 7. A save never leaves half a file, and never replaces a colleague's changes without telling me.
+
+## Other rules
+- A serial goes up by one, even if it looks like a date. After 4294967295 comes 1.
+- Changed records can't be saved unless the text has exactly one SOA that can be read, since there
+  would be no one serial to raise. So a fragment for `$INCLUDE` can have only its comments changed.
+- Order, letter case in names, repeated records, and other spellings of the same value aren't changes.
+  A new lifetime is, and so is a new SOA field other than the serial.
+- A line that isn't understood counts as changed if its words change, or what it would inherit.
+- `$INCLUDE` and `$GENERATE` are kept but not followed. They're marked unchecked, as is a target that
+  they might supply, and each lookup says that it may be incomplete.
+- A lifetime comes from the record, or else `$TTL`, or else the last one written. If the SOA has none
+  of those, its minimum acts as `$TTL`, as in BIND.
+- Only class IN is read. A type that the editor doesn't know has to be written as `TYPE123 \# …`.
+- An alias conflicts with every type but RRSIG and NSEC. One that only leads into a loop is flagged too.
+- Names at or below a delegation, or below a DNAME, are unchecked, like those outside the zone.
+- A name that's looked up needs no final dot. One with dots in it is taken as relative only if it
+  doesn't end in the zone's name, and its last label is in the zone, as in `_sip._tcp`.
+- A save is compared with what the file holds at that moment, and the serial goes on from there.
+- The file has to exist and be UTF-8. New lines end as its first line does.
+- A signal or a lost terminal discards unsaved edits, and never writes them to the live zone.
+- A signed zone isn't signed again, so its RRSIG records go stale at a save.
