@@ -28,6 +28,8 @@
   they might supply, and each lookup says that it may be incomplete.
 - A lifetime comes from the record, or else `$TTL`, or else the last one written. If the SOA has none
   of those, its minimum acts as `$TTL`, as in BIND.
+- A line with a mistake still hands down its name and its lifetime. If the mistake is in one of
+  those, the lines that would inherit it get errors too, and never an older value.
 - Only class IN is read. A type that the editor doesn't know has to be written as `TYPE123 \# …`.
 - An alias conflicts with every type but RRSIG and NSEC. One that only leads into a loop is flagged too.
 - Names at or below a delegation, or below a DNAME, are unchecked, like those outside the zone.

@@ -111,15 +111,20 @@ fn Context.read_owner(edit self, entry: Entry) -> (Name, OwnerSource) {
   (name, :written)
 }
 
-// Reads the lifetime and the class, which are both optional and may come in either order. Leaves
-// `at` on the type.
-fn read_lifetime_and_class(words: [Word], edit at: Size) -> Lifetime? {
-  var lifetime: Lifetime? = none, has_class = false
-  while words.get(at) is some(word) and not word.is_quoted {
+// Reads the lifetime and the class, which are both optional and may come in either order. Returns
+// the lifetime, and which word is the type.
+fn Context.read_lifetime_and_class(edit self, entry: Entry) -> (Lifetime?, Size) {
+  var lifetime: Lifetime? = none
+  var has_class = false
+  var at: Size = if entry.is_indented { 0 } else { 1 }
+  while entry.words.get(at) is some(word) and not word.is_quoted {
     if not has_class and word.text.equals_no_case_ascii("IN") {
       has_class = true
     } else if lifetime is none and word.text[0].is_digit() {
-      lifetime = read_lifetime(word)
+      @last_lifetime = none
+      seconds = read_lifetime(word)
+      @last_lifetime = (seconds, :earlier_record(entry.line))
+      lifetime = seconds
     } else {
       break
     }
@@ -127,7 +132,21 @@ fn read_lifetime_and_class(words: [Word], edit at: Size) -> Lifetime? {
     at += 1
   }
 
-  lifetime
+  (lifetime, at)
+}
+
+// The part of a record before its type, which is all that later records can inherit.
+data Head { owner: Name, owner_source: OwnerSource, lifetime: Lifetime?, word_count: Size }
+
+fn Context.read_head(edit self, entry: Entry) -> Head {
+  (owner, owner_source) = @read_owner(entry) catch mistake {
+    // A bad name doesn't stop the lifetime from being handed down.
+    _ = @read_lifetime_and_class(entry) catch _ {}
+    fail mistake
+  }
+
+  (lifetime, word_count) = @read_lifetime_and_class(entry)
+  Head { owner, owner_source, lifetime, word_count }
 }
 
 fn Context.inherited_lifetime(self) -> (Lifetime, LifetimeSource)? {
@@ -153,11 +172,7 @@ fn Context.supply_lifetime(
 }
 
 fn Context.read_record(edit self, entry: Entry) -> Record {
-  (owner, owner_source) = @read_owner(entry)
-  var at: Size = if entry.is_indented { 0 } else { 1 }
-  written_lifetime = read_lifetime_and_class(entry.words, edit at)
-  if written_lifetime is some(seconds) { @last_lifetime = (seconds, :earlier_record(entry.line)) }
-
+  Head { owner, owner_source, lifetime: written_lifetime, word_count: at } = @read_head(entry)
   word = entry.words.get(at) else fail Mistake { message: "Expected a type such as A or MX." }
   kind = record_types.usual_name(entries.join([word]))
   fields = record_types.fields(kind) else {
@@ -193,7 +208,7 @@ fn Listing.add(edit self, entry: Entry, edit context: Context) {
       if is_directive(entry) {
         _ = context.read_directive(entry)
       } else {
-        _ = context.read_owner(entry)
+        _ = context.read_head(entry)
       }
     }
 

@@ -1,3 +1,5 @@
+import ./drawn_zones { DrawnZone }
+
 fn spelled(text: Str, origin: FirstOrigin = :unknown) -> List<Text> {
   read(text, origin).records.map(record => record.spelled_out())
 }
@@ -59,10 +61,16 @@ test "nothing is inherited past a line that can't be read" {
   expect spelled("a. 1 NS .\nb..c NS .\n NS .").size == 1
   expect spelled("$ORIGIN a.\n$ORIGIN b..\nwww 1 NS .").is_empty()
   expect spelled("$TTL 1\n$TTL soon\na. NS .").is_empty()
+  expect spelled("a. 1 NS .\nb. 7x NS .\nc. NS .").size == 1
 }
 
 test "a line whose data is wrong still hands down its name" {
   expect spelled("a. 1 NS .\nb. {each("A 1.2", "TXT \"open", "BOGUS")}\n NS .")[1] == "b. 1 IN NS ."
+}
+
+test "a line that can't be read still hands down its lifetime" {
+  broken = each("b. 7 A 1.2", "b. 7 TXT \"open", "b. IN 7 NS . )", "b..c 7 NS .")
+  expect spelled("a. 1 NS .\n{broken}\nc. NS .") == ["a. 1 IN NS .", "c. 7 IN NS ."]
 }
 
 test "a directive with a stray bracket still ends the one before it" {
@@ -89,4 +97,12 @@ test "every entry is accounted for, whatever the text" (text: Text) {
   listing = read(text, :given(names.root()))
   expect listing.records.size + listing.directives.size + listing.unread.size
     == entries.split(text).size
+}
+
+test "a drawn zone reads as what it was drawn to mean" (zone: DrawnZone, serial: u32) {
+  listing = read(zone.text(serial), :given(names.full(drawn_zones.first_origin)))
+  expect listing.records.map(record => "{record.line}-{record.last_line} {record.spelled_out()}")
+    == zone.meanings("{serial}").map(meant => {
+      "{meant.line}-{meant.last_line} {meant.owner} {meant.lifetime.seconds} IN {meant.content}"
+    })
 }

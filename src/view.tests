@@ -1,5 +1,7 @@
 // A Session runs the view with no terminal.
 import system { FakeDisk }
+import ./drawn_zones { DrawnZone }
+import ./names
 import ./records
 
 with Fs, Disk, FileInfo, FileControl = FakeDisk.new()
@@ -89,6 +91,27 @@ test "the margin has each record's full name and lifetime" {
     "7   mail.example.com. 5m │mail 300 A 192.0.2.2",
     "8   www.example.com.  1h │www  CNAME mail",
   ]
+}
+
+test "the margin of a drawn zone has each record's meaning, on its first line" (zone: DrawnZone) {
+  set_time_limit(120s)
+  app = App.new(path, zone.text(41), :given(names.full(drawn_zones.first_origin)))
+  meanings = zone.meanings("41")
+
+  // The screen has room for every line, and for each name on one row.
+  longest_name = meanings.map(meant => meant.owner.size).max() else 0
+  size = (40 + 4 * longest_name, app.buffer.line_count() + 14)
+  var trial = Trial { screen: Screen.new(app), session: ui.Session.new(size) }
+  shown = trial.press("")
+  for line, row in shown.lines()[1..app.buffer.line_count() + 1] {
+    margin = row.cut_text("│").0.words().filter(word => word is not "E" | "W" | "?").join(" ")
+    expect margin
+      == if meanings.first_where(meant => meant.line == line) is some(meant) {
+        "{line + 1} {meant.owner} {meant.lifetime.shown}"
+      } else {
+        "{line + 1}"
+      }
+  }
 }
 
 test "the margin follows an edit" {
