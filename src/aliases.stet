@@ -1,5 +1,6 @@
 // The two rules for aliases: one can't share its name, and following one has to end.
 import ./chains
+import ./name_rules
 import ./names { Name }
 import ./problems { Problem, has_error_on }
 import ./records { Record }
@@ -79,9 +80,16 @@ pub fn conflicts(records: [Record]) -> List<Problem> {
   found
 }
 
+// The alias that answers for this one's target.
+pub spec fn next_alias(zone: Zone, record: Record) -> Int? {
+  if record.kind != "CNAME" { return none }
+  name_rules.first_alias_at(zone.listing.records, try zone.source(try record.content.target?.name))
+}
+
 // Returns, for each alias, the alias that a lookup of its target would follow next.
 pub fn links(zone: Zone) -> List<Size?> {
   claim result.size == zone.listing.records.size
+  claim every at, record in zone.listing.records { result[at] == next_alias(zone, record) }
 
   zone.listing.records.map(record => {
     if not is_alias(record) { return none }

@@ -1,6 +1,8 @@
 // Answers a trial lookup from a zone, and follows its aliases.
+import ./name_rules
 import ./names { Name }
 import ./record_types
+import ./records { Record }
 import ./zones { Place, Unchecked, Zone }
 
 // With no `kind`, it asks for records of every type.
@@ -14,21 +16,107 @@ pub type Ending = answered | no_records | no_such_name | alias_loop | unchecked(
 // `rows` has the aliases that were followed, and then the records at `last_name`.
 pub data Answer { rows: List<Row>, last_name: Name, ending: Ending }
 
-// Finds where the answer is. A DS record is the one kind that stays with a delegation's parent.
+// A DS record is the one kind that stays with a delegation's parent.
+pub spec fn is_unchecked(zone: Zone, name: Name, kind: Text?) -> Bool {
+  zone.is_unchecked(name) and not (kind == "DS" and zone.is_cut(name))
+}
+
+pub spec fn source(zone: Zone, name: Name, kind: Text?) -> [u8]? {
+  opaque
+  if kind == "DS" and zone.is_cut(name) { name.text.bytes } else { zone.source(name) }
+}
+
+// An alias isn't followed for the types that may be at its own name (RFC 4035, section 2.5).
+pub spec fn alias_to_follow(zone: Zone, name: Name, kind: Text?) -> Int? {
+  if kind == "CNAME" or kind == "RRSIG" or kind == "NSEC" { return none }
+  name_rules.first_alias_at(zone.listing.records, try source(zone, name, kind))
+}
+
+pub spec fn answers(zone: Zone, record: Record, name: Name, kind: Text?) -> Bool {
+  source(zone, name, kind) == record.owner.text.bytes and (kind is none or kind == record.kind)
+}
+
+// The row is either the alias that leads on to `next`, or else part of the final answer.
+pub spec fn is_step(zone: Zone, kind: Text?, row: Row, next: Name) -> Bool {
+  record = zone.listing.records.get(row.record) else return false
+  if alias_to_follow(zone, row.name, kind) is some(alias) {
+    row.record == alias and record.content.target?.name == next
+  } else {
+    answers(zone, record, row.name, kind) and next == row.name
+  }
+}
+
+pub spec fn is_path(zone: Zone, question: Question, rows: [Row], last_name: Name) -> Bool {
+  last = rows.last() else return last_name == question.name
+  rows[0].name == question.name
+    and is_step(zone, question.kind, last, last_name)
+    and every at in 1..rows.size { is_step(zone, question.kind, rows[at - 1], rows[at].name) }
+}
+
+// Finds where the answer is.
 fn place_of(zone: Zone, name: Name, kind: Text?) -> Place {
+  claim (result is :unchecked(:outside)) == zone.is_outside(name)
+  claim (result is :unchecked(_)) == is_unchecked(zone, name, kind)
+  claim if result is :found(owner) {
+    source(zone, name, kind) == owner.text.bytes
+  } else {
+    source(zone, name, kind) is none
+  }
+
   place = zone.locate(name)
   if kind == "DS" and place is :unchecked(:delegated(cut)) and cut == name { return :found(name) }
   place
 }
 
 pub fn answer(zone: Zone, question: Question) -> Answer {
+  spec kind = question.kind
+
   claim terminates
-  claim (result.ending is :unchecked(:outside)) == not zone.contains(result.last_name)
+
+  // The rows start at the name that was asked, follow each alias in turn, and repeat nothing.
+  claim is_path(zone, question, result.rows, result.last_name)
+  claim every at, row in result.rows {
+    every earlier in result.rows[..at] { earlier.record != row.record }
+  }
+
+  // It stops at an alias just when it has already followed that one. Otherwise it gives all that
+  // the last name has of the type.
+  claim if alias_to_follow(zone, result.last_name, kind) is some(alias) {
+    result.ending is :alias_loop and any row in result.rows { row.record == alias }
+  } else {
+    result.ending is not :alias_loop
+      and (result.ending is :answered)
+        == (any record in zone.listing.records { answers(zone, record, result.last_name, kind) })
+      and every at, record in zone.listing.records {
+        if answers(zone, record, result.last_name, kind) {
+          any row in result.rows { row.record == at }
+        }
+      }
+  }
+
+  claim (result.ending is :unchecked(:outside)) == zone.is_outside(result.last_name)
+  claim (result.ending is :unchecked(_)) == is_unchecked(zone, result.last_name, kind)
+  claim (result.ending is :no_such_name | :unchecked(_))
+    == (source(zone, result.last_name, kind) is none)
 
   records = zone.listing.records
+  follows_aliases = (question.kind else "")[..] is not "CNAME" | "RRSIG" | "NSEC"
   var rows = List<Row>(), name = question.name, is_followed = List.filled(records.size, false)
   loop {
     decreases is_followed.count(is_done => not is_done)
+    invariant is_path(zone, question, rows, name)
+    invariant is_followed.size == records.size
+    invariant every at in 0..records.size {
+      is_followed[at] == any row in rows { row.record == at }
+    }
+
+    invariant every row in rows {
+      follows_aliases and row.record < records.size and records[row.record].kind == "CNAME"
+    }
+
+    invariant every at, row in rows {
+      every earlier in rows[..at] { earlier.record != row.record }
+    }
 
     node = match place_of(zone, name, question.kind) {
       :found(owner) => zone.found_node(owner)
@@ -36,7 +124,7 @@ pub fn answer(zone: Zone, question: Question) -> Answer {
       :unchecked(reason) => return Answer { rows, last_name: name, ending: :unchecked(reason) }
     }
 
-    if node.alias is some(alias) and question.kind != "CNAME" {
+    if node.alias is some(alias) and follows_aliases {
       if is_followed[alias] { return Answer { rows, last_name: name, ending: :alias_loop } }
       is_followed[alias] = true
       rows.push(Row { name, record: alias })
@@ -45,7 +133,7 @@ pub fn answer(zone: Zone, question: Question) -> Answer {
     }
 
     matches = node.records.filter(at => question.kind is none or question.kind == records[at].kind)
-    for record in matches { rows.push(Row { name, record }) }
+    rows.append(matches.map(record => Row { name, record }))
     ending: Ending = if matches.is_empty() { :no_records } else { :answered }
     return Answer { rows, last_name: name, ending }
   }

@@ -23,6 +23,12 @@ expect look_up(chain, each("c", "c any")).0 == ["c.example. 192.0.2.1", `c.examp
 expect look_up(chain, "a MX").2 == :no_records
 expect look_up(chain, "d").2 == :no_such_name
 
+test "an alias's own NSEC and RRSIG answer, and not its target's" {
+  lines = "a CNAME b\n NSEC b CNAME\n RRSIG CNAME 13 2 1 2 1 7 @ AA==\nb NSEC @ NSEC"
+  (rows, last_name, ending) = look_up(lines, each("a NSEC", "a RRSIG"))
+  expect rows.size == 1 and last_name == "a.example." and ending == :answered
+}
+
 expect look_up("a CNAME a", "a") == (["a.example. a.example."], "a.example.", :alias_loop)
 expect look_up("a CNAME b\nb CNAME c\nc CNAME b", "a").2 == :alias_loop
 expect look_up("* CNAME gone", "a").2 == :alias_loop
@@ -59,6 +65,11 @@ test "the wildcard examples in RFC 4592, section 2.2.1" {
   expect look_up(lines, each("host1 MX", "sub.* MX", "host2 MX")).2 == :no_records
   expect look_up(lines, each("_telnet._tcp.host1 SRV", "ghost.* MX")).2 == :no_such_name
   expect look_up(lines, "host.subdel A").2 is :unchecked(:delegated(_))
+}
+
+test "the root zone can have a wildcard" {
+  zone = Zone.new("* 1 TXT t", :given(names.root()))
+  expect answer(zone, Question { name: names.full("a.b") }).ending == :answered
 }
 
 test "a typed name needs no final dot" {

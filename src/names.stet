@@ -9,6 +9,7 @@ const plain = ascii_set_where(c => c is '!'..='~' and c is not '.' | '\\' | '"' 
 
 // `text` is in lower case, and has a dot after each label. A dot inside a label is written \046.
 pub type Name { pub readonly text: Text }
+  claim @text.ends_with(".")
 
 pub Name is Equal
 
@@ -80,8 +81,60 @@ pub fn is_relative(word: Str) -> Bool {
 // Reads a name that's meant to be a full one, with or without its final dot.
 pub fn full(word: Str) -> Name { resolve(word, root()) }
 
+// Says of two names' texts that the first ends in all the labels of the second.
+pub spec fn lies_within(name: [u8], ancestor: [u8]) -> Bool {
+  opaque
+  start = name.size - ancestor.size
+  ancestor == "."
+    or name == ancestor
+    or (start > 0 and name[start - 1] == '.' and name[start..] == ancestor)
+}
+
+pub spec fn without_first_label(name: [u8]) -> [u8] {
+  opaque
+
+  claim if name.size > 1 { result.size < name.size }
+
+  if name.find('.') is some(dot) and dot + 1 < name.size { name[dot + 1..] } else { "." }
+}
+
+pub spec fn wildcard_below(name: [u8]) -> [u8] {
+  if name == "." { "*." } else { "*.".bytes + name }
+}
+
+pub proof fn ancestors_are_the_parents(name: [u8], ancestor: [u8]) {
+  about without_first_label(name), lies_within(name, ancestor)
+  claim if ancestor.size > 0 {
+    lies_within(name, ancestor)
+      == (name == ancestor or lies_within(without_first_label(name), ancestor))
+  }
+}
+
+pub proof fn within_is_transitive(low: [u8], middle: [u8], high: [u8]) {
+  about lies_within(low, middle), lies_within(middle, high)
+  claim if lies_within(low, middle) and lies_within(middle, high) and high.size > 0 {
+    lies_within(low, high)
+  }
+}
+
+pub proof fn within_goes_one_way(name: [u8], other: [u8]) {
+  about lies_within(name, other)
+  claim if name.size > 0 and other.size > 0 {
+    (lies_within(name, other) and lies_within(other, name)) == (name == other)
+  }
+}
+
+pub proof fn ancestors_are_in_line(name: [u8], one: [u8], other: [u8]) {
+  about lies_within(name, one), lies_within(name, other)
+  claim if lies_within(name, one) and lies_within(name, other) {
+    lies_within(one, other) or lies_within(other, one)
+  }
+}
+
 // Returns true if this is `ancestor`, or a name below it.
 pub fn Name.is_within(self, ancestor: Name) -> Bool {
+  claim result == lies_within(@text, ancestor.text)
+
   if ancestor.is_root() { return true }
   front = @text.strip_suffix(ancestor.text) else return false
   front.is_empty() or front.ends_with(".")
@@ -89,6 +142,7 @@ pub fn Name.is_within(self, ancestor: Name) -> Bool {
 
 pub fn Name.parent(self) -> Name? {
   claim if result is some(parent) { parent.text.size < @text.size }
+  claim if result is some(parent) { parent.text == without_first_label(@text) } else { @is_root() }
 
   if @is_root() { return none }
   rest = @text[@text.find_or_end('.') + 1..]
@@ -97,5 +151,7 @@ pub fn Name.parent(self) -> Name? {
 
 // Returns the wildcard that's directly below this name.
 pub fn Name.wildcard(self) -> Name {
+  claim result.text == wildcard_below(@text)
+
   Name { text: if @is_root() { "*." } else { "*.{@text}" } }
 }

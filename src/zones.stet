@@ -1,6 +1,7 @@
 // A file's records arranged by name, as a name server holds them. A record is known by its index in
 // the listing.
-import ./names { Name }
+import ./name_rules { closest_encloser, exists, first_alias_at, has_record, hides }
+import ./names { Name, lies_within }
 import ./records { FirstOrigin, Listing, Record }
 
 // All that's at one name. A name exists, with no records, if there's another below it.
@@ -18,6 +19,50 @@ pub type Zone {
   pub readonly apex: Name?,
   // Only the names inside the zone are here.
   nodes: Map<Name, Node>,
+}
+  claim every name: Name {
+    @nodes.has(name) == (@apex is some(apex) and exists(@listing.records, apex, name.text))
+  }
+  claim every name, node in @nodes { describes(node, @listing.records, name) }
+
+pub spec fn describes(node: Node, records: [Record], name: Name) -> Bool {
+  (every at in node.records { at < records.size and records[at].owner == name })
+    and (every at, record in records {
+      if record.owner == name { node.records.has(at) }
+    })
+    and (every j in 0..node.records.size {
+      every i in 0..j { node.records[i] < node.records[j] }
+    })
+    and node.alias == first_alias_at(records, name.text)
+    and node.has_address
+      == (has_record(records, name.text, "A") or has_record(records, name.text, "AAAA"))
+    and node.has_name_server == has_record(records, name.text, "NS")
+    and node.has_dname == has_record(records, name.text, "DNAME")
+}
+
+pub spec fn Zone.is_outside(self, name: Name) -> Bool {
+  not (@apex is some(apex) and lies_within(name.text, apex.text))
+}
+
+pub spec fn Zone.is_unchecked(self, name: Name) -> Bool {
+  @is_outside(name)
+    or (@apex is some(apex) and any record in @listing.records { hides(record, apex, name.text) })
+}
+
+// The name is handed to other servers by an NS of its own, and by nothing above it.
+pub spec fn Zone.is_cut(self, name: Name) -> Bool {
+  @apex is some(apex)
+    and not @is_outside(name)
+    and name != apex
+    and has_record(@listing.records, name.text, "NS")
+    and every record in @listing.records {
+      if hides(record, apex, name.text) { record.owner == name }
+    }
+}
+
+// The name whose records answer for this one, or none if it's unchecked or doesn't exist.
+pub spec fn Zone.source(self, name: Name) -> [u8]? {
+  if @is_unchecked(name) { none } else { name_rules.source(@listing.records, try @apex, name.text) }
 }
 
 // Why this file can't say what a name holds.
@@ -53,12 +98,31 @@ fn Node.add(edit self, index: Size, record: Record) {
 }
 
 fn find_nodes(listing: Listing, apex: Name) -> Map<Name, Node> {
+  claim every name: Name { result.has(name) == exists(listing.records, apex, name.text) }
+  claim every name, node in result { describes(node, listing.records, name) }
+
   var nodes = Map<Name, Node>()
   nodes[apex] = Node {}
   for index, record in listing.records {
+    invariant every known: Name {
+      nodes.has(known) == exists(listing.records[..index], apex, known.text)
+    }
+
+    invariant every known, node in nodes { describes(node, listing.records[..index], known) }
+
     if not record.owner.is_within(apex) { continue }
     var name = record.owner
     while not nodes.has(name) {
+      invariant lies_within(record.owner.text, name.text) and lies_within(name.text, apex.text)
+      invariant every known: Name {
+        nodes.has(known)
+          == (exists(listing.records[..index], apex, known.text)
+            or (lies_within(record.owner.text, known.text)
+              and not lies_within(name.text, known.text)))
+      }
+
+      invariant every known, node in nodes { describes(node, listing.records[..index], known) }
+
       nodes[name] = Node {}
       name = name.parent() else panic("a name below the apex has a parent")
     }
@@ -82,20 +146,55 @@ pub fn Zone.node(self, name: Name) -> read Node? { @nodes.get(name) }
 
 // Returns the node of a name that `locate` found.
 pub fn Zone.found_node(self, name: Name) -> read Node {
+  claim describes(result, @listing.records, name)
+
   @nodes.get(name) else panic("a name that was found has a node")
 }
 
 // Finds a name as RFC 1034 does, with the wildcard rules of RFC 4592.
 pub fn Zone.locate(self, name: Name) -> Place {
-  claim (result is :unchecked(:outside)) == not @contains(name)
+  claim (result is :unchecked(:outside)) == @is_outside(name)
+  claim (result is :unchecked(_)) == @is_unchecked(name)
+  claim if result is :found(owner) {
+    @source(name) == owner.text.bytes
+  } else {
+    @source(name) is none
+  }
+
+  claim (result == :unchecked(:delegated(name))) == @is_cut(name)
 
   if not @contains(name) { return :unchecked(:outside) }
+
+  spec apex = @apex else name
+  spec all_records = @listing.records
 
   // Going up to the apex, this finds the nearest name that exists and the highest that hides it.
   var nearest: Name? = none, hidden: Place? = none, ancestor = name
   loop {
     decreases ancestor.text.size
-    invariant hidden is not some(:unchecked(:outside))
+    invariant hidden is none or (hidden is some(:unchecked(reason)) and reason is not :outside)
+    invariant lies_within(name.text, ancestor.text) and lies_within(ancestor.text, apex.text)
+    invariant (hidden is not none) == any record in all_records {
+      hides(record, apex, name.text) and not lies_within(ancestor.text, record.owner.text)
+    }
+
+    invariant (hidden == some(:unchecked(:delegated(name))))
+      == (ancestor != name
+        and has_record(all_records, name.text, "NS")
+        and every record in all_records {
+          if hides(record, apex, name.text) {
+            record.owner == name or lies_within(ancestor.text, record.owner.text)
+          }
+        })
+
+    invariant closest_encloser(all_records, apex, name.text)
+      == if nearest is some(found) {
+        found.text.bytes
+      } else {
+        closest_encloser(all_records, apex, ancestor.text)
+      }
+
+    invariant if nearest is some(found) { exists(all_records, apex, found.text) }
 
     if @nodes.get(ancestor) is some(node) {
       if nearest is none { nearest = ancestor }
