@@ -33,6 +33,8 @@
 - Only class IN is read. A type that the editor doesn't know has to be written as `TYPE123 \# …`.
 - An alias conflicts with every type but RRSIG and NSEC. One that only leads into a loop is flagged too.
 - Names at or below a delegation, or below a DNAME, are unchecked, like those outside the zone.
+- A target of `.` means "none" in MX, SRV, NAPTR, HTTPS and SVCB, and gets no mark. An address in
+  place of a target is an error, even if as a name it would be outside the zone.
 - A lookup follows aliases unless it asks for CNAME, RRSIG or NSEC. One with no type follows them too.
 - A name that's looked up needs no final dot. One with dots in it is taken as relative only if it
   doesn't end in the zone's name, and its last label is in the zone, as in `_sip._tcp`.

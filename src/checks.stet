@@ -1,7 +1,7 @@
 // Gathers all of a zone's problems.
 import ./aliases
 import ./chains
-import ./problems { Problem, has_error_on }
+import ./problems { Problem, has_error_on, has_unchecked_on }
 import ./records { Unread }
 import ./structure
 import ./targets
@@ -28,6 +28,33 @@ pub fn check(zone: Zone) -> List<Problem> {
 
   claim every at, alias in zone.listing.records {
     if chains.is_endless(aliases.links(zone), at) { has_error_on(result, alias.line) }
+  }
+
+  // A target outside the zone is marked unchecked, unless it's an address, which is an error.
+  claim every record in zone.listing.records {
+    if targets.points_outside(zone, record) {
+      if targets.has_address_for_name(record) {
+        has_error_on(result, record.line)
+      } else {
+        has_unchecked_on(result, record.line)
+      }
+    }
+  }
+
+  // Mail isn't broken quietly: a mail record has a mark unless its server has an address here.
+  claim every record in zone.listing.records {
+    if targets.lacks_mail_server(zone, record) {
+      any problem in result { problem.line == record.line }
+    }
+  }
+
+  // No line is left out of those checks without a mark.
+  claim every entry in zone.listing.unread {
+    if entry.mistake is none {
+      has_unchecked_on(result, entry.line)
+    } else {
+      has_error_on(result, entry.line)
+    }
   }
 
   var found = aliases.conflicts(zone.listing.records)

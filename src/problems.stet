@@ -22,6 +22,10 @@ pub spec fn has_error_on(problems: [Problem], line: Size) -> Bool {
   any problem in problems { problem.line == line and problem.severity is :error }
 }
 
+pub spec fn has_unchecked_on(problems: [Problem], line: Size) -> Bool {
+  any problem in problems { problem.line == line and problem.severity is :unchecked }
+}
+
 // Returns one line's part of a list that's in the order of its lines.
 pub fn on_line(problems: [Problem], line: Size) -> [Problem] {
   rest = problems[problems.partition_point(problem => problem.line < line)..]

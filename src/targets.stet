@@ -1,13 +1,41 @@
 // Checks the names that records point at, and looks for final dots that were left off.
 import addr
 import ./explain
+import ./name_rules { has_record }
 import ./names { Name }
-import ./problems { Problem, Severity }
+import ./problems { Problem, Severity, has_error_on, has_unchecked_on }
 import ./record_data { Target }
 import ./records { Record }
 import ./zones { Unchecked, Zone }
 
 type Finding = (Severity, Text)
+
+// For these types a lone dot isn't a name, but says that there's no other target.
+pub spec fn points_at_nothing(record: Record, target: Target) -> Bool {
+  kind = record.kind
+  target.name.text == "."
+    and (kind == "MX" or kind == "SRV" or kind == "NAPTR" or kind == "HTTPS" or kind == "SVCB")
+}
+
+pub spec fn points_outside(zone: Zone, record: Record) -> Bool {
+  record.content.target is some(target)
+    and zone.is_outside(target.name)
+    and not points_at_nothing(record, target)
+}
+
+// The record names a mail server, and this zone gives that no address.
+pub spec fn lacks_mail_server(zone: Zone, record: Record) -> Bool {
+  target = record.content.target else return false
+  if record.kind != "MX" or target.name.text == "." { return false }
+  host = zone.source(target.name) else return true
+  not has_record(zone.listing.records, host, "A")
+    and not has_record(zone.listing.records, host, "AAAA")
+}
+
+// Returns true for MX 10 192.0.2.1, with or without a final dot.
+pub fn has_address_for_name(record: Record) -> Bool {
+  record.content.target is some(target) and addr.parse(target.written.trim_suffix(".")) is not none
+}
 
 // Returns true for mail.example.com.example.com., which is what a missing dot usually makes.
 fn repeats_zone(zone: Zone, name: Name) -> Bool {
@@ -63,9 +91,19 @@ fn check_found(
 }
 
 fn check_target(zone: Zone, record: Record, is_partial: Bool) -> Finding? {
+  claim if points_outside(zone, record) {
+    result is some((severity, _))
+      and if has_address_for_name(record) { severity is :error } else { severity is :unchecked }
+  }
+
+  claim if lacks_mail_server(zone, record) { result is not none }
+
   target = try record.content.target
-  if target.name.is_root() { return none }
-  if addr.parse(target.written.trim_suffix(".")) is not none {
+  if target.name.is_root() and record.kind[..] is "MX" | "SRV" | "NAPTR" | "HTTPS" | "SVCB" {
+    return none
+  }
+
+  if has_address_for_name(record) {
     return (:error, "{record.kind} takes a name, but {target.written} is an address.")
   }
 
@@ -77,6 +115,22 @@ fn check_target(zone: Zone, record: Record, is_partial: Bool) -> Finding? {
 }
 
 pub fn check(zone: Zone) -> List<Problem> {
+  claim every record in zone.listing.records {
+    if points_outside(zone, record) {
+      if has_address_for_name(record) {
+        has_error_on(result, record.line)
+      } else {
+        has_unchecked_on(result, record.line)
+      }
+    }
+  }
+
+  claim every record in zone.listing.records {
+    if lacks_mail_server(zone, record) {
+      any problem in result { problem.line == record.line }
+    }
+  }
+
   is_partial = zone.listing.is_partial()
   var found = List<Problem>()
   for record in zone.listing.records {

@@ -10,6 +10,12 @@ test "a target outside the zone is unchecked" {
     == ["? Unchecked: webx.com. is outside the zone."]
 }
 
+test "a lone dot is outside the zone too, unless the type takes it to mean no target" {
+  expect findings("a {each("CNAME", "NS", "PTR", "DNAME")} .")
+    == ["? Unchecked: . is outside the zone."]
+  expect findings("a {each("SRV 0 0 0", "HTTPS 1", "SVCB 0", `NAPTR 1 1 u s r`)} .").is_empty()
+}
+
 test "a missing final dot is caught" {
   expect findings("@ MX 1 web.x.com")
     == ["E web.x.com.x.com. doesn't exist. Is the final dot missing from web.x.com?"]
