@@ -12,7 +12,7 @@ type Analysis { text: Text, zone: Zone, problems: List<Problem> }
 
 pub type App {
   pub readonly file_name: Text,
-  first_origin: FirstOrigin,
+  pub readonly first_origin: FirstOrigin,
   pub readonly buffer: Buffer,
   analysis: Frozen<Analysis>,
   // What the file held when it was last opened or saved, and the serial in that.
@@ -21,6 +21,9 @@ pub type App {
 }
   // Nothing that's shown comes from an older text.
   claim @analysis.text == @buffer.text
+  claim identical(@analysis.zone, Zone.new(@buffer.text, @first_origin))
+  claim @analysis.problems == checks.check(@analysis.zone)
+  claim problems.is_in_order(@analysis.problems)
 
 fn analyze(text: Str, first_origin: FirstOrigin) -> Frozen<Analysis> {
   zone = Zone.new(text, first_origin)
@@ -29,17 +32,32 @@ fn analyze(text: Str, first_origin: FirstOrigin) -> Frozen<Analysis> {
 }
 
 pub fn App.new(file_name: Str, text: Str, first_origin: FirstOrigin) -> App {
+  claim result.buffer.text == text and result.saved_text == text
+  claim result.first_origin == first_origin
+
   buffer = Buffer.new(text)
   analysis = analyze(buffer.text, first_origin)
   saved_serial = saving.serial_field(analysis.zone.listing)?.number
   App { file_name, first_origin, buffer, analysis, saved_text: text, saved_serial }
 }
 
-pub fn App.zone(self) -> read Zone { @analysis.zone }
+pub fn App.zone(self) -> read Zone {
+  claim identical(result, Zone.new(@buffer.text, @first_origin))
 
-pub fn App.listing(self) -> read Listing { @analysis.zone.listing }
+  @analysis.zone
+}
 
-pub fn App.problems(self) -> [Problem] { @analysis.problems }
+pub fn App.listing(self) -> read Listing {
+  claim result == @zone().listing
+
+  @analysis.zone.listing
+}
+
+pub fn App.problems(self) -> [Problem] {
+  claim result == checks.check(@zone()) and problems.is_in_order(result)
+
+  @analysis.problems
+}
 
 pub fn App.has_unsaved_edits(self) -> Bool { @buffer.text != @saved_text }
 

@@ -13,6 +13,7 @@ pub type Buffer {
   // True right after a cut, so that the next one adds to `cut_lines`.
   is_cutting: Bool = false,
 }
+  claim @line_starts == find_line_starts(@text)
 
 fn find_line_starts(text: Str) -> List<Size> {
   var starts: List<Size> = [0]

@@ -13,8 +13,9 @@ fn unread_problem(entry: Unread) -> Problem {
   Problem { line: entry.line, severity: :unchecked, message }
 }
 
-// Returns the problems in the order of their lines, and each line's most serious first.
 pub fn check(zone: Zone) -> List<Problem> {
+  claim problems.is_in_order(result)
+
   // An alias and an address or mail record of the same name are both flagged.
   claim every alias in zone.listing.records {
     every other in zone.listing.records {

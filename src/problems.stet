@@ -26,8 +26,25 @@ pub spec fn has_unchecked_on(problems: [Problem], line: Size) -> Bool {
   any problem in problems { problem.line == line and problem.severity is :unchecked }
 }
 
-// Returns one line's part of a list that's in the order of its lines.
+// They're in the order of their lines, and each line's most serious is first.
+pub spec fn is_in_order(problems: [Problem]) -> Bool {
+  every at, later in problems {
+    every earlier in problems[..at] {
+      earlier.line < later.line
+        or (earlier.line == later.line and Int(earlier.severity) <= Int(later.severity))
+    }
+  }
+}
+
 pub fn on_line(problems: [Problem], line: Size) -> [Problem] {
+  proved require is_in_order(problems)
+  claim every problem: Problem {
+    result.has(problem) == (problems.has(problem) and problem.line == line)
+  }
+
+  // The margin has room only for the first, so a lesser mark mustn't hide an error.
+  claim if has_error_on(problems, line) { result.first()?.severity == :error }
+
   rest = problems[problems.partition_point(problem => problem.line < line)..]
   rest[..rest.partition_point(problem => problem.line == line)]
 }

@@ -134,6 +134,8 @@ fn find_nodes(listing: Listing, apex: Name) -> Map<Name, Node> {
 }
 
 pub fn Zone.new(text: Str, first_origin: FirstOrigin) -> Zone {
+  claim result.listing == records.read(text, first_origin)
+
   listing = records.read(text, first_origin)
   apex = find_apex(listing, first_origin)
   nodes = if apex is some(name) { find_nodes(listing, name) } else { Map<Name, Node>() }
