@@ -2,7 +2,7 @@
 // spelling of a name or a lifetime, and the serial don't count.
 import ./lifetimes { Lifetime }
 import ./names { Name }
-import ./records { Listing }
+import ./records { Listing, Record }
 
 pub data Content { owner: Name, kind: Text, fields: List<Text> }
 
@@ -10,7 +10,9 @@ pub data Content { owner: Name, kind: Text, fields: List<Text> }
 // server, so it's compared by its words and by what it would inherit.
 pub type Fact = record(Content, Lifetime) | unread(words: Text, inherits: Text)
 
-pub fn facts(listing: Listing) -> List<Fact> {
+fn facts(listing: Listing) -> List<Fact> {
+  claim every fact: Fact { result.has(fact) == states(listing, fact) }
+
   known = listing.records.map(record => {
     content = Content { owner: record.owner, kind: record.kind, fields: record.content.fields }
     Fact.record(content, record.lifetime)
@@ -19,8 +21,62 @@ pub fn facts(listing: Listing) -> List<Fact> {
   known + listing.unread.map(entry => Fact.unread(entry.words, entry.inherits))
 }
 
+// These rules read the listings themselves. They mustn't use `facts`, which is what they judge.
+pub spec fn is_same_record(one: Record, other: Record) -> Bool {
+  one.owner == other.owner
+    and one.lifetime == other.lifetime
+    and one.kind == other.kind
+    and one.content.fields == other.content.fields
+}
+
+pub spec fn includes(whole: Listing, portion: Listing) -> Bool {
+  has_records = every record in portion.records {
+    any other in whole.records { is_same_record(record, other) }
+  }
+
+  has_unread = every entry in portion.unread {
+    any other in whole.unread {
+      entry.words == other.words and entry.inherits == other.inherits
+    }
+  }
+
+  has_records and has_unread
+}
+
 pub spec fn says_the_same(before: Listing, after: Listing) -> Bool {
-  every fact: Fact { facts(before).has(fact) == facts(after).has(fact) }
+  includes(before, after) and includes(after, before)
+}
+
+pub spec fn states(listing: Listing, fact: Fact) -> Bool {
+  match fact {
+    :record(content, lifetime) => any record in listing.records {
+      record.owner == content.owner
+        and record.lifetime == lifetime
+        and record.kind == content.kind
+        and record.content.fields == content.fields
+    }
+    :unread(words, inherits) => any entry in listing.unread {
+      entry.words == words and entry.inherits == inherits
+    }
+  }
+}
+
+proof fn includes_each_fact(whole: Listing, portion: Listing) {
+  claim includes(whole, portion) == every fact: Fact {
+    if states(portion, fact) { states(whole, fact) }
+  }
+
+  prove every record in portion.records {
+    states(
+      portion,
+      :record(
+        Content { owner: record.owner, kind: record.kind, fields: record.content.fields },
+        record.lifetime,
+      ),
+    )
+  }
+
+  prove every entry in portion.unread { states(portion, :unread(entry.words, entry.inherits)) }
 }
 
 pub data Changes { removed: List<Fact>, added: List<Fact> }
@@ -29,15 +85,17 @@ pub fn Changes.is_empty(self) -> Bool { @removed.is_empty() and @added.is_empty(
 
 pub fn compare(before: Listing, after: Listing) -> Changes {
   claim every fact: Fact {
-    result.removed.has(fact) == (facts(before).has(fact) and not facts(after).has(fact))
+    result.removed.has(fact) == (states(before, fact) and not states(after, fact))
   }
 
   claim every fact: Fact {
-    result.added.has(fact) == (facts(after).has(fact) and not facts(before).has(fact))
+    result.added.has(fact) == (states(after, fact) and not states(before, fact))
   }
 
   claim result.is_empty() == says_the_same(before, after)
 
+  proof includes_each_fact(before, after)
+  proof includes_each_fact(after, before)
   (had, has) = (Set.of(facts(before)), Set.of(facts(after)))
   Changes { removed: had.difference(has).keys(), added: has.difference(had).keys() }
 }
