@@ -18,6 +18,10 @@ pub data Entry {
   fault: Fault? = none,
 }
 
+pub spec fn is_from(word: Word, text: [u8]) -> Bool {
+  word.at + word.text.size <= text.size and text[word.at..word.at + word.text.size] == word.text
+}
+
 const blanks = ascii_set(" \t\r")
 const word_ends = ascii_set(" \t\r\n;()\"")
 const quote_ends = ascii_set("\"\r\n")
@@ -35,6 +39,8 @@ fn find_end(text: Str, from: Size, ends: AsciiSet) -> Size {
 
 // Reads from the start of a line to the start of the line after the entry.
 fn read_entry(text: Str, edit at: Size, line: Size) -> Entry {
+  claim every word in result.words { is_from(word, text) }
+
   var entry = Entry { line, last_line: line, is_indented: blanks.has(text[at]) }, depth = 0
   while text.get(at) is some(byte) {
     start = at
@@ -65,6 +71,10 @@ fn read_entry(text: Str, edit at: Size, line: Size) -> Entry {
 
 // Leaves out the lines that have only blanks and comments.
 pub fn split(text: Str) -> List<Entry> {
+  claim every entry in result {
+    every word in entry.words { is_from(word, text) }
+  }
+
   var entries = List<Entry>(), at: Size = 0, line: Size = 0
   while at < text.size {
     entry = read_entry(text, edit at, line)

@@ -16,6 +16,19 @@ pub data Target { name: Name, written: Text, is_relative: Bool }
 // A serial number, and where its digits are in the file.
 pub data SerialField { number: u32, start: Size, end: Size }
 
+// The text has nothing but the serial's digits in its place.
+pub spec fn SerialField.is_in(self, text: [u8]) -> Bool {
+  @start <= @end <= text.size and text[@start..@end].parse_digits(10) == Int(@number)
+}
+
+pub spec fn SerialField.is_one_of(self, words: [Word]) -> Bool {
+  any word in words {
+    @start == word.at
+      and @end == word.at + word.text.size
+      and word.text.parse_digits(10) == Int(@number)
+  }
+}
+
 pub data RecordData {
   // Every field, with names in full. An SOA's serial is left out, since saving looks after that.
   fields: List<Text> = [],
@@ -74,6 +87,10 @@ fn read_digits(words: [Word], digits: AsciiSet) -> Text? {
 
 // Returns the field that these words spell, or none if they don't suit it.
 fn read_field(field: Field, words: [Word], origin: Name?) -> Text? {
+  claim if succeeds and field is :serial and result is some(text) {
+    text.parse_digits(10) == words[0].text.parse_digits(10)
+  }
+
   word = words[0]
   if word.is_quoted and field is not :string | :strings | :words { return none }
 
@@ -96,6 +113,10 @@ fn read_field(field: Field, words: [Word], origin: Name?) -> Text? {
 }
 
 pub fn read(fields: [Field], words: [Word], origin: Name?) -> RecordData {
+  claim if succeeds and result.serial is some(serial) {
+    fields.has(:serial) and serial.is_one_of(words)
+  }
+
   var content = RecordData {}, at: Size = 0
   for field in fields {
     if at == words.size and field is :words { break }

@@ -172,6 +172,10 @@ fn Context.supply_lifetime(
 }
 
 fn Context.read_record(edit self, entry: Entry) -> Record {
+  claim if succeeds and result.content.serial is some(serial) {
+    result.kind == "SOA" and serial.is_one_of(entry.words)
+  }
+
   Head { owner, owner_source, lifetime: written_lifetime, word_count: at } = @read_head(entry)
   word = entry.words.get(at) else fail Mistake { message: "Expected a type such as A or MX." }
   kind = record_types.usual_name(entries.join([word]))
@@ -239,6 +243,11 @@ fn Listing.add_unread(edit self, entry: Entry, context: Context, take mistake: T
 }
 
 pub fn read(text: Str, first_origin: FirstOrigin) -> Listing {
+  // A save writes over the serial's place, so that mustn't be off by even a byte.
+  claim every record in result.records {
+    if record.content.serial is some(serial) { record.kind == "SOA" and serial.is_in(text) }
+  }
+
   var listing = Listing {}
   var context = match first_origin {
     :given(origin) => Context { origin, is_origin_stated: true }

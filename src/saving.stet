@@ -63,7 +63,7 @@ pub fn plan(on_disk: Str, draft: Str, origin: FirstOrigin, seen: u32?) -> Plan {
   // The draft is saved as it is, apart from the digits of its serial.
   claim if succeeds {
     if result.serial is some(serial) {
-      is_renumbered(draft, serial, result.text)
+      serial.typed.is_in(draft) and is_renumbered(draft, serial, result.text)
     } else {
       result.text == draft
     }
