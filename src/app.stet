@@ -24,6 +24,7 @@ pub type App {
   claim identical(@analysis.zone, Zone.new(@buffer.text, @first_origin))
   claim @analysis.problems == checks.check(@analysis.zone)
   claim problems.is_in_order(@analysis.problems)
+  claim @saved_serial == saving.serial_field(records.read(@saved_text, @first_origin))?.number
 
 fn analyze(text: Str, first_origin: FirstOrigin) -> Frozen<Analysis> {
   zone = Zone.new(text, first_origin)
@@ -73,23 +74,49 @@ pub fn App.go_to_next_problem(edit self) {
   @edit_buffer((edit buffer) => buffer.move_to_line(line))
 }
 
-// A save that the user has yet to confirm. `on_disk` is none if the file has gone.
-pub data Review { on_disk: Text?, plan: Plan, rows: List<changes.Row> }
+// A save that the user has yet to confirm.
+pub type Review {
+  pub readonly on_disk: Text?,  // This is none if the file has gone.
+  pub readonly plan: Plan,
+  pub readonly rows: List<changes.Row>,
+  // What the plan was made from.
+  draft: Text,
+  origin: FirstOrigin,
+}
+  claim saving.writes_draft(@plan, @draft)
+  claim @plan.serial?.next == saving.serial_field(records.read(@plan.text, @origin))?.number
 
 pub fn App.review(self, take on_disk: Text?) -> Review {
+  claim if succeeds {
+    result.on_disk == old on_disk
+      and @is_reviewed_by(result)
+      and result.plan
+        == saving.plan(result.on_disk else @saved_text, @buffer.text, @first_origin, @saved_serial)
+  }
+
   plan = saving.plan(on_disk else @saved_text, @buffer.text, @first_origin, @saved_serial)
   rows = plan.changes.rows()
-  Review { on_disk, plan, rows }
+  Review { on_disk, plan, rows, draft: @buffer.text, origin: @first_origin }
+}
+
+pub fn App.is_reviewed_by(self, review: Review) -> Bool {
+  review.draft == @buffer.text and review.origin == @first_origin
 }
 
 // Call this only once the plan's text is on the disk, so that a failed save doesn't use up a
 // serial.
-pub fn App.mark_saved(edit self, plan: Plan) {
+pub fn App.mark_saved(edit self, review: Review) {
+  proved require @is_reviewed_by(review)
+  claim @buffer.text == review.plan.text and @saved_text == review.plan.text
+
+  plan = review.plan
   if plan.serial is some(serial) and serial.next != serial.typed.number {
     @edit_buffer((edit buffer) => {
       buffer.replace_in_place(serial.typed.start, serial.typed.end, "{serial.next}")
     })
   }
 
+  // The buffer rounds a place to whole graphemes, which no proof here follows.
+  if @buffer.text != plan.text { panic("the editor holds the text that was saved") }
   (@saved_text, @saved_serial) = (plan.text, plan.serial?.next)
 }

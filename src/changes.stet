@@ -100,6 +100,15 @@ pub fn compare(before: Listing, after: Listing) -> Changes {
   Changes { removed: had.difference(has).keys(), added: has.difference(had).keys() }
 }
 
+// This is much quicker than `compare`, but says no if the same records are in another order.
+pub fn matches_in_order(one: Listing, other: Listing) -> Bool {
+  claim if result { says_the_same(one, other) }
+
+  proof includes_each_fact(one, other)
+  proof includes_each_fact(other, one)
+  facts(one) == facts(other)
+}
+
 pub table Kind | sign: Str {
   removed      | "-"
   added        | "+"

@@ -78,6 +78,8 @@ fn Statement.as_record(self) -> DrawnRecord? {
   }
 }
 
+pub fn Statement.is_soa(self) -> Bool { @as_record()?.content is some(:soa(_)) }
+
 fn DrawnName.written(self) -> Text {
   match self {
     :origin => "@"

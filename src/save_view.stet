@@ -39,6 +39,22 @@ fn summary(review: Review) -> Text {
 }
 
 fn finish(edit app: App, review: Review, path: Path) -> Step {
+  // The dialog takes every key, so the text can't have changed since it opened.
+  require app.is_reviewed_by(review)
+
+  claim before zone_file.replace(_, expected, text) {
+    expected == review.on_disk
+      and text == review.plan.text
+      and saving.writes_draft(review.plan, (old app).buffer.text)
+  }
+
+  // The editor then holds what the file does, or else it's as it was.
+  claim every zone_file.replace(_, _, text) returned _ {
+    app.buffer.text == text and app.saved_text == text
+  }
+
+  claim zone_file.replace returned _ or identical(app, old app)
+
   zone_file.replace(path, review.on_disk, review.plan.text) catch e {
     if e.reason is :changed {
       return failed("someone has just changed the file. Press ^S again.")
@@ -47,7 +63,7 @@ fn finish(edit app: App, review: Review, path: Path) -> Step {
     return failed("{e}")
   }
 
-  app.mark_saved(review.plan)
+  app.mark_saved(review)
   :finished(Run { text: "Saved. {summary(review)}", style: styles.good })
 }
 

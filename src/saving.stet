@@ -47,10 +47,15 @@ spec fn is_renumbered(draft: [u8], serial: SerialChange, text: [u8]) -> Bool {
     and text == draft[..start] + "{serial.next}".bytes + draft[end..]
 }
 
+pub spec fn writes_draft(planned: Plan, draft: [u8]) -> Bool {
+  serial = planned.serial else return planned.text == draft
+  serial.typed.is_in(draft) and is_renumbered(draft, serial, planned.text)
+}
+
 fn with_serial(draft: Str, serial: SerialChange) -> Text {
+  proved require serial.next != serial.typed.number
   claim is_renumbered(draft, serial, result)
 
-  if serial.next == serial.typed.number { return draft }
   "{draft[..serial.typed.start]}{serial.next}{draft[serial.typed.end..]}"
 }
 
@@ -61,12 +66,13 @@ pub fn plan(on_disk: Str, draft: Str, origin: FirstOrigin, seen: u32?) -> Plan {
   spec now = records.read(draft, origin)
 
   // The draft is saved as it is, apart from the digits of its serial.
+  claim if succeeds { writes_draft(result, draft) }
+
+  // The text reads back as the draft's records, with the new serial. If the serial is rewritten,
+  // that's checked on every call.
   claim if succeeds {
-    if result.serial is some(serial) {
-      serial.typed.is_in(draft) and is_renumbered(draft, serial, result.text)
-    } else {
-      result.text == draft
-    }
+    says_the_same(now, records.read(result.text, origin))
+      and serial_field(records.read(result.text, origin))?.number == result.serial?.next
   }
 
   claim if succeeds { result.serial?.typed == serial_field(now) }
@@ -91,11 +97,22 @@ pub fn plan(on_disk: Str, draft: Str, origin: FirstOrigin, seen: u32?) -> Plan {
   }
 
   claim if succeeds { result.changes.is_empty() == says_the_same(was, now) }
+  claim if succeeds { result.changes == changes.compare(was, now) }
   claim fails == (not says_the_same(was, now) and soa_count(now) != 1)
 
   (before, after) = (records.read(on_disk, origin), records.read(draft, origin))
   difference = changes.compare(before, after)
   serial = choose_serial(before, after, not difference.is_empty(), seen)
-  text = if serial is some(change) { with_serial(draft, change) } else { "{draft}" }
-  Plan { text, changes: difference, serial }
+  if serial is some(change) and change.next != change.typed.number {
+    text = with_serial(draft, change)
+    written = records.read(text, origin)
+    if not changes.matches_in_order(after, written)
+        or serial_field(written)?.number != change.next {
+      panic("a new serial changes nothing else")
+    }
+
+    return Plan { text, changes: difference, serial }
+  }
+
+  Plan { text: draft, changes: difference, serial }
 }

@@ -1,3 +1,6 @@
+import ./drawn_zones { DrawnEntry, DrawnRecord, DrawnZone, Layout }
+import ./names
+
 const origin = records.guess_origin("x.com.zone")
 const zone = "; 099\r\n@\t1h SOA a b (\r\n  099\t; serial\r\n  1 2 3 4 )\r\n\r\n  MX  10 mail ;099"
 
@@ -58,4 +61,21 @@ test "a run of edits and saves matches a simple model" (first: u32, edits: List<
       }
     }
   }
+}
+
+test "only the serial of a drawn zone is rewritten, wherever its SOA is" (
+  drawn: DrawnZone,
+  place: u8,
+  layout: Layout,
+  serial: u32,
+) {
+  var entries = drawn.entries.filter(entry => not entry.statement.is_soa())
+  _ = entries.pop()
+  soa = DrawnRecord { name: :origin, lifetime: :plain, class: :absent, content: :soa(:plain) }
+  entries.insert(Int(place) % (entries.size + 1), DrawnEntry { statement: :record(soa), layout })
+  draft = DrawnZone { ..drawn, entries }
+
+  on_disk = draft.text(serial) + "\ngone 1 TXT t"
+  planned = plan(on_disk, draft.text(serial), :given(names.full(drawn_zones.first_origin)), serial)
+  expect planned.text == draft.text(u32.of(Int(serial) + 1) else 1)
 }

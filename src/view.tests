@@ -211,6 +211,24 @@ test "Esc leaves the file alone, and errors take a y" {
   expect trial.press("y").contains("Saved.") and on_disk().ends_with("wwwx")
 }
 
+test "nothing changes the text while a save is being reviewed" {
+  var trial = open(sample)
+  keys =
+    each("x", "\t", "\tx", "\x7f", "\x0b", ctrl_z, "{ctrl_t}x", "{ctrl_q}nx", "\x1b[200~x\x1b[201~")
+  expect trial.press("{add_ftp}{ctrl_s}{keys}y").contains("Saved.")
+  expect on_disk() == sample.replace("41", "42") + "ftp CNAME www"
+  expect trial.screen.app.buffer.text == on_disk()
+}
+
+test "the editor holds the saved text when the serial changes its length" {
+  (before, after) = each(("99", "100"), ("0041", "42"), ("4294967295", "1"))
+  text = "; e\u{301}語\r\n@ 1 SOA . . (\r\nSERIAL\r\n1 1 1 1 )"
+  var trial = open(text.replace("SERIAL", before))
+  _ = trial.press("a 1 TXT t{ctrl_s}yx")
+  expect on_disk() == "a 1 TXT t{text.replace("SERIAL", after)}"
+  expect trial.screen.app.buffer.text == "a 1 TXT tx{text.replace("SERIAL", after)}"
+}
+
 test "a failed save keeps the edits, and doesn't use up a serial" {
   var trial = open(sample)
   Fs.free_bytes = 0
