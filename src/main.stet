@@ -9,8 +9,14 @@ import extra/term_ui as ui
 import ./app { App }
 import ./names
 import ./records { FirstOrigin }
+import ./save_view
 import ./view { Screen }
 import ./zone_file
+
+// There's one way to write the file, so the claims on that cover every save.
+claim never uses files except [files.read, zone_file.replace]
+claim never uses zone_file.replace except [save_view.finish]
+claim never uses save_view.finish except [save_view.show]
 
 // Edits a DNS zone file.
 data Options {

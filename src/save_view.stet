@@ -112,6 +112,13 @@ fn show_changes(app: App, review: Review) {
 
 // Returns the next step once the user has decided.
 pub fn show(edit app: App, review: Review, path: Path) -> Step? {
+  // It takes a y to save over someone else's changes, or to save errors.
+  claim before finish(saver, confirmed, _) {
+    ui.is_pressed(key: :char('y')) returned true
+      or (confirmed.on_disk == saver.saved_text
+        and not saver.problems().any(problem => problem.severity is :error))
+  }
+
   var next: Step? = none
   ui.dialog("save", "Save {app.file_name}?", width: :percent(90), gap: 1, () => {
     warnings = cautions(app, review)

@@ -248,6 +248,60 @@ test "a file that has gone is saved only after a y" {
   expect trial.press("y").contains("The serial stays 41.") and on_disk() == sample
 }
 
+// One version of a file that two people edit. Each of their records is a line of its own.
+data Version { serial: Int = 98, lines: Text = "", records: List<Int> = [] }
+
+fn Version.text(self) -> Text { "{@lines}@ 1 SOA a. b. {@serial} 1 1 1 1\n NS a.\n" }
+
+// Adds a line above the SOA, and returns it.
+fn Version.add(edit self, number: Int, is_record: Bool) -> Text {
+  line = if is_record { "n{number} 1 TXT t\n" } else { "; note {number}\n" }
+  @lines.add(line)
+  if is_record { @records.push(number) }
+  line
+}
+
+fn Version.change_on_disk(edit self, number: Int, is_record: Bool) {
+  _ = @add(number, is_record)
+  if is_record { @serial += 1 }
+  Fs.files[path] = @text().into_bytes()
+}
+
+type Turn =
+  | mine(is_record: Bool)
+  | theirs(is_record: Bool)
+  | save(insists: Bool)
+  | theirs_during_review(is_record: Bool)
+
+type Turns = List<Turn> where it.size <= 12
+
+test "saves among a colleague's changes match a simple model" (turns: Turns) {
+  set_time_limit(120s)
+  var file = Version {}, draft = file, seen = file, trial = open(file.text())
+  for number, turn in turns {
+    match turn {
+      :mine(is_record) => _ = trial.press(draft.add(number, is_record))
+      :theirs(is_record) => file.change_on_disk(number, is_record)
+      _ if draft == seen and file == seen => expect trial.press(ctrl_s).contains("nothing new")
+      :theirs_during_review(is_record) => {
+        _ = trial.press(ctrl_s)
+        file.change_on_disk(number, is_record)
+        expect trial.press("y").contains("Not saved: someone has just changed")
+      }
+      :save(insists) => {
+        expect trial.press(ctrl_s).contains("Someone else has changed") == (file != seen)
+        _ = trial.press(if insists { "y" } else { "\r{escape}" })
+        if insists or file == seen {
+          draft.serial = if draft.records == file.records { file.serial } else { file.serial + 1 }
+          (file, seen) = (copy draft, draft)
+        }
+      }
+    }
+
+    expect on_disk() == file.text() and trial.screen.app.buffer.text == draft.text()
+  }
+}
+
 table Stroke  | keys: Str {
   up          | "\x1b[A"
   down        | "\x1b[B"
