@@ -100,13 +100,18 @@ pub fn compare(before: Listing, after: Listing) -> Changes {
   Changes { removed: had.difference(has).keys(), added: has.difference(had).keys() }
 }
 
-// This is much quicker than `compare`, but says no if the same records are in another order.
+// This is much quicker than `compare`, but may say no if a line has only moved.
 pub fn matches_in_order(one: Listing, other: Listing) -> Bool {
   claim if result { says_the_same(one, other) }
 
-  proof includes_each_fact(one, other)
-  proof includes_each_fact(other, one)
-  facts(one) == facts(other)
+  if one.unread != other.unread or one.records.size != other.records.size { return false }
+  for at, record in one.records {
+    twin = other.records[at]
+    if record.owner != twin.owner or record.lifetime != twin.lifetime { return false }
+    if record.kind != twin.kind or record.content.fields != twin.content.fields { return false }
+  }
+
+  true
 }
 
 pub table Kind | sign: Str {
