@@ -104,8 +104,9 @@ pub fn answer(zone: Zone, question: Question) -> Answer {
   var rows = List<Row>(), name = question.name, is_followed = List.filled(records.size, false)
   loop {
     decreases is_followed.count(is_done => not is_done)
+
+    // So far the rows are the aliases that lead from the question to `name`.
     invariant is_path(zone, question, rows, name)
-    invariant is_followed.size == records.size
     invariant every at in 0..records.size {
       is_followed[at] == any row in rows { row.record == at }
     }

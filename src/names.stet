@@ -102,6 +102,7 @@ pub spec fn wildcard_below(name: [u8]) -> [u8] {
   if name == "." { "*." } else { "*.".bytes + name }
 }
 
+// These four say that names form a tree, so that other proofs needn't look at their bytes.
 pub proof fn ancestors_are_the_parents(name: [u8], ancestor: [u8]) {
   about without_first_label(name), lies_within(name, ancestor)
   claim if ancestor.size > 0 {

@@ -20,6 +20,7 @@ pub type Zone {
   // Only the names inside the zone are here.
   nodes: Map<Name, Node>,
 }
+  // The index says just what the list of records does.
   claim every name: Name {
     @nodes.has(name) == (@apex is some(apex) and exists(@listing.records, apex, name.text))
   }
@@ -113,6 +114,7 @@ fn find_nodes(listing: Listing, apex: Name) -> Map<Name, Node> {
     if not record.owner.is_within(apex) { continue }
     var name = record.owner
     while not nodes.has(name) {
+      // The names from the owner up to just below `name` have been added.
       invariant lies_within(record.owner.text, name.text) and lies_within(name.text, apex.text)
       invariant every known: Name {
         nodes.has(known)
@@ -176,6 +178,8 @@ pub fn Zone.locate(self, name: Name) -> Place {
     decreases ancestor.text.size
     invariant hidden is none or (hidden is some(:unchecked(reason)) and reason is not :outside)
     invariant lies_within(name.text, ancestor.text) and lies_within(ancestor.text, apex.text)
+
+    // `hidden` and `nearest` take account of the names below `ancestor`.
     invariant (hidden is not none) == any record in all_records {
       hides(record, apex, name.text) and not lies_within(ancestor.text, record.owner.text)
     }
