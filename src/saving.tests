@@ -25,6 +25,11 @@ test "mending a broken SOA raises the serial" {
   expect saved(zone.replace("SOA", "SAO"), zone) == numbered(zone, "100")
 }
 
+test "saving over a colleague's broken SOA goes on from their serial" {
+  theirs = numbered(zone, "150").replace("3 4", "3x 4")
+  expect plan(theirs, edited, origin, 99).text == numbered(edited, "151")
+}
+
 test "changed records need one serial to raise" {
   expect saved(zone, zone.replace("099\t", "x")) fails :no_soa
   expect saved(zone, "{edited}\n{zone}") fails :several_soas
