@@ -30,6 +30,37 @@ test "saving over a colleague's broken SOA goes on from their serial" {
   expect plan(theirs, edited, origin, 99).text == numbered(edited, "151")
 }
 
+test "whatever else is wrong with the file's SOA, a save goes past its serial" (
+  lowest: u32,
+  offsets: (u16, u16, u16?),
+) {
+  (right, wrong) = each(
+    ("@", "a..b"),
+    ("@", ""),
+    ("@", " @"),
+    ("1h", "1x"),
+    ("1h", "1h IM"),
+    ("SOA a", "soa a.."),
+    ("b (", "\"b\" ("),
+    ("3 4", "3x 4"),
+    ("3 4", "3"),
+    ("3 4", "3 4 5"),
+    (")", ""),
+    (")", "))"),
+    (")", ") \""),
+  )
+
+  (in_file, typed) = (lowest +% u32(offsets.0), lowest +% u32(offsets.1))
+  seen = offsets.2.map(offset => lowest +% u32(offset))
+  on_disk = numbered(zone.replace(right, wrong), "{in_file}")
+  expect serial_of(on_disk) is none
+
+  written = serial_of(plan(on_disk, numbered(zone, "{typed}"), origin, seen).text)
+  for held in [in_file, seen else typed] {
+    expect written is some(serial) and 0 < serial -% held < 1 << 31
+  }
+}
+
 test "changed records need one serial to raise" {
   expect saved(zone, zone.replace("099\t", "x")) fails :no_soa
   expect saved(zone, "{edited}\n{zone}") fails :several_soas
