@@ -45,6 +45,8 @@
 - A name that's looked up needs no final dot. One with dots in it is taken as relative only if it
   doesn't end in the zone's name, and its last label is in the zone, as in `_sip._tcp`.
 - A save is compared with what the file holds at that moment, and the serial goes on from there.
+- If the file's SOA can't be read, a save goes past both the number in its serial's place and the
+  serial last opened or saved, or else the one that's typed.
 - The file has to exist and be UTF-8. New lines end as its first line does.
 - A signal or a lost terminal discards unsaved edits, and never writes them to the live zone.
 - A signed zone isn't signed again, so its RRSIG records go stale at a save.

@@ -35,6 +35,8 @@ pub data Unread {
   // These two are for telling whether it has changed.
   words: Text,
   inherits: Text,
+  // If it was meant as an SOA, the number that's in the serial's place.
+  serial: u32?,
 }
 
 // All that a file says, in the order of its lines.
@@ -205,6 +207,24 @@ fn is_directive(entry: Entry) -> Bool {
   not entry.is_indented and not entry.words[0].is_quoted and entry.words[0].text.starts_with("$")
 }
 
+// Returns what follows the type, if the first type in an entry that can't be read is SOA.
+fn soa_data(entry: Entry) -> [Word]? {
+  if entry.words.is_empty() or is_directive(entry) { return none }
+  for at, word in entry.words {
+    if at == 0 and not entry.is_indented { continue }
+    kind = record_types.usual_name(word.text)
+    if kind == "SOA" { return entry.words[at + 1..] }
+    if record_types.fields(kind) is not none { break }
+  }
+
+  none
+}
+
+fn apparent_serial(entry: Entry) -> u32? {
+  [_, _, word, ..] = (try soa_data(entry)) else return none
+  u32.of(try word.text.parse_digits(10))
+}
+
 fn Listing.add(edit self, entry: Entry, edit context: Context) {
   if entry.fault is some(fault) {
     // The lines below still inherit from this one, and not from an older one.
@@ -239,6 +259,7 @@ fn Listing.add_unread(edit self, entry: Entry, context: Context, take mistake: T
     mistake,
     words: entries.join(entry.words) + fault,
     inherits: "{origin} {owner} {lifetime}",
+    serial: apparent_serial(entry),
   })
 }
 

@@ -31,11 +31,16 @@ fn choose_serial(before: Listing, after: Listing, has_changed: Bool, seen: u32?)
     return none
   }
 
-  // If the file's SOA was broken, the serial that's typed may be the one that secondaries hold.
-  saved = serial_field(before)?.number
-  base = saved else (seen else typed.number)
-  next = if has_changed { serials.raise(base, seen else base, typed.number) } else { base }
-  SerialChange { saved, typed, next }
+  if serial_field(before)?.number is some(saved) {
+    next = if has_changed { serials.raise(saved, seen else saved, typed.number) } else { saved }
+    return SerialChange { saved, typed, next }
+  }
+
+  // The file's SOA is broken, so what looks like its serial may be another field, and the one
+  // that's typed may be what secondaries hold. Going past both is safe.
+  known = seen else typed.number
+  apparent = before.unread.first_where(entry => entry.serial is not none)?.serial
+  SerialChange { saved: none, typed, next: serials.raise(apparent else known, known, typed.number) }
 }
 
 // The digits are left alone if they're right, even if they have leading zeros.
