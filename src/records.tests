@@ -64,6 +64,10 @@ test "nothing is inherited past a line that can't be read" {
   expect spelled("a. 1 NS .\nb. 7x NS .\nc. NS .").size == 1
 }
 
+test "a mistyped $TTL isn't replaced by the SOA's minimum, or by another record's lifetime" {
+  expect spelled("$TTL 1x\na. SOA . . 1 1 1 1 60\nb. 5 NS .\nc. NS .") == ["b. 5 IN NS ."]
+}
+
 test "a line whose data is wrong still hands down its name" {
   expect spelled("a. 1 NS .\nb. {each("A 1.2", "TXT \"open", "BOGUS")}\n NS .")[1] == "b. 1 IN NS ."
 }
