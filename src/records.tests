@@ -110,3 +110,21 @@ test "a drawn zone reads as what it was drawn to mean" (zone: DrawnZone, serial:
       "{meant.line}-{meant.last_line} {meant.owner} {meant.lifetime.seconds} IN {meant.content}"
     })
 }
+
+test "a slip in a name, a lifetime or data never gives another record a new meaning" (
+  zone: DrawnZone,
+) {
+  set_time_limit(120s)
+  (text, origin) = (zone.text(41), FirstOrigin.given(names.full(drawn_zones.first_origin)))
+  meant = Set.of(read(text, origin).records.map(record => (record.line, record.spelled_out())))
+  for entry in entries.split(text) {
+    for word in entry.words {
+      // There's no telling what a mistyped keyword was meant to be.
+      if word.text.upper_ascii()[..] is "$TTL" | "$ORIGIN" | "IN" | "SOA" { continue }
+      end = word.at + word.text.size
+      for record in read("{text[..end]}..{text[end..]}", origin).records {
+        expect record.line == entry.line or meant.has((record.line, record.spelled_out()))
+      }
+    }
+  }
+}
