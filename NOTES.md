@@ -35,7 +35,8 @@
 - A lifetime comes from the record, or else `$TTL`, or else the last one written. If the SOA has none
   of those, its minimum acts as `$TTL`, as in BIND.
 - A line with a mistake still hands down its name and its lifetime. If the mistake is in one of
-  those, the lines that would inherit it get errors too, and never an older value.
+  those, the lines that would inherit it get errors too, and never another value. A mistyped keyword
+  such as `$TLL` hands down nothing, since there's no telling what it was meant to be.
 - Only class IN is read. A type that the editor doesn't know has to be written as `TYPE123 \# …`.
 - An alias conflicts with every type but RRSIG and NSEC. One that only leads into a loop is flagged too.
 - Names at or below a delegation, or below a DNAME, are unchecked, like those outside the zone.

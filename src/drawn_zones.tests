@@ -166,13 +166,16 @@ fn inherited_lifetime(statements: [Statement]) -> Period? {
     if statement is :default_lifetime(period) { return period }
   }
 
-  // An SOA's minimum acts as $TTL if it has a name, and no lifetime has been written yet.
+  // An SOA's minimum acts as $TTL if no lifetime has been written yet. With no name, the SOA can't
+  // be read, and so neither can the records that would take its minimum.
   var last_written: Period? = none
   for at, statement in statements {
     record = statement.as_record() else continue
     last_written = record.lifetime else last_written
     has_name = last_owner(statements[..at + 1]) is not none
-    if last_written is none and has_name and record.content is :soa(minimum) { return minimum }
+    if last_written is none and record.content is :soa(minimum) {
+      return if has_name { minimum } else { none }
+    }
   }
 
   last_written

@@ -46,14 +46,18 @@ pub data Listing {
   unread: List<Unread> = [],
 }
 
-// What an entry inherits from those above it. A part that couldn't be read becomes none, so that
+// A lifetime that's handed down. Only one that's `absent` lets another stand in for it.
+// `unreadable` has the line of the mistake.
+type HandedDown = absent | unreadable(Size) | known(Lifetime, LifetimeSource)
+
+// What an entry inherits from those above it. A name that couldn't be read becomes none, so that
 // the entries below don't quietly take an older value.
 type Context {
   origin: Name?,
   is_origin_stated: Bool,
   owner: (Name, Size)? = none,
-  default_lifetime: (Lifetime, LifetimeSource)? = none,
-  last_lifetime: (Lifetime, LifetimeSource)? = none,
+  default_lifetime: HandedDown = :absent,
+  last_lifetime: HandedDown = :absent,
 }
 
 // Guesses the zone from a file that's named db.ZONE, ZONE.zone or ZONE.db.
@@ -82,10 +86,10 @@ fn Context.read_directive(edit self, entry: Entry) -> Setting? {
       :origin(origin)
     }
     "$TTL" => {
-      (@default_lifetime, @last_lifetime) = (none, none)
+      @default_lifetime = :unreadable(entry.line)
       [_, word] = entry.words[..] else fail Mistake { message: "$TTL takes one lifetime." }
       lifetime = read_lifetime(word)
-      @default_lifetime = (lifetime, :directive(entry.line))
+      @default_lifetime = :known(lifetime, :directive(entry.line))
       :lifetime(lifetime)
     }
     "$INCLUDE" | "$GENERATE" => none
@@ -110,6 +114,11 @@ fn Context.read_owner(edit self, entry: Entry) -> (Name, OwnerSource) {
     return (name, :relative_to(origin))
   }
 
+  // An SOA is at the top of its zone, so its full name is better than a guess.
+  if not @is_origin_stated and soa_data(entry) is not none {
+    (@origin, @is_origin_stated) = (name, true)
+  }
+
   (name, :written)
 }
 
@@ -123,9 +132,9 @@ fn Context.read_lifetime_and_class(edit self, entry: Entry) -> (Lifetime?, Size)
     if not has_class and word.text.equals_no_case_ascii("IN") {
       has_class = true
     } else if lifetime is none and word.text[0].is_digit() {
-      @last_lifetime = none
+      @last_lifetime = :unreadable(entry.line)
       seconds = read_lifetime(word)
-      @last_lifetime = (seconds, :earlier_record(entry.line))
+      @last_lifetime = :known(seconds, :earlier_record(entry.line))
       lifetime = seconds
     } else {
       break
@@ -151,8 +160,8 @@ fn Context.read_head(edit self, entry: Entry) -> Head {
   Head { owner, owner_source, lifetime, word_count }
 }
 
-fn Context.inherited_lifetime(self) -> (Lifetime, LifetimeSource)? {
-  @default_lifetime else @last_lifetime
+fn Context.inherited_lifetime(self) -> HandedDown {
+  if @default_lifetime is :absent { @last_lifetime } else { @default_lifetime }
 }
 
 fn Context.supply_lifetime(
@@ -160,13 +169,19 @@ fn Context.supply_lifetime(
   line: Size,
   content: RecordData,
 ) -> (Lifetime, LifetimeSource) {
-  if @inherited_lifetime() is some(inherited) { return inherited }
+  match @inherited_lifetime() {
+    :known(lifetime, source) => return (lifetime, source)
+    :unreadable(above) => fail Mistake {
+      message: "The lifetime comes from line {above + 1}, which can't be read.",
+    }
+    :absent => {}
+  }
 
   // Files from before $TTL use the SOA's last number as the default.
   if content.serial is not none and content.fields.last() is some(field) {
     minimum = lifetimes.parse(field)
       else fail Mistake { message: "{field} is too long a lifetime." }
-    @default_lifetime = (minimum, :soa_minimum(line))
+    @default_lifetime = :known(minimum, :soa_minimum(line))
     return (minimum, :soa_minimum(line))
   }
 
@@ -186,12 +201,6 @@ fn Context.read_record(edit self, entry: Entry) -> Record {
     fail Mistake { message: "Expected a type such as A or MX, but found {word.text}.{hint}" }
   }
 
-  // An SOA is at the top of its zone, so if its name is written in full, that's better than a
-  // guess.
-  if kind == "SOA" and owner_source is :written and not @is_origin_stated {
-    (@origin, @is_origin_stated) = (owner, true)
-  }
-
   content = record_data.read(fields, entry.words[at + 1..], @origin)
   (lifetime, lifetime_source) = if written_lifetime is some(seconds) {
     (seconds, LifetimeSource.written)
@@ -207,7 +216,7 @@ fn is_directive(entry: Entry) -> Bool {
   not entry.is_indented and not entry.words[0].is_quoted and entry.words[0].text.starts_with("$")
 }
 
-// Returns what follows the type, if the first type in an entry that can't be read is SOA.
+// Returns what follows the type, if the entry's first type is SOA. The rest may have mistakes.
 fn soa_data(entry: Entry) -> [Word]? {
   if entry.words.is_empty() or is_directive(entry) { return none }
   for at, word in entry.words {
@@ -251,7 +260,7 @@ fn Listing.add(edit self, entry: Entry, edit context: Context) {
 fn Listing.add_unread(edit self, entry: Entry, context: Context, take mistake: Text?) {
   origin = context.origin?.text else ""
   owner = if entry.is_indented and context.owner is some((name, _)) { name.text } else { "" }
-  lifetime = context.inherited_lifetime().map(((seconds, _)) => "{seconds}") else ""
+  lifetime = if context.inherited_lifetime() is :known(seconds, _) { "{seconds}" } else { "" }
   fault = if entry.fault is some(kind) { " ({kind.name.replace("_", " ")})" } else { "" }
   @unread.push(Unread {
     line: entry.line,
@@ -277,7 +286,14 @@ pub fn read(text: Str, first_origin: FirstOrigin) -> Listing {
   }
 
   for entry in entries.split(text) {
-    listing.add(entry, edit context) catch e { listing.add_unread(entry, context, e.message) }
+    listing.add(entry, edit context) catch e {
+      listing.add_unread(entry, context, e.message)
+
+      // This SOA's minimum would have been the default.
+      if context.inherited_lifetime() is :absent and soa_data(entry) is not none {
+        context.default_lifetime = :unreadable(entry.line)
+      }
+    }
   }
 
   listing

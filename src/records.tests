@@ -68,6 +68,13 @@ test "a mistyped $TTL isn't replaced by the SOA's minimum, or by another record'
   expect spelled("$TTL 1x\na. SOA . . 1 1 1 1 60\nb. 5 NS .\nc. NS .") == ["b. 5 IN NS ."]
 }
 
+expect mistakes("$TTL 1x\na. NS .")[1].1 == "The lifetime comes from line 1, which can't be read."
+
+test "an SOA that can't be read still replaces a guessed origin" {
+  soa = each("real. 1x SOA . . 1 1 1 1 1", "real. 1 SOA . . 1 1 1 1 1 )")
+  expect spelled("{soa}\nwww 1 NS .", :guessed(names.full("x"))) == ["www.real. 1 IN NS ."]
+}
+
 test "a line whose data is wrong still hands down its name" {
   expect spelled("a. 1 NS .\nb. {each("A 1.2", "TXT \"open", "BOGUS")}\n NS .")[1] == "b. 1 IN NS ."
 }
