@@ -27,6 +27,13 @@ test "a missing final dot is caught" {
   expect findings("box.com A 192.0.2.1").is_empty()
 }
 
+test "a missing final dot is caught beside an $INCLUDE too" {
+  expect findings("$INCLUDE keys\n@ MX 1 mx.net") == [
+    "W As far as this editor reads, mx.net.x.com. doesn't exist. "
+      + "Is the final dot missing from mx.net?",
+  ]
+}
+
 expect findings("a CNAME gone") == ["E gone.x.com. doesn't exist."]
 expect findings("a CNAME b\nc.b TXT t") == ["E b.x.com. has no records."]
 expect findings("@ MX 1 a\na TXT t") == ["E a.x.com. has no address."]
