@@ -1,7 +1,7 @@
 // Gathers all of a zone's problems.
 import ./aliases
 import ./chains
-import ./problems { Problem, has_error_on, has_unchecked_on }
+import ./problems { Problem, has_error_on, has_fault_on, has_unchecked_on }
 import ./records { Unread }
 import ./structure
 import ./targets
@@ -47,6 +47,11 @@ pub fn check(zone: Zone) -> List<Problem> {
     if targets.lacks_mail_server(zone, record) {
       any problem in result { problem.line == record.line }
     }
+  }
+
+  // A target that has lost its final dot doesn't pass for one that's only unchecked.
+  claim every record in zone.listing.records {
+    if targets.seems_to_lack_dot(zone, record) { has_fault_on(result, record.line) }
   }
 
   // No line is left out of those checks without a mark.

@@ -22,6 +22,11 @@ pub spec fn has_error_on(problems: [Problem], line: Size) -> Bool {
   any problem in problems { problem.line == line and problem.severity is :error }
 }
 
+// An error or a warning, which Ctrl-N stops at.
+pub spec fn has_fault_on(problems: [Problem], line: Size) -> Bool {
+  any problem in problems { problem.line == line and problem.severity is not :unchecked }
+}
+
 pub spec fn has_unchecked_on(problems: [Problem], line: Size) -> Bool {
   any problem in problems { problem.line == line and problem.severity is :unchecked }
 }

@@ -3,7 +3,7 @@ import addr
 import ./explain
 import ./name_rules { has_record }
 import ./names { Name }
-import ./problems { Problem, Severity, has_error_on, has_unchecked_on }
+import ./problems { Problem, Severity, has_error_on, has_fault_on, has_unchecked_on }
 import ./record_data { Target }
 import ./records { Record }
 import ./zones { Unchecked, Zone }
@@ -30,6 +30,17 @@ pub spec fn lacks_mail_server(zone: Zone, record: Record) -> Bool {
   host = zone.source(target.name) else return true
   not has_record(zone.listing.records, host, "A")
     and not has_record(zone.listing.records, host, "AAAA")
+}
+
+// The target is written like a full name but for its final dot, and adding the origin made a name
+// that's up to this zone and isn't among its records.
+pub spec fn seems_to_lack_dot(zone: Zone, record: Record) -> Bool {
+  record.content.target is some(target)
+    and target.is_relative
+    and target.written.has('.')
+    and not zone.is_unchecked(target.name)
+    and zone.apex is some(apex)
+    and not name_rules.exists(zone.listing.records, apex, target.name.text)
 }
 
 // Returns true for MX 10 192.0.2.1, with or without a final dot.
@@ -97,6 +108,7 @@ fn check_target(zone: Zone, record: Record, is_partial: Bool) -> Finding? {
   }
 
   claim if lacks_mail_server(zone, record) { result is not none }
+  claim if seems_to_lack_dot(zone, record) { result is some((:error | :warning, _)) }
 
   target = try record.content.target
   if target.name.is_root() and record.kind[..] is "MX" | "SRV" | "NAPTR" | "HTTPS" | "SVCB" {
@@ -129,6 +141,10 @@ pub fn check(zone: Zone) -> List<Problem> {
     if lacks_mail_server(zone, record) {
       any problem in result { problem.line == record.line }
     }
+  }
+
+  claim every record in zone.listing.records {
+    if seems_to_lack_dot(zone, record) { has_fault_on(result, record.line) }
   }
 
   is_partial = zone.listing.is_partial()
