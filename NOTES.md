@@ -31,7 +31,8 @@
   A new lifetime is, and so is a new SOA field other than the serial.
 - A line that isn't understood counts as changed if its words change, or what it would inherit.
 - `$INCLUDE` and `$GENERATE` are kept but not followed. They're marked unchecked, as is a target that
-  they might supply, and each lookup says that it may be incomplete.
+  they might supply, and each lookup says that it may be incomplete. But such a target gets a
+  warning if it has dots and no final one.
 - A lifetime comes from the record, or else `$TTL`, or else the last one written. If the SOA has none
   of those, its minimum acts as `$TTL`, as in BIND.
 - A line with a mistake still hands down its name and its lifetime. If the mistake is in one of

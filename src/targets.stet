@@ -70,6 +70,15 @@ fn lacking(record: Record, message: Str, is_partial: Bool) -> Finding {
   (if record.kind == "CNAME" or record.host() is not none { :error } else { :warning }, message)
 }
 
+fn check_missing(record: Record, target: Target, is_partial: Bool) -> Finding {
+  message = "{target.name.text} doesn't exist.{dot_hint(target)}"
+  if is_partial and may_lack_dot(target) {
+    return (:warning, "As far as this editor reads, {message}")
+  }
+
+  lacking(record, message, is_partial)
+}
+
 fn check_elsewhere(zone: Zone, record: Record, name: Name, reason: Unchecked) -> Finding? {
   // A name server inside the zone that it serves can be found only by an address here: its glue.
   if record.kind == "NS" and reason is :delegated(_) and name.is_within(record.owner) {
@@ -121,7 +130,7 @@ fn check_target(zone: Zone, record: Record, is_partial: Bool) -> Finding? {
 
   match zone.locate(target.name) {
     :unchecked(reason) => check_elsewhere(zone, record, target.name, reason)
-    :missing => lacking(record, "{target.name.text} doesn't exist.{dot_hint(target)}", is_partial)
+    :missing => check_missing(record, target, is_partial)
     :found(owner) => check_found(zone, record, target, owner, is_partial)
   }
 }
