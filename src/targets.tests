@@ -52,3 +52,12 @@ test "a delegation's own name server needs glue" {
   expect findings("sub NS web\na CNAME b.sub")
     == ["? Unchecked: b.sub.x.com. is left to the name servers of sub.x.com."]
 }
+
+test "glue that an $INCLUDE might supply is unchecked" {
+  expect findings("sub NS ns.sub\n$INCLUDE glue")[0].starts_with("? Unchecked")
+}
+
+test "the zone's own name server needs no glue if it's left to other servers" {
+  expect findings("sub NS web\n@ NS ns.sub")
+    == ["? Unchecked: ns.sub.x.com. is left to the name servers of sub.x.com."]
+}
