@@ -119,6 +119,9 @@ fn check_target(zone: Zone, record: Record, is_partial: Bool) -> Finding? {
   claim if lacks_mail_server(zone, record) { result is not none }
   claim if seems_to_lack_dot(zone, record) { result is some((:error | :warning, _)) }
 
+  // Whatever the zone seems to lack may be among the records that aren't read.
+  claim if is_partial and result is some((:error, _)) { has_address_for_name(record) }
+
   target = try record.content.target
   if target.name.is_root() and record.kind[..] is "MX" | "SRV" | "NAPTR" | "HTTPS" | "SVCB" {
     return none

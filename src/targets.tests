@@ -61,3 +61,10 @@ test "the zone's own name server needs no glue if it's left to other servers" {
   expect findings("sub NS web\n@ NS ns.sub")
     == ["? Unchecked: ns.sub.x.com. is left to the name servers of sub.x.com."]
 }
+
+test "a delegated target is unchecked for every record but the delegation itself" {
+  (owner, kind) = (each("@", "a", "com.", "sub", "deep.sub"), each("NS", "MX 1", "CNAME", "PTR"))
+  found = findings("sub NS web\n{owner} {kind} {each("sub", "ns.sub", "ns.deep.sub")}")
+  expect found.size == 1
+  expect found[0].starts_with(if owner == "sub" and kind == "NS" { "E" } else { "?" })
+}
