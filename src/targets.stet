@@ -79,11 +79,17 @@ fn check_missing(record: Record, target: Target, is_partial: Bool) -> Finding {
   lacking(record, message, is_partial)
 }
 
-fn check_elsewhere(zone: Zone, record: Record, name: Name, reason: Unchecked) -> Finding? {
+fn check_elsewhere(
+  zone: Zone,
+  record: Record,
+  name: Name,
+  reason: Unchecked,
+  is_partial: Bool,
+) -> Finding? {
   // A name server inside the zone that it serves can be found only by an address here: its glue.
-  if record.kind == "NS" and reason is :delegated(_) and name.is_within(record.owner) {
+  if record.kind == "NS" and reason == :delegated(record.owner) {
     if zone.node(name)?.has_address == true { return none }
-    return (:error, "{name.text} needs an address in this file, or nobody can find it.")
+    return lacking(record, "{name.text} needs an address here, or nobody can find it.", is_partial)
   }
 
   (:unchecked, explain.unchecked(name, reason))
@@ -132,7 +138,7 @@ fn check_target(zone: Zone, record: Record, is_partial: Bool) -> Finding? {
   }
 
   match zone.locate(target.name) {
-    :unchecked(reason) => check_elsewhere(zone, record, target.name, reason)
+    :unchecked(reason) => check_elsewhere(zone, record, target.name, reason, is_partial)
     :missing => check_missing(record, target, is_partial)
     :found(owner) => check_found(zone, record, target, owner, is_partial)
   }
