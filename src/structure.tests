@@ -14,6 +14,8 @@ expect findings("{top}mail. TXT t") == ["3 E mail. is outside the zone, so it's 
 expect findings("{top}a CNAME b\na CNAME c")
   == ["4 E A name can have only one CNAME, and there's another on line 3."]
 
+expect findings("{top}a CNAME b\na CNAME B.x.com.").is_empty()
+
 expect findings("{top}a MX 1 b\n 5 MX 2 c")
   == ["4 W The MX on line 3 has another lifetime, and servers use just one."]
 
