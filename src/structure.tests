@@ -1,3 +1,5 @@
+import ./drawn_zones { DrawnZone }
+
 const top = "@ 1 SOA . . 1 1 1 1 1\n NS ns.net.\n"
 
 fn findings(text: Str) -> List<Text> {
@@ -28,4 +30,16 @@ expect findings("{top}old DNAME new\na.old TXT t")
 test "a missing dot in the zone's own name is caught" {
   text = each("$ORIGIN x.com\n{top}", top.replace("@", "x.com"))
   expect findings(text)[0].contains("The zone's name is x.com.x.com. Is a final dot missing")
+}
+
+// A second SOA is left out, since a save needs one serial to raise.
+test "a copy of a record that has no error has none either" (drawn: DrawnZone) {
+  (text, origin) = (drawn.text(41), names.full(drawn_zones.first_origin))
+  zone = Zone.new(text, :given(origin))
+  errors = check(zone).filter(problem => problem.severity is :error)
+  copies = zone.listing.records
+    .filter(record => record.kind != "SOA" and not errors.any(error => error.line == record.line))
+    .map(record => "\n{record.spelled_out()}")
+  found = check(Zone.new(text + copies.join(""), :given(origin)))
+  expect found.filter(problem => problem.severity is :error) == errors
 }
