@@ -50,7 +50,8 @@ fn check_place(zone: Zone, record: Record, name_servers: Set<Name>) -> Problem? 
 // Compares a record with the first of its name and type.
 fn check_against_first(record: Record, first: Record) -> Problem? {
   line = first.line + 1
-  if record.kind[..] is "CNAME" | "DNAME" | "SOA" {
+  is_copy = record.content.fields == first.content.fields
+  if record.kind == "SOA" or (record.kind[..] is "CNAME" | "DNAME" and not is_copy) {
     message = "A name can have only one {record.kind}, and there's another on line {line}."
     return problems.error(record.line, message)
   }
