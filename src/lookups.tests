@@ -29,6 +29,8 @@ test "an alias's own NSEC and RRSIG answer, and not its target's" {
   expect rows.size == 1 and last_name == "a.example." and ending == :answered
 }
 
+expect look_up(`@ TYPE257 \# 8 000569737375653b`, "@ CAA").2 == :answered
+
 expect look_up("a CNAME a", "a") == (["a.example. a.example."], "a.example.", :alias_loop)
 expect look_up("a CNAME b\nb CNAME c\nc CNAME b", "a").2 == :alias_loop
 expect look_up("* CNAME gone", "a").2 == :alias_loop
