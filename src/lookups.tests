@@ -31,6 +31,24 @@ test "an alias's own NSEC and RRSIG answer, and not its target's" {
 
 expect look_up(`@ TYPE257 \# 8 000569737375653b`, "@ CAA").2 == :answered
 
+// From IANA's registry. The checks need the plain data of the types that aren't here.
+const numbered_types = """
+  13=HINFO 16=TXT 17=RP 18=AFSDB 21=RT 29=LOC 35=NAPTR 36=KX 37=CERT 43=DS 44=SSHFP 46=RRSIG
+  47=NSEC 48=DNSKEY 49=DHCID 50=NSEC3 51=NSEC3PARAM 52=TLSA 53=SMIMEA 59=CDS 60=CDNSKEY
+  61=OPENPGPKEY 62=CSYNC 63=ZONEMD 64=SVCB 65=HTTPS 99=SPF 256=URI 257=CAA 65280=type065280
+  """
+
+test "a record is found by its type's name or number, whichever it's written with" {
+  for pair in numbered_types.words() {
+    spellings = "TYPE{pair}".split('=').map(word => "{word}")
+    for written in spellings {
+      for asked in spellings {
+        expect look_up("a {written} \\# 1 00", "a {asked}").0 == [`a.example. \# 1 00`]
+      }
+    }
+  }
+}
+
 expect look_up("a CNAME a", "a") == (["a.example. a.example."], "a.example.", :alias_loop)
 expect look_up("a CNAME b\nb CNAME c\nc CNAME b", "a").2 == :alias_loop
 expect look_up("* CNAME gone", "a").2 == :alias_loop
