@@ -39,6 +39,8 @@
   those, the lines that would inherit it get errors too, and never another value. A mistyped keyword
   such as `$TLL` hands down nothing, since there's no telling what it was meant to be.
 - Only class IN is read. A type that the editor doesn't know has to be written as `TYPE123 \# …`.
+- Any type may be written by its number. `\#` data isn't decoded, so a target in it gets no mark, and
+  it's an error for A, AAAA, CNAME, DNAME, MX, NS, PTR, SOA and SRV, whose data the checks need.
 - An alias conflicts with every type but RRSIG and NSEC. One that only leads into a loop is flagged too.
 - Names at or below a delegation, or below a DNAME, are unchecked, like those outside the zone.
 - A target of `.` means "none" in MX, SRV, NAPTR, HTTPS and SVCB, and gets no mark. An address in

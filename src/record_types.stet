@@ -48,20 +48,46 @@ table fields_by_name(name: Str) -> List<Field>? {
   else                                => none
 }
 
-// The types that the checks and lookups treat specially.
+// Every type above has to be here, or a lookup would miss a record that's written by number.
 table name_by_number(number: Int) -> Str? {
   1    => "A"
   2    => "NS"
   5    => "CNAME"
   6    => "SOA"
   12   => "PTR"
+  13   => "HINFO"
   15   => "MX"
+  16   => "TXT"
+  17   => "RP"
+  18   => "AFSDB"
+  21   => "RT"
   28   => "AAAA"
+  29   => "LOC"
   33   => "SRV"
+  35   => "NAPTR"
+  36   => "KX"
+  37   => "CERT"
   39   => "DNAME"
   43   => "DS"
+  44   => "SSHFP"
   46   => "RRSIG"
   47   => "NSEC"
+  48   => "DNSKEY"
+  49   => "DHCID"
+  50   => "NSEC3"
+  51   => "NSEC3PARAM"
+  52   => "TLSA"
+  53   => "SMIMEA"
+  59   => "CDS"
+  60   => "CDNSKEY"
+  61   => "OPENPGPKEY"
+  62   => "CSYNC"
+  63   => "ZONEMD"
+  64   => "SVCB"
+  65   => "HTTPS"
+  99   => "SPF"
+  256  => "URI"
+  257  => "CAA"
   else => none
 }
 
@@ -72,9 +98,17 @@ pub fn usual_name(word: Str) -> Text {
   name_by_number(number) else "TYPE{number}"
 }
 
+// RFC 3597 also lets any data be written as its bytes.
+pub const raw_fields: List<Field> = [:raw_mark, :words]
+
 // Returns the fields of a type, given by its usual name, or none if there's no such type.
 pub fn fields(name: Str) -> List<Field>? {
   number = name.strip_prefix("TYPE") else return fields_by_name(name)
   _ = try u16.of(try number.parse_digits(10))
-  [:raw_mark, :words]
+  raw_fields
+}
+
+// The checks need the addresses and targets of these types, which raw data would hide.
+pub fn may_be_raw(name: Str) -> Bool {
+  name is not "A" | "AAAA" | "CNAME" | "DNAME" | "MX" | "NS" | "PTR" | "SOA" | "SRV"
 }

@@ -201,7 +201,9 @@ fn Context.read_record(edit self, entry: Entry) -> Record {
     fail Mistake { message: "Expected a type such as A or MX, but found {word.text}.{hint}" }
   }
 
-  content = record_data.read(fields, entry.words[at + 1..], @origin)
+  words = entry.words[at + 1..]
+  is_raw = record_types.may_be_raw(kind) and entries.join(words.first_items(1)) == `\#`
+  content = record_data.read(if is_raw { record_types.raw_fields } else { fields }, words, @origin)
   (lifetime, lifetime_source) = if written_lifetime is some(seconds) {
     (seconds, LifetimeSource.written)
   } else {
