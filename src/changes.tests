@@ -31,6 +31,8 @@ expect summary(zone, zone.replace("10 mail", "10 mail.net"))
 expect summary(zone, zone.replace("hi", "Hi")).size == 2
 expect summary(zone, zone.replace("4 5", "4 6"))[1] == "+ x.com. 1h SOA . . (serial) 2 3 4 6"
 
+expect summary(`a 1 HTTPS 1 . alpn= "h2"`, `a 1 HTTPS 1 . alpn="h2"`).size == 2
+
 test "a new line changes the records that inherit from it" {
   expect summary(zone, zone.replace(" MX", "ftp TXT a\n MX")) == [
     "+ ftp.x.com. 1h MX 10 mail.x.com.",

@@ -21,6 +21,7 @@ expect spelled(`TXT "a \"B\"; \099" d ""`) == `"a \034B\034; c" "d" ""`
 expect spelled(`CAA 0 Issue "ca.example"`) == `0 issue "ca.example"`
 expect spelled("TLSA 3 1 1 AB cd") == "3 1 1 abcd"
 expect spelled("HTTPS 1 .") == "1 ."
+expect spelled(`HTTPS 1 . alpn="h2,h3"`) == `1 . alpn="h2,h3"`
 expect spelled(`TYPE65534 \# 1 00`) == `\# 1 00`
 
 expect spelled("A 192.0.2.256") == "Expected an IPv4 address, but found 192.0.2.256"
