@@ -114,6 +114,29 @@ test "every word of every type's data counts, and so do its name, lifetime and t
   }
 }
 
+// Each row has the ways to write one meaning, by RFC 9460 and RFC 3597.
+const spellings: List<List<Text>> = [
+  ["HTTPS 1 . alpn=h2", `HTTPS 1 . alpn="h2"`, `HTTPS 1 . (alpn=\1042)`],
+  [`HTTPS 1 . alpn= "h2"`],
+  ["HTTPS 1 . alpn=h2 port=1", `HTTPS 1 . port="1" alpn="h2"`],
+  [`HTTPS 1 . alpn="h2 port=1"`, `HTTPS 1 . alpn=h2\ port=1`],
+  ["SVCB 1 . key9", "SVCB 1 . key9=", `SVCB 1 . key9=""`],
+  ["SVCB 1 ."],
+  [`CAA \# 2 abcd`, `TYPE257 \# 02 AB cd`],
+  [`CAA \# 2 abce`],
+  [`CAA \# 0`, `CAA \# 00`],
+]
+
+test "parameters and raw data change just when their meaning does" {
+  for one in spellings {
+    for other in spellings {
+      expect one.all(before => {
+        other.all(after => summary("a 1 {before}", "a 1 {after}").is_empty() == (one == other))
+      })
+    }
+  }
+}
+
 test "a type's number is another way to write it" {
   (number, record) = each(
     (1, "A 192.0.2.1"),
