@@ -9,9 +9,10 @@
 - **Which lifetime should the margin show if records of one name and type disagree?** A server uses
   just one (rule 1), but servers differ on which. Each record shows its own, with a warning, and
   reordering them isn't a change.
-- **How far should spellings be matched in rare types?** HTTPS and SVCB parameters, NSEC's list of
-  types, `\#` data and the like are compared word for word. So `alpn=h2` to `alpn="h2"` is listed as
-  a change, despite rule 4. That costs a needless serial, where a missed change would cost more.
+- **How far should spellings be matched in rare types?** NSEC's list of types, LOC's numbers and the
+  like are compared word for word, an HTTPS parameter's value as a string, and `\#` data only with
+  other `\#` data. So `port=0443` to `port=443` is listed as a change, despite rule 4. That costs a
+  needless serial. The alternative is a full reader for each type.
 
 ## Rules that must always hold
 1. The name and lifetime in the margin are the ones that a name server would give that record.

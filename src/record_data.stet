@@ -85,6 +85,39 @@ fn read_digits(words: [Word], digits: AsciiSet) -> Text? {
   if text.bytes.all(byte => digits.has(byte)) { text } else { none }
 }
 
+fn read_hex(words: [Word]) -> Text? { (try read_digits(words, hex_digits)).lower_ascii() }
+
+fn read_raw(words: [Word]) -> Text? {
+  [mark, length, ..] = words else return none
+  if mark.text != `\#` { return none }
+  size = try u16.of(try length.text.parse_digits(10))
+  digits = try read_hex(words[2..])
+  "\\# {size} {digits}".trim_end()
+}
+
+// Reads key, key=value or key="value", any number of times and in any order (RFC 9460).
+fn read_parameters(words: [Word]) -> Text? {
+  var parameters = List<Text>(), at: Size = 0
+  while words.get(at) is some(word) {
+    if word.is_quoted { return none }
+    at += 1
+    (key, rest) = word.text.cut('=')
+    var value = Word { ..word, text: rest else "" }
+
+    // A quote starts a new word, so only its place shows that there was no space before it.
+    if rest == ""
+        and words.get(at) is some(next)
+        and next.is_quoted
+        and next.at == word.at + word.text.size + 1 {
+      (value, at) = (next, at + 1)
+    }
+
+    parameters.push(if value.text.is_empty() { "{key}" } else { "{key}=\"{read_string(value)}\"" })
+  }
+
+  parameters.sorted().join(" ")
+}
+
 // Returns the field that these words spell, or none if they don't suit it.
 fn read_field(field: Field, words: [Word], origin: Name?) -> Text? {
   claim if succeeds and field is :serial and result is some(text) {
@@ -103,11 +136,12 @@ fn read_field(field: Field, words: [Word], origin: Name?) -> Text? {
     :period => "{try lifetimes.parse_seconds(word.text)}"
     :target | :other_name => read_name(word, origin).text
     :tag => word.text.lower_ascii()
-    :raw_mark => if word.text == `\#` { word.text } else { none }
     :string => "\"{read_string(word)}\""
     :strings => words.map(part => "\"{read_short_string(part)}\"").join(" ")
-    :hex => (try read_digits(words, hex_digits)).lower_ascii()
+    :hex => read_hex(words)
     :base64 => read_digits(words, base64_digits)
+    :raw => read_raw(words)
+    :parameters => read_parameters(words)
     :words => entries.join(words)
   }
 }
@@ -119,9 +153,10 @@ pub fn read(fields: [Field], words: [Word], origin: Name?) -> RecordData {
 
   var content = RecordData {}, at: Size = 0
   for field in fields {
-    if at == words.size and field is :words { break }
+    if at == words.size and field is :parameters | :words { break }
     word = words.get(at) else fail Mistake { message: "Expected {field.description} at the end." }
-    end = if field is :strings | :hex | :base64 | :words { words.size } else { at + 1 }
+    takes_rest = field is :strings | :hex | :base64 | :raw | :parameters | :words
+    end = if takes_rest { words.size } else { at + 1 }
     text = read_field(field, words[at..end], origin) else fail Mistake {
       message: "Expected {field.description}, but found {entries.join(words[at..end])}",
     }

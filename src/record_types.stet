@@ -1,6 +1,6 @@
 // The types of record, and the fields that each has after its name.
 
-// Each field's description finishes the sentence "Expected …". The last four take all the words
+// Each field's description finishes the sentence "Expected …". The last six take all the words
 // that are left.
 pub table Field | description: Str {
   ipv4          | "an IPv4 address"
@@ -12,11 +12,12 @@ pub table Field | description: Str {
   target        | "a name"
   other_name    | "a name"
   tag           | "a word"
-  raw_mark      | `\# and the data in hexadecimal`
   string        | "a string"
   strings       | "a string"
   hex           | "hexadecimal digits"
   base64        | "a key in base64"
+  raw           | `\# and a length, and the data in hexadecimal`
+  parameters    | "parameters such as alpn=h2"
   words         | "anything"
 }
 
@@ -35,7 +36,7 @@ table fields_by_name(name: Str) -> List<Field>? {
   "URI"                               => [:number, :number, :string]
   "RP"                                => [:other_name, :other_name]
   "NAPTR"                             => [:number, :number, :string, :string, :string, :target]
-  "HTTPS" or "SVCB"                   => [:number, :target, :words]
+  "HTTPS" or "SVCB"                   => [:number, :target, :parameters]
   "SSHFP"                             => [:byte, :byte, :hex]
   "TLSA" or "SMIMEA"                  => [:byte, :byte, :byte, :hex]
   "DS" or "CDS"                       => [:number, :tag, :tag, :hex]
@@ -99,7 +100,7 @@ pub fn usual_name(word: Str) -> Text {
 }
 
 // RFC 3597 also lets any data be written as its bytes.
-pub const raw_fields: List<Field> = [:raw_mark, :words]
+pub const raw_fields: List<Field> = [:raw]
 
 // Returns the fields of a type, given by its usual name, or none if there's no such type.
 pub fn fields(name: Str) -> List<Field>? {
