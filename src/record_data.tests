@@ -32,6 +32,7 @@ expect spelled("MX 65536 mail") == "Expected a number from 0 to 65535, but found
 expect spelled("MX 10") == "Expected a name at the end."
 expect spelled("CNAME a b") == "There's more than this type takes: b"
 expect spelled("CNAME a..b") == "The name a..b has a dot with nothing before it."
+expect spelled("TLSA 3 1 1 abc").starts_with("Expected")
 expect spelled("SOA a b 4294967296 1 1 1 1").starts_with("Expected a serial")
 expect spelled("TXT " + "a".repeat(255)).size == 257
 expect spelled("TXT " + "a".repeat(256)).starts_with("A string has 256 bytes.")
