@@ -40,3 +40,17 @@ expect spelled("TXT " + "a".repeat(256)).starts_with("A string has 256 bytes.")
 expect read_line("SOA a b ( 007 1 1 1 1 )").serial == SerialField { number: 7, start: 10, end: 13 }
 expect read_line("MX 1 a.b").target?.is_relative == true
 expect read_line("MX 1 a.b.").target?.is_relative == false
+
+test "hexadecimal is read just when it makes whole bytes, and as many as were stated" (
+  gaps: List<Bool>,
+) {
+  digits = "a" + gaps.map(has_gap => if has_gap { " b" } else { "C" }).join("")
+  count = gaps.size + 1
+  for front in ["SSHFP 1 1", "TLSA 3 1 1", "SMIMEA 3 1 1", "DS 1 13 2", "CDS 1 13 2"] {
+    expect spelled("{front} {digits}").starts_with("Expected") == (count % 2 == 1)
+  }
+
+  for stated in [0, count / 2, count / 2 + 1, count] {
+    expect spelled("TYPE999 \\# {stated} {digits}").starts_with("Expected") == (2 * stated != count)
+  }
+}
