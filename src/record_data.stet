@@ -85,13 +85,17 @@ fn read_digits(words: [Word], digits: AsciiSet) -> Text? {
   if text.bytes.all(byte => digits.has(byte)) { text } else { none }
 }
 
-fn read_hex(words: [Word]) -> Text? { (try read_digits(words, hex_digits)).lower_ascii() }
+fn read_hex(words: [Word]) -> Text? {
+  digits = try read_digits(words, hex_digits)
+  if digits.size % 2 == 0 { digits.lower_ascii() } else { none }
+}
 
 fn read_raw(words: [Word]) -> Text? {
   [mark, length, ..] = words else return none
   if mark.text != `\#` { return none }
   size = try u16.of(try length.text.parse_digits(10))
   digits = try read_hex(words[2..])
+  if digits.size != 2 * Int(size) { return none }
   "\\# {size} {digits}".trim_end()
 }
 

@@ -14,9 +14,9 @@ pub table Field | description: Str {
   tag           | "a word"
   string        | "a string"
   strings       | "a string"
-  hex           | "hexadecimal digits"
+  hex           | "pairs of hexadecimal digits"
   base64        | "a key in base64"
-  raw           | `\# and a length, and the data in hexadecimal`
+  raw           | `\# and a length, and that many bytes in hexadecimal`
   parameters    | "parameters such as alpn=h2"
   words         | "anything"
 }
