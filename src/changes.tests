@@ -51,6 +51,13 @@ test "a line that isn't understood counts by its words and what it inherits" {
   expect summary("a 1 TXT \"b", "a 1 TXT \"b\" )").size == 2
 }
 
+test "an $INCLUDE changes when it's moved below another name" {
+  expect summary("@ 1 NS .\n$INCLUDE mail\nftp NS .", "@ 1 NS .\nftp NS .\n$INCLUDE mail") == [
+    "- not understood: $INCLUDE mail (origin x.com., name x.com., lifetime 1s)",
+    "+ not understood: $INCLUDE mail (origin x.com., name ftp.x.com., lifetime 1s)",
+  ]
+}
+
 test "every change is in exactly one row" (before: List<(Bool, u8)>, after: List<(Bool, u8)>) {
   rows = rows_between(lines(before), lines(after))
   (had, has) = (Set.of(lines(before).lines()), Set.of(lines(after).lines()))
