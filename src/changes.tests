@@ -213,3 +213,19 @@ test "the summary of edits to a drawn zone has just the records whose meaning ch
   expect summarized(before, after)
     == (had.difference(has).keys().sorted(), has.difference(had).keys().sorted())
 }
+
+test "a line that isn't read changes whenever a record in its place would" (before: DrawnZone) {
+  set_time_limit(120s)
+  for at in 0..before.entries.size {
+    var after = before
+    _ = after.entries.remove(at)
+    (had, has) = ("a 1 NS .\n{before.text(1)}\n", "a 1 NS .\n{after.text(1)}\n")
+    if not summary("{had} PTR probe", "{has} PTR probe").any(row => row.contains("probe")) {
+      continue
+    }
+
+    for line in ["$INCLUDE probe", " NEW probe"] {
+      expect summary(had + line, has + line).any(row => row.contains("probe"))
+    }
+  }
+}
