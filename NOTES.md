@@ -31,6 +31,7 @@
 - Order, letter case in names, repeated records, and other spellings of the same value aren't changes.
   A new lifetime is, and so is a new SOA field other than the serial.
 - A line that isn't understood counts as changed if its words change, or what it would inherit.
+  An `$INCLUDE` would inherit the name above it, since its file may start with an indented line.
 - `$INCLUDE` and `$GENERATE` are kept but not followed. They're marked unchecked, as is a target that
   they might supply, and each lookup says that it may be incomplete. But such a target gets a
   warning if it has dots and no final one.

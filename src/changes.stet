@@ -129,9 +129,15 @@ fn describe(content: Content, lifetime: Str) -> Text {
   "{content.owner.text} {lifetime} {content.kind} {fields.join(" ")}"
 }
 
-fn Fact.describe(self) -> Text {
+fn unread_words(changed: [Fact]) -> Set<Text> {
+  Set.of(changed.filter_map(fact => if fact is :unread(words, _) { words } else { none }))
+}
+
+// `moved` has the words of the unread lines that differ only in what they inherit.
+fn Fact.describe(self, moved: Set<Text>) -> Text {
   match self {
     :record(content, lifetime) => describe(content, lifetimes.format(lifetime))
+    :unread(words, inherits) if moved.has(words) => "not understood: {words} ({inherits})"
     :unread(words, _) => "not understood: {words}"
   }
 }
@@ -146,6 +152,7 @@ fn Fact.sort_key(self) -> Text {
 // Lists the changes by name and type, so that a record's old and new data are side by side. A
 // record that only has a new lifetime takes one row.
 pub fn Changes.rows(self) -> List<Row> {
+  moved = unread_words(@removed).intersection(unread_words(@added))
   var old_lifetimes = Map<Content, Lifetime>(), paired = Set<Fact>(), rows = List<(Text, Row)>()
   for fact in @removed {
     if fact is :record(content, lifetime) { old_lifetimes[content] = lifetime }
@@ -157,13 +164,13 @@ pub fn Changes.rows(self) -> List<Row> {
       text = describe(content, "{lifetimes.format(earlier)} → {lifetimes.format(lifetime)}")
       rows.push((fact.sort_key(), Row { kind: :retimed, text }))
     } else {
-      rows.push((fact.sort_key(), Row { kind: :added, text: fact.describe() }))
+      rows.push((fact.sort_key(), Row { kind: :added, text: fact.describe(moved) }))
     }
   }
 
   for fact in @removed {
     if not paired.has(fact) {
-      rows.push((fact.sort_key(), Row { kind: :removed, text: fact.describe() }))
+      rows.push((fact.sort_key(), Row { kind: :removed, text: fact.describe(moved) }))
     }
   }
 

@@ -259,17 +259,31 @@ fn Listing.add(edit self, entry: Entry, edit context: Context) {
   }
 }
 
+// Says what an entry that isn't read may take from the lines above it.
+fn Context.describe_inherited(self, entry: Entry) -> Text {
+  // An included file may start with an indented line.
+  is_include = entry.words.first() is some(word) and word.text.equals_no_case_ascii("$INCLUDE")
+  var parts = List<Text>()
+  if @origin is some(origin) { parts.push("origin {origin.text}") }
+  if (entry.is_indented or is_include) and @owner is some((name, _)) {
+    parts.push("name {name.text}")
+  }
+
+  if @inherited_lifetime() is :known(lifetime, _) {
+    parts.push("lifetime {lifetimes.format(lifetime)}")
+  }
+
+  if parts.is_empty() { "nothing to inherit" } else { parts.join(", ") }
+}
+
 fn Listing.add_unread(edit self, entry: Entry, context: Context, take mistake: Text?) {
-  origin = context.origin?.text else ""
-  owner = if entry.is_indented and context.owner is some((name, _)) { name.text } else { "" }
-  lifetime = if context.inherited_lifetime() is :known(seconds, _) { "{seconds}" } else { "" }
   fault = if entry.fault is some(kind) { " ({kind.name.replace("_", " ")})" } else { "" }
   @unread.push(Unread {
     line: entry.line,
     last_line: entry.last_line,
     mistake,
     words: entries.join(entry.words) + fault,
-    inherits: "{origin} {owner} {lifetime}",
+    inherits: context.describe_inherited(entry),
     serial: apparent_serial(entry),
   })
 }
