@@ -58,6 +58,14 @@ test "the text scrolls down to the cursor" {
   expect not shown.contains("; line 1.") and shown.contains("; line 30.")
 }
 
+test "PgDn skips no record whose name takes two rows" {
+  var text = ""
+  for number in 1..=40 { text.add("selector._domainkey 1 TXT <{number}>\n") }
+  var trial = open(text)
+  shown = trial.press("") + trial.press(page_down) + trial.press(page_down)
+  for number in 1..=24 { expect shown.contains("<{number}>") }
+}
+
 test "the text scrolls sideways to the cursor" {
   var trial = open("; start" + " ".repeat(200) + "finish")
   expect not trial.press("").contains("finish")
