@@ -9,6 +9,7 @@ with Fs, Disk, FileInfo, FileControl = FakeDisk.new()
 const path = "example.com.zone"
 const down = "\x1b[B"
 const page_down = "\x1b[6~"
+const page_up = "\x1b[5~"
 const end = "\x1b[F"
 const escape = "\x1b"
 const ctrl_c = "\x03"
@@ -64,6 +65,22 @@ test "PgDn skips no record whose name takes two rows" {
   var trial = open(text)
   shown = trial.press("") + trial.press(page_down) + trial.press(page_down)
   for number in 1..=24 { expect shown.contains("<{number}>") }
+}
+
+// `sizes` is for each line's name and data. Long data makes the rows below the text grow.
+test "paging down or up shows every line" (sizes: [(u8, u8); 24], extra_rows: u8) {
+  set_time_limit(120s)
+  var text = ""
+  for at, (name, content) in sizes {
+    text.add("n{at}-{"n".repeat(name % 60)} 1 TXT t {"abcd ".repeat(content)}\n")
+  }
+
+  var trial = open(text, (80, 16 + Int(extra_rows % 16)))
+  for (key, last_line) in [(page_down, sizes.size), (page_up, 0)] {
+    var shown = trial.press("")
+    while trial.screen.app.buffer.cursor_line() != last_line { shown.add(trial.press(key)) }
+    for at in 0..sizes.size { expect shown.contains("│n{at}-") }
+  }
 }
 
 test "the text scrolls sideways to the cursor" {
