@@ -39,8 +39,8 @@ fn Margin.rows_for_line(self, app: App, line: Size) -> Int {
   1
 }
 
-// Scrolls as little as it takes to show the cursor.
-fn Scroll.follow_cursor(edit self, app: App, margin: Margin, columns: Size, rows: Size) {
+// These two scroll as little as it takes to show the cursor.
+fn Scroll.follow_line(edit self, app: App, margin: Margin, rows: Size) {
   var first = app.buffer.cursor_line(), used = margin.rows_for_line(app, first)
   while first > @line {
     used += margin.rows_for_line(app, first - 1)
@@ -49,8 +49,35 @@ fn Scroll.follow_cursor(edit self, app: App, margin: Margin, columns: Size, rows
   }
 
   @line = first
+}
+
+fn Scroll.follow_column(edit self, app: App, columns: Size) {
   column = app.buffer.cursor_column()
   @column = if column < columns { 0 } else { @column.clamp(column - columns + 1, column) }
+}
+
+// Moves the cursor to the nearest line that's off the screen, and starts the new page from there. A
+// fixed count would skip lines, since some take several rows, and the page's height varies.
+pub fn turn(edit app: App, edit scroll: Scroll, columns: Size, rows: Size, is_down: Bool) {
+  margin = Margin.new(app, columns)
+  scroll.follow_line(app, margin, rows)
+  var line: Int = scroll.line
+  if is_down {
+    var used = margin.rows_for_line(app, line)
+    while line < app.buffer.line_count() - 1 {
+      line += 1
+      used += margin.rows_for_line(app, line)
+      if used > rows {
+        scroll.line = line
+        break
+      }
+    }
+  } else {
+    // Following the cursor down from the top puts it on the last row.
+    (line, scroll.line) = (line - 1, 0)
+  }
+
+  app.edit_buffer((edit buffer) => buffer.move_by_lines(line - buffer.cursor_line()))
 }
 
 fn Margin.draw_line(self, edit frame: Frame, row: Int, app: App, line: Size) {
@@ -84,7 +111,8 @@ pub fn draw(edit frame: Frame, app: App, edit scroll: Scroll) {
   // The last column is for the sign that a line goes on.
   columns = frame.columns - margin.width() - 1
   if columns <= 0 { return }
-  scroll.follow_cursor(app, margin, columns, frame.rows)
+  scroll.follow_line(app, margin, frame.rows)
+  scroll.follow_column(app, columns)
 
   var text = Frame.new((columns, frame.rows)), row = 0
   for line in scroll.line..app.buffer.line_count() {

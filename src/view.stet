@@ -23,14 +23,12 @@ pub type Screen {
 pub fn Screen.new(take app: App) -> Screen { Screen { app } }
 
 // Returns false if the event isn't a key that moves the cursor.
-fn move_cursor(edit buffer: Buffer, event: tui.Event, page_rows: Size) -> Bool {
+fn move_cursor(edit buffer: Buffer, event: tui.Event) -> Bool {
   match event {
     :key(:left, :plain) => buffer.move_left()
     :key(:right, :plain) => buffer.move_right()
     :key(:up, :plain) => buffer.move_by_lines(-1)
     :key(:down, :plain) => buffer.move_by_lines(1)
-    :key(:page_up, :plain) => buffer.move_by_lines(-page_rows)
-    :key(:page_down, :plain) => buffer.move_by_lines(page_rows)
     :key(:home, :plain) => buffer.move_to_line(buffer.cursor_line())
     :key(:end, :plain) => buffer.move_to_line_end()
     :key(:home, :ctrl) => buffer.move_to_line(0)
@@ -75,10 +73,17 @@ fn show_title(app: App) {
 }
 
 fn show_text(edit screen: Screen) {
-  ui.control("text", height: :fill, _ => ui.with_size((_, rows) => {
-    ui.on_event(event => screen.app.edit_buffer((edit buffer) => {
-      move_cursor(edit buffer, event, rows) or change_text(edit buffer, event)
-    }))
+  ui.control("text", height: :fill, _ => ui.with_size((columns, rows) => {
+    ui.on_event(event => {
+      if event is :key(key, :plain) and key is :page_up | :page_down {
+        page.turn(edit screen.app, edit screen.scroll, columns, rows, key is :page_down)
+        return true
+      }
+
+      screen.app.edit_buffer((edit buffer) => {
+        move_cursor(edit buffer, event) or change_text(edit buffer, event)
+      })
+    })
 
     ui.canvas((edit frame) => page.draw(edit frame, screen.app, edit screen.scroll))
   }))

@@ -56,7 +56,7 @@ test "the text scrolls down to the cursor" {
   var trial = open(text)
   expect trial.press("").contains("; line 1.")
   shown = trial.press(page_down + page_down + down)
-  expect not shown.contains("; line 1.") and shown.contains("; line 30.")
+  expect not shown.contains("; line 1.") and shown.contains("; line 36.")
 }
 
 test "PgDn skips no record whose name takes two rows" {
