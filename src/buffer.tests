@@ -49,7 +49,10 @@ test "lines that are cut one after another are pasted together" {
 
 type Action = key(Char) | backspace | delete | enter | cut | paste | left | right | lines(i8)
 
-test "undo goes back to the first text, and redo to the last" (first: Text, actions: List<Action>) {
+// Two pastes and two cuts can double the text, so a long run would never finish.
+type Actions = List<Action> where it.size <= 40
+
+test "undo goes back to the first text, and redo to the last" (first: Text, actions: Actions) {
   var buffer = Buffer.new(first)
   for action in actions {
     match action {
