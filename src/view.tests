@@ -333,6 +333,7 @@ table Stroke  | keys: Str {
   right       | "\x1b[C"
   end         | "\x1b[F"
   page_down   | "\x1b[6~"
+  page_up     | "\x1b[5~"
   delete      | "\x1b[3~"
   backspace   | "\x7f"
   enter       | "\r"
