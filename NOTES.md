@@ -13,6 +13,22 @@
   like are compared word for word, an HTTPS parameter's value as a string, and `\#` data only with
   other `\#` data. So `port=0443` to `port=443` is listed as a change, despite rule 4. That costs a
   needless serial. The alternative is a full reader for each type.
+- **Is `acme.shop` in a lookup a full name, if the zone has a `shop`?** It's taken as relative, so the
+  answer is about `acme.shop.example.com.`, and it takes a final dot to hear "unchecked" (rule 6). The
+  alternative is the file's own rule, where a full name always needs its dot.
+- **Should a zone's name have to match its file's?** An SOA or `$ORIGIN` of `exmaple.com.` in
+  example.com.zone renames the zone with no mark, unless `--origin` is given. A warning would catch
+  that, but also every file with a name like db.example.com.internal.
+- **Should more missing dots be marked?** The SOA's mailbox gets no mark, and a target that lands
+  below a delegation or a DNAME gets only a `?`. Both are spelled out below the text.
+- **Should `$INCLUDE`, `$GENERATE` and DNAME be followed?** They aren't, so a conflict or a loop through
+  one is only unchecked. The margin also misses a `$TTL` in an included file (rule 1), and an `$INCLUDE`
+  is listed as changed whenever the name above it changes, even if its file doesn't use that (rule 4).
+- **Should more files be editable?** One with a Latin-1 comment can't be opened. Records can't be saved
+  in one whose SOA is in an included file, or is there twice, as in the output of `dig AXFR`.
+- **What should a save do if the file's serial can't be found at all?** If its digits or the word SOA
+  are mistyped, it goes on from the serial last opened or saved, or else the one that's typed. That may
+  be behind what secondaries hold. The alternative is to ask for the serial.
 
 ## Rules that must always hold
 1. The name and lifetime in the margin are the ones that a name server would give that record.
@@ -27,7 +43,8 @@
 ## Other rules
 - A serial goes up by one, even if it looks like a date. After 4294967295 comes 1.
 - Changed records can't be saved unless the text has exactly one SOA that can be read, since there
-  would be no one serial to raise. So a fragment for `$INCLUDE` can have only its comments changed.
+  would be no one serial to raise. So a fragment for `$INCLUDE` can have only its comments changed,
+  and a mistyped `$TTL` that the SOA inherits has to be mended first.
 - Order, letter case in names, repeated records, and other spellings of the same value aren't changes.
   A new lifetime is, and so is a new SOA field other than the serial.
 - A line that isn't understood counts as changed if its words change, or what it would inherit.
@@ -54,5 +71,7 @@
 - If the file's SOA can't be read, a save goes past both the number in its serial's place and the
   serial last opened or saved, or else the one that's typed.
 - The file has to exist and be UTF-8. New lines end as its first line does.
+- A save replaces the file. It keeps the mode and the group, and follows a symbolic link. Other hard
+  links keep the old text, and unless root saves it, the file becomes the saver's.
 - A signal or a lost terminal discards unsaved edits, and never writes them to the live zone.
 - A signed zone isn't signed again, so its RRSIG records go stale at a save.
