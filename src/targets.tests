@@ -68,3 +68,5 @@ test "a delegated target is unchecked for every record but the delegation itself
   expect found.size == 1
   expect found[0].starts_with(if owner == "sub" and kind == "NS" { "E" } else { "?" })
 }
+
+expect findings("old DNAME new\nwww.new A 192.0.2.2").is_empty()
