@@ -70,3 +70,20 @@ test "a delegated target is unchecked for every record but the delegation itself
 }
 
 expect findings("old DNAME new\nwww.new A 192.0.2.2").is_empty()
+
+test "a target that has what its type needs gets no mark" {
+  (pointer, needed) = each(
+    ("MX 1", "a A 192.0.2.2"),
+    ("NS", "a AAAA ::2"),
+    ("SRV 0 0 1", "* A 192.0.2.2"),
+    ("HTTPS 1", "a CNAME web"),
+    ("CNAME", "a TXT t"),
+    ("CNAME", "* TXT t"),
+    ("PTR", "a SRV 0 0 1 web"),
+    ("DNAME", "b.a TXT t"),
+    ("DNAME", "c.b.a TXT t"),
+    ("DNAME", "*.a TXT t"),
+  )
+
+  expect findings("from {pointer} a\n{needed}{each("", "\n$INCLUDE more")}").is_empty()
+}
