@@ -107,6 +107,8 @@ fn check_found(
     return (:warning, "Only a wildcard answers for {name}{dot_hint(target)}")
   }
 
+  // A DNAME leads only to the names below its target.
+  if record.kind == "DNAME" { return none }
   if node.records.is_empty() { return lacking(record, "{name} has no records.", is_partial) }
   if record.host() is none { return none }
   if node.alias is not none {
