@@ -2,17 +2,20 @@
 import system { FakeDisk }
 import ./drawn_zones { DrawnZone }
 import ./names
-import ./records
+import ./records { FirstOrigin }
 
 with Fs, Disk, FileInfo, FileControl = FakeDisk.new()
 
 const path = "example.com.zone"
+const guessed = records.guess_origin(path)
 const down = "\x1b[B"
 const page_down = "\x1b[6~"
 const page_up = "\x1b[5~"
 const end = "\x1b[F"
+const ctrl_home = "\x1b[1;5H"
 const escape = "\x1b"
 const ctrl_c = "\x03"
+const ctrl_k = "\x0b"
 const ctrl_n = "\x0e"
 const ctrl_q = "\x11"
 const ctrl_s = "\x13"
@@ -42,9 +45,9 @@ fn Trial.press(edit self, keys: Str) -> Text {
     .text()
 }
 
-fn open(text: Str, size: (Int, Int) = (80, 24)) -> Trial {
+fn open(text: Str, size: (Int, Int) = (80, 24), origin: FirstOrigin = guessed) -> Trial {
   Fs.files[path] = copy text.bytes
-  app = App.new(path, text, records.guess_origin(path))
+  app = App.new(path, text, origin)
   var trial = Trial { screen: Screen.new(app), session: ui.Session.new(size) }
   _ = trial.press("")
   trial
@@ -271,6 +274,68 @@ test "a file that has gone is saved only after a y" {
   _ = Fs.files.swap_remove(path)
   expect trial.press("{ctrl_s}\r").contains("has been removed") and not Fs.files.has(path)
   expect trial.press("y").contains("The serial stays 41.") and on_disk() == sample
+}
+
+const small_zone = """
+  $ORIGIN example.com.
+  $TTL 1h
+  @ SOA ns1 hostmaster 100 2h 1h 2w 5m
+  @ NS ns1
+  ns1 A 192.0.2.1
+
+  """
+
+// Returns the keys that replace a line. Lines count from 1, as they do on the screen.
+fn retype(line: Int, text: Str) -> Text { "{ctrl_home}{down.repeat(line - 1)}{ctrl_k}{text}\r" }
+
+const add_www = retype(6, "www A 192.0.2.2")
+
+// Returns each mark in the margin, after its line's number.
+fn marks(shown: Str) -> List<Text> {
+  shown.lines().filter_map(row => {
+    [line, mark, ..] = row.words().list()[..] else return none
+    if mark is "E" | "W" | "?" { "{line} {mark}" } else { none }
+  })
+}
+
+test "a typo in $ORIGIN is marked, and takes a y to save" {
+  var trial = open(small_zone)
+  shown = trial.press(retype(1, "$ORIGIN exmaple.com.") + ctrl_n)
+  expect marks(shown) == ["3 W"] and shown.contains("--origin")
+  expect shown.contains("The SOA is for exmaple.com. but the file is named for example.com.")
+  expect trial.press("{ctrl_s}\r").contains("renames the zone from example.com. to exmaple.com.")
+  expect on_disk() == small_zone
+  expect trial.press("y").contains("Saved.")
+  expect on_disk() == small_zone.replace("example", "exmaple").replace("100", "101")
+  expect marks(open(on_disk()).press("")) == ["3 W"]
+}
+
+test "capitals don't rename a zone" {
+  var trial = open(small_zone)
+  expect marks(trial.press(retype(1, "$ORIGIN EXAMPLE.com."))).is_empty()
+  expect trial.press("{ctrl_s}\r").contains("Saved.")
+  expect on_disk() == small_zone.replace("example", "EXAMPLE")
+}
+
+test "renaming a template clears its mark, and takes a y just once" {
+  var trial = open(small_zone, origin: records.guess_origin("acme.net.zone"))
+  expect marks(trial.press("")) == ["3 W"]
+  expect marks(trial.press(retype(1, "$ORIGIN acme.net."))).is_empty()
+  expect trial.press("{ctrl_s}\r").contains("renames the zone from example.com. to acme.net.")
+  expect on_disk() == small_zone
+
+  renamed = small_zone.replace("example.com", "acme.net")
+  expect trial.press("y").contains("Saved.") and on_disk() == renamed.replace("100", "101")
+  expect trial.press("{add_www}{ctrl_s}\r").contains("Saved.")
+  expect on_disk() == renamed.replace("100", "102") + "www A 192.0.2.2\n"
+}
+
+test "renaming takes a y even if the file's name gives no zone" {
+  var trial = open(small_zone, origin: records.guess_origin("customer17.txt"))
+  expect marks(trial.press(retype(1, "$ORIGIN exmaple.com."))).is_empty()
+  expect trial.press("{ctrl_s}\r").contains("renames the zone") and on_disk() == small_zone
+  expect trial.press("y").contains("Saved.")
+  expect on_disk() == small_zone.replace("example", "exmaple").replace("100", "101")
 }
 
 // One version of a file that two people edit. Each of their records is a line of its own.
