@@ -54,6 +54,11 @@ pub fn check(zone: Zone) -> List<Problem> {
     if targets.seems_to_lack_dot(zone, record) { has_fault_on(result, record.line) }
   }
 
+  // A file that's named for one zone doesn't hold another without a mark.
+  claim if zone.first_origin is :guessed(name) and zone.listing.soa() is some(soa) {
+    soa.owner == name or has_fault_on(result, soa.line)
+  }
+
   // No line is left out of those checks without a mark.
   claim every entry in zone.listing.unread {
     if entry.mistake is none {

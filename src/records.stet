@@ -327,6 +327,9 @@ pub fn Record.host(self) -> Name? {
   if @kind[..] is "MX" | "NS" | "SRV" and not name.is_root() { name } else { none }
 }
 
+// Returns the first SOA that can be read, which is the one that names the zone.
+pub fn Listing.soa(self) -> read Record? { @records.first_where(record => record.kind == "SOA") }
+
 // Returns true if an $INCLUDE or a $GENERATE adds records that aren't in the listing.
 pub fn Listing.is_partial(self) -> Bool { @unread.any(entry => entry.mistake is none) }
 

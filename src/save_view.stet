@@ -5,6 +5,7 @@ import ./app { App, Review }
 import ./changes
 import ./key_help
 import ./problems
+import ./records
 import ./saving { Plan }
 import ./styles
 import ./zone_file
@@ -117,6 +118,17 @@ pub fn show(edit app: App, review: Review, path: Path) -> Step? {
     ui.is_pressed(key: :char('y')) returned true
       or (confirmed.on_disk == saver.saved_text
         and not saver.problems().any(problem => problem.severity is :error))
+  }
+
+  // It takes a y to leave the file without its zone.
+  claim before finish(saver, confirmed, _) {
+    ui.is_pressed(key: :char('y')) returned true
+      or if saver.is_reviewed_by(confirmed) {
+        saving.keeps_zone(
+          records.read(saver.saved_text, saver.first_origin),
+          records.read(confirmed.plan.text, saver.first_origin),
+        )
+      }
   }
 
   var next: Step? = none

@@ -57,6 +57,12 @@ pub spec fn writes_draft(planned: Plan, draft: [u8]) -> Bool {
   serial.typed.is_in(draft) and is_renumbered(draft, serial, planned.text)
 }
 
+// If there was an SOA that could be read, there's still one of that name.
+pub spec fn keeps_zone(before: Listing, after: Listing) -> Bool {
+  soa = before.records.first_where(record => record.kind == "SOA") else return true
+  any record in after.records { record.kind == "SOA" and record.owner == soa.owner }
+}
+
 fn with_serial(draft: Str, serial: SerialChange) -> Text {
   proved require serial.next != serial.typed.number
   claim is_renumbered(draft, serial, result)

@@ -12,7 +12,7 @@ fn is_doubled(name: Name) -> Bool {
 
 fn check_top(zone: Zone, edit found: List<Problem>) {
   records = zone.listing.records
-  soa = records.first_where(record => record.kind == "SOA") else {
+  soa = zone.listing.soa() else {
     found.push(
       problems.error(records.first()?.line else 0, "The zone has no SOA that can be read.")
     )

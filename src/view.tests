@@ -338,6 +338,22 @@ test "renaming takes a y even if the file's name gives no zone" {
   expect on_disk() == small_zone.replace("example", "exmaple").replace("100", "101")
 }
 
+test "Enter saves just when the zone keeps its name, wherever that's written" {
+  set_time_limit(120s)
+  top = each("$ORIGIN NAME\n@", "NAME", "NAME 1 TXT t\n", "$ORIGIN a.\n$ORIGIN NAME\n@")
+  text = "{top} 1 SOA a. b. 7 1 1 1 1\n NS a.\n"
+  (name, is_same) = each(("Example.COM.", true), ("example.co.", false), ("a.example.com.", false))
+  minimum = each("1", "1x")  // With 1x, the file's SOA has a mistake, but its name can be read.
+  file = text.replace("NAME", "example.com.").replace("1\n", "{minimum}\n")
+  draft = text.replace("NAME", name) + " TXT new\n"
+
+  var trial = open(file, origin: each(guessed, :unknown, :given(names.full("example.com"))))
+  shown = trial.press("{ctrl_k.repeat(file.count("\n"))}\x1b[200~{draft}\x1b[201~{ctrl_s}")
+  expect shown.contains("renames the zone from example.com. to {name}") == not is_same
+  _ = trial.press("\r")
+  expect on_disk() == if is_same { draft.replace("7", "8") } else { file }
+}
+
 // One version of a file that two people edit. Each of their records is a line of its own.
 data Version { serial: Int = 98, lines: Text = "", records: List<Int> = [] }
 

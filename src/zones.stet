@@ -15,6 +15,7 @@ pub data Node {
 
 pub type Zone {
   pub readonly listing: Listing,
+  pub readonly first_origin: FirstOrigin,
   // The zone's own name. It's none only if no record can be read and no origin was given.
   pub readonly apex: Name?,
   // Only the names inside the zone are here.
@@ -77,7 +78,7 @@ pub type Place = found(Name) | missing | unchecked(Unchecked)
 
 fn find_apex(listing: Listing, first_origin: FirstOrigin) -> Name? {
   if first_origin is :given(name) { return name }
-  if listing.records.first_where(record => record.kind == "SOA") is some(soa) { return soa.owner }
+  if listing.soa() is some(soa) { return soa.owner }
 
   // While the SOA is missing or half typed, the other records can still be checked.
   for directive in listing.directives {
@@ -136,12 +137,12 @@ fn find_nodes(listing: Listing, apex: Name) -> Map<Name, Node> {
 }
 
 pub fn Zone.new(text: Str, first_origin: FirstOrigin) -> Zone {
-  claim result.listing == records.read(text, first_origin)
+  claim result.listing == records.read(text, first_origin) and result.first_origin == first_origin
 
   listing = records.read(text, first_origin)
   apex = find_apex(listing, first_origin)
   nodes = if apex is some(name) { find_nodes(listing, name) } else { Map<Name, Node>() }
-  Zone { listing, apex, nodes }
+  Zone { listing, first_origin, apex, nodes }
 }
 
 pub fn Zone.contains(self, name: Name) -> Bool { @apex is some(apex) and name.is_within(apex) }
