@@ -16,9 +16,6 @@
 - **Is `acme.shop` in a lookup a full name, if the zone has a `shop`?** It's taken as relative, so the
   answer is about `acme.shop.example.com.`, and it takes a final dot to hear "unchecked" (rule 6). The
   alternative is the file's own rule, where a full name always needs its dot.
-- **Should a zone's name have to match its file's?** An SOA or `$ORIGIN` of `exmaple.com.` in
-  example.com.zone renames the zone with no mark, unless `--origin` is given. A warning would catch
-  that, but also every file with a name like db.example.com.internal.
 - **Should more missing dots be marked?** The SOA's mailbox gets no mark, and a target that lands
   below a delegation or a DNAME gets only a `?`. Both are spelled out below the text.
 - **Should `$INCLUDE`, `$GENERATE` and DNAME be followed?** They aren't, so a conflict or a loop through
@@ -39,6 +36,7 @@
 6. A trial lookup answers from the text on the screen, always ends, and calls a name outside the
    zone unchecked, never right or wrong.
 7. A save never leaves half a file, and never replaces a colleague's changes without telling me.
+8. Enter alone never saves a renamed zone.
 
 ## Other rules
 - A serial goes up by one, even if it looks like a date. After 4294967295 comes 1.
@@ -70,6 +68,7 @@
 - A save is compared with what the file holds at that moment, and the serial goes on from there.
 - If the file's SOA can't be read, a save goes past both the number in its serial's place and the
   serial last opened or saved, or else the one that's typed.
+- If the file's SOA has a mistake but its name can be read, saving another name is still a renaming.
 - The file has to exist and be UTF-8. New lines end as its first line does.
 - A save replaces the file. It keeps the mode and the group, and follows a symbolic link. Other hard
   links keep the old text, and unless root saves it, the file becomes the saver's.

@@ -85,6 +85,9 @@ pub type Review {
 }
   claim saving.writes_draft(@plan, @draft)
   claim @plan.serial?.next == saving.serial_field(records.read(@plan.text, @origin))?.number
+  claim if @on_disk is some(text) and @plan.renaming is none {
+    saving.keeps_zone(records.read(text, @origin), records.read(@plan.text, @origin))
+  }
 
 pub fn App.review(self, take on_disk: Text?) -> Review {
   claim if succeeds {

@@ -35,7 +35,8 @@ pub data Unread {
   // These two are for telling whether it has changed.
   words: Text,
   inherits: Text,
-  // If it was meant as an SOA, the number that's in the serial's place.
+  // If it was meant as an SOA, its name and the number that's in the serial's place.
+  zone_name: Name?,
   serial: u32?,
 }
 
@@ -231,6 +232,11 @@ fn soa_data(entry: Entry) -> [Word]? {
   none
 }
 
+// Call this once the entry has handed down its name.
+fn Context.apparent_zone_name(self, entry: Entry) -> Name? {
+  if soa_data(entry) is not none and @owner is some((name, _)) { name } else { none }
+}
+
 fn apparent_serial(entry: Entry) -> u32? {
   [_, _, word, ..] = (try soa_data(entry)) else return none
   u32.of(try word.text.parse_digits(10))
@@ -284,6 +290,7 @@ fn Listing.add_unread(edit self, entry: Entry, context: Context, take mistake: T
     mistake,
     words: entries.join(entry.words) + fault,
     inherits: context.describe_inherited(entry),
+    zone_name: context.apparent_zone_name(entry),
     serial: apparent_serial(entry),
   })
 }

@@ -80,6 +80,10 @@ fn cautions(app: App, review: Review) -> List<Text> {
     )
   }
 
+  if review.plan.renaming is some(renaming) {
+    found.push("Saving renames the zone from {renaming.from.text} to {renaming.to.text}")
+  }
+
   errors = problems.count(app.problems(), :error)
   if errors > 0 {
     found.push("The zone has {errors.with_noun("error", "errors")}.")

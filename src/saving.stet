@@ -1,5 +1,6 @@
 // Decides what a save will write. Nothing here touches the disk.
 import ./changes { Changes, says_the_same }
+import ./names { Name }
 import ./record_data { SerialField }
 import ./records { FirstOrigin, Listing }
 import ./serials { is_later }
@@ -7,8 +8,10 @@ import ./serials { is_later }
 // The serial as it is in the file, as it's typed in the editor, and as it will be saved.
 pub data SerialChange { saved: u32?, typed: SerialField, next: u32 }
 
+pub data Renaming { from: Name, to: Name }
+
 // `serial` is none if the text has no SOA.
-pub data Plan { text: Text, changes: Changes, serial: SerialChange? }
+pub data Plan { text: Text, changes: Changes, serial: SerialChange?, renaming: Renaming? }
 
 // The records changed, and there's no one serial to raise.
 pub table Refusal | message: Str {
@@ -41,6 +44,13 @@ fn choose_serial(before: Listing, after: Listing, has_changed: Bool, seen: u32?)
   known = seen else typed.number
   apparent = before.unread.first_where(entry => entry.serial is not none)?.serial
   SerialChange { saved: none, typed, next: serials.raise(apparent else known, known, typed.number) }
+}
+
+// A mistake elsewhere in the file's SOA doesn't hide its name.
+fn find_renaming(before: Listing, after: Listing) -> Renaming? {
+  apparent = before.unread.first_where(entry => entry.zone_name is not none)?.zone_name
+  (from, to) = (try (before.soa()?.owner else apparent), try after.soa()?.owner)
+  if from == to { none } else { Renaming { from, to } }
 }
 
 // The digits are left alone if they're right, even if they have leading zeros.
@@ -107,6 +117,11 @@ pub fn plan(on_disk: Str, draft: Str, origin: FirstOrigin, seen: u32?) -> Plan {
     }
   }
 
+  // The zone is still in the file unless the plan says that it's renamed.
+  claim if succeeds and result.renaming is none {
+    keeps_zone(was, records.read(result.text, origin))
+  }
+
   claim if succeeds { result.changes.is_empty() == says_the_same(was, now) }
   claim if succeeds { result.changes == changes.compare(was, now) }
   claim fails == (not says_the_same(was, now) and soa_count(now) != 1)
@@ -114,6 +129,7 @@ pub fn plan(on_disk: Str, draft: Str, origin: FirstOrigin, seen: u32?) -> Plan {
   (before, after) = (records.read(on_disk, origin), records.read(draft, origin))
   difference = changes.compare(before, after)
   serial = choose_serial(before, after, not difference.is_empty(), seen)
+  renaming = find_renaming(before, after)
   if serial is some(change) and change.next != change.typed.number {
     text = with_serial(draft, change)
     written = records.read(text, origin)
@@ -122,8 +138,8 @@ pub fn plan(on_disk: Str, draft: Str, origin: FirstOrigin, seen: u32?) -> Plan {
       panic("a new serial changes nothing else")
     }
 
-    return Plan { text, changes: difference, serial }
+    return Plan { text, changes: difference, serial, renaming }
   }
 
-  Plan { text: draft, changes: difference, serial }
+  Plan { text: draft, changes: difference, serial, renaming }
 }

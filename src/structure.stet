@@ -1,6 +1,6 @@
 // Checks that the records fit together as one zone.
 import ./names { Name }
-import ./problems { Problem }
+import ./problems { Problem, has_fault_on }
 import ./records { Record }
 import ./zones { Zone }
 
@@ -21,6 +21,12 @@ fn check_top(zone: Zone, edit found: List<Problem>) {
 
   if is_doubled(soa.owner) {
     message = "The zone's name is {soa.owner.text} Is a final dot missing, here or in $ORIGIN?"
+    found.push(problems.warning(soa.line, message))
+  }
+
+  if zone.first_origin is :guessed(name) and name != soa.owner {
+    message = "The SOA is for {soa.owner.text} but the file is named for {name.text} "
+      + "If the SOA is right, start with --origin {soa.owner.text}"
     found.push(problems.warning(soa.line, message))
   }
 
@@ -63,6 +69,10 @@ fn check_against_first(record: Record, first: Record) -> Problem? {
 }
 
 pub fn check(zone: Zone) -> List<Problem> {
+  claim if zone.first_origin is :guessed(name) and zone.listing.soa() is some(soa) {
+    soa.owner == name or has_fault_on(result, soa.line)
+  }
+
   records = zone.listing.records
   var found = List<Problem>()
   check_top(zone, edit found)

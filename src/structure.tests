@@ -43,3 +43,15 @@ test "a copy of a record that has no error has none either" (drawn: DrawnZone) {
   found = check(Zone.new(text + copies.join(""), :given(origin)))
   expect found.filter(problem => problem.severity is :error) == errors
 }
+
+test "the SOA's name is compared with the file's, unless --origin is given" {
+  text = each("$ORIGIN y.com.\n{top}", top.replace("@", "\ny.com."))
+  expect findings(text) == [
+    "2 W The SOA is for y.com. but the file is named for x.com. "
+      + "If the SOA is right, start with --origin y.com.",
+  ]
+
+  expect findings(text.replace("y.com", "X.COM")).is_empty()
+  expect check(Zone.new(text, each(:unknown, :given(names.full("y.com"))))).is_empty()
+  expect check(Zone.new(text, :given(names.full("x.com")))).all(found => found.severity is :error)
+}

@@ -354,6 +354,15 @@ test "Enter saves just when the zone keeps its name, wherever that's written" {
   expect on_disk() == if is_same { draft.replace("7", "8") } else { file }
 }
 
+test "a long list of changes leaves room for every caution" {
+  var text: Text = small_zone
+  for number in 0..20 { text.add("n{number} CNAME gone\n") }
+  var trial = open(text)
+  Fs.files[path].extend("; a colleague's note")
+  shown = trial.press(retype(1, "$ORIGIN exmaple.com.") + ctrl_s)
+  expect shown.contains(each("Someone else", "renames the zone", "20 errors", "y save anyway"))
+}
+
 // One version of a file that two people edit. Each of their records is a line of its own.
 data Version { serial: Int = 98, lines: Text = "", records: List<Int> = [] }
 
