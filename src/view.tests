@@ -363,6 +363,17 @@ test "a long list of changes leaves room for every caution" {
   expect shown.contains(each("Someone else", "renames the zone", "20 errors", "y save anyway"))
 }
 
+test "a serial takes a y if the one before it is unknown" {
+  file = small_zone.replace("100", "20270108O0")
+  var trial = open(file)
+  mend = retype(3, "@ SOA ns1 hostmaster 5 2h 1h 2w 5m")
+  expect trial.press("{mend}{ctrl_s}\r").contains("may be behind what secondaries hold")
+  expect on_disk() == file
+  expect trial.press("y").contains("Saved.") and on_disk() == small_zone.replace("100", "6")
+  expect trial.press("{add_www}{ctrl_s}\r").contains("Saved.")
+  expect on_disk() == small_zone.replace("100", "7") + "www A 192.0.2.2\n"
+}
+
 // One version of a file that two people edit. Each of their records is a line of its own.
 data Version { serial: Int = 98, lines: Text = "", records: List<Int> = [] }
 
