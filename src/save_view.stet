@@ -135,6 +135,15 @@ pub fn show(edit app: App, review: Review, path: Path) -> Step? {
       }
   }
 
+  // It takes a y to write a serial if the one before it is unknown.
+  claim before finish(saver, confirmed, _) {
+    ui.is_pressed(key: :char('y')) returned true
+      or if saver.is_reviewed_by(confirmed) {
+        saving.shows_serial(records.read(saver.saved_text, saver.first_origin))
+          or saving.serial_field(records.read(confirmed.plan.text, saver.first_origin)) is none
+      }
+  }
+
   var next: Step? = none
   ui.dialog("save", "Save {app.file_name}?", width: :percent(90), gap: 1, () => {
     warnings = cautions(app, review)

@@ -73,6 +73,12 @@ pub spec fn keeps_zone(before: Listing, after: Listing) -> Bool {
   any record in after.records { record.kind == "SOA" and record.owner == soa.owner }
 }
 
+// An SOA has a number in its serial's place, whether or not the rest of it can be read.
+pub spec fn shows_serial(listing: Listing) -> Bool {
+  (any record in listing.records { record.content.serial is not none })
+    or any entry in listing.unread { entry.serial is not none }
+}
+
 fn with_serial(draft: Str, serial: SerialChange) -> Text {
   proved require serial.next != serial.typed.number
   claim is_renumbered(draft, serial, result)

@@ -374,6 +374,23 @@ test "a serial takes a y if the one before it is unknown" {
   expect on_disk() == small_zone.replace("100", "7") + "www A 192.0.2.2\n"
 }
 
+test "Enter saves a mended SOA just when the file's serial can be found" {
+  (right, wrong, is_found) = each(
+    ("100", "1OO", false),
+    ("100", "4294967296", false),
+    ("100", "", false),
+    ("SOA", "SAO", false),
+    ("@ SOA", "; @ SOA", false),
+    ("2w", "2x", true),
+    ("hostmaster", "a..b", true),
+  )
+
+  file = small_zone.replace(right, wrong)
+  shown = open(file).press("{retype(3, small_zone.lines()[2])}{ctrl_s}\r")
+  expect shown.contains("may be behind") == not is_found
+  expect on_disk() == if is_found { small_zone.replace("100", "101") } else { file }
+}
+
 // One version of a file that two people edit. Each of their records is a line of its own.
 data Version { serial: Int = 98, lines: Text = "", records: List<Int> = [] }
 
