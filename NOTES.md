@@ -23,9 +23,6 @@
   is listed as changed whenever the name above it changes, even if its file doesn't use that (rule 4).
 - **Should more files be editable?** One with a Latin-1 comment can't be opened. Records can't be saved
   in one whose SOA is in an included file, or is there twice, as in the output of `dig AXFR`.
-- **What should a save do if the file's serial can't be found at all?** If its digits or the word SOA
-  are mistyped, it goes on from the serial last opened or saved, or else the one that's typed. That may
-  be behind what secondaries hold. The alternative is to ask for the serial.
 
 ## Rules that must always hold
 1. The name and lifetime in the margin are the ones that a name server would give that record.
@@ -36,7 +33,7 @@
 6. A trial lookup answers from the text on the screen, always ends, and calls a name outside the
    zone unchecked, never right or wrong.
 7. A save never leaves half a file, and never replaces a colleague's changes without telling me.
-8. Enter alone never saves a renamed zone.
+8. Enter alone never saves a renamed zone, or a serial when the one before it is unknown.
 
 ## Other rules
 - A serial goes up by one, even if it looks like a date. After 4294967295 comes 1.

@@ -82,11 +82,15 @@ pub type Review {
   // What the plan was made from.
   draft: Text,
   origin: FirstOrigin,
+  seen: u32?,
 }
   claim saving.writes_draft(@plan, @draft)
   claim @plan.serial?.next == saving.serial_field(records.read(@plan.text, @origin))?.number
   claim if @on_disk is some(text) and @plan.renaming is none {
     saving.keeps_zone(records.read(text, @origin), records.read(@plan.text, @origin))
+  }
+  claim if @on_disk is some(text) and @plan.serial is some(serial) and not serial.may_be_behind {
+    saving.shows_serial(records.read(text, @origin)) or @seen is not none
   }
 
 pub fn App.review(self, take on_disk: Text?) -> Review {
@@ -99,11 +103,11 @@ pub fn App.review(self, take on_disk: Text?) -> Review {
 
   plan = saving.plan(on_disk else @saved_text, @buffer.text, @first_origin, @saved_serial)
   rows = plan.changes.rows()
-  Review { on_disk, plan, rows, draft: @buffer.text, origin: @first_origin }
+  Review { on_disk, plan, rows, draft: @buffer.text, origin: @first_origin, seen: @saved_serial }
 }
 
 pub fn App.is_reviewed_by(self, review: Review) -> Bool {
-  review.draft == @buffer.text and review.origin == @first_origin
+  review.draft == @buffer.text and review.origin == @first_origin and review.seen == @saved_serial
 }
 
 // Call this only once the plan's text is on the disk, so that a failed save doesn't use up a

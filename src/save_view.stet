@@ -84,6 +84,12 @@ fn cautions(app: App, review: Review) -> List<Text> {
     found.push("Saving renames the zone from {renaming.from.text} to {renaming.to.text}")
   }
 
+  if review.plan.serial is some(serial) and serial.may_be_behind {
+    found.push(
+      "The serial may be behind what secondaries hold, since none can be found in the file."
+    )
+  }
+
   errors = problems.count(app.problems(), :error)
   if errors > 0 {
     found.push("The zone has {errors.with_noun("error", "errors")}.")

@@ -5,8 +5,9 @@ import ./record_data { SerialField }
 import ./records { FirstOrigin, Listing }
 import ./serials { is_later }
 
-// The serial as it is in the file, as it's typed in the editor, and as it will be saved.
-pub data SerialChange { saved: u32?, typed: SerialField, next: u32 }
+// The serial as it is in the file, as it's typed in the editor, and as it will be saved. It may
+// be behind what secondaries hold if there was only the typed one to go on from.
+pub data SerialChange { saved: u32?, typed: SerialField, next: u32, may_be_behind: Bool = false }
 
 pub data Renaming { from: Name, to: Name }
 
@@ -43,7 +44,8 @@ fn choose_serial(before: Listing, after: Listing, has_changed: Bool, seen: u32?)
   // that's typed may be what secondaries hold. Going past both is safe.
   known = seen else typed.number
   apparent = before.unread.first_where(entry => entry.serial is not none)?.serial
-  SerialChange { saved: none, typed, next: serials.raise(apparent else known, known, typed.number) }
+  next = serials.raise(apparent else known, known, typed.number)
+  SerialChange { saved: none, typed, next, may_be_behind: apparent is none and seen is none }
 }
 
 // A mistake elsewhere in the file's SOA doesn't hide its name.
@@ -121,6 +123,10 @@ pub fn plan(on_disk: Str, draft: Str, origin: FirstOrigin, seen: u32?) -> Plan {
         and serial.typed.number == saved.number {
       serial.next == max((saved.number + 1) % (1 << 32), 1)
     }
+  }
+
+  claim if succeeds and result.serial is some(serial) {
+    serial.may_be_behind == (not shows_serial(was) and seen is none)
   }
 
   // The zone is still in the file unless the plan says that it's renamed.

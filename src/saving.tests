@@ -61,6 +61,15 @@ test "whatever else is wrong with the file's SOA, a save goes past its serial" (
   }
 }
 
+test "a serial that's lost from the file goes on from the last one seen, or else may be behind" {
+  (broken, draft) = (numbered(zone, "O99"), numbered(zone, "5"))
+  expect plan(broken, draft, origin, 99).serial
+    is some(SerialChange { next: 100, may_be_behind: false, .. })
+  expect plan(broken, draft, origin, none).serial
+    is some(SerialChange { next: 6, may_be_behind: true, .. })
+  expect plan(broken, "{broken} more", origin, none).serial is none
+}
+
 test "changed records need one serial to raise" {
   expect saved(zone, zone.replace("099\t", "x")) fails :no_soa
   expect saved(zone, "{edited}\n{zone}") fails :several_soas
