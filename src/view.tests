@@ -391,6 +391,20 @@ test "Enter saves a mended SOA just when the file's serial can be found" {
   expect on_disk() == if is_found { small_zone.replace("100", "101") } else { file }
 }
 
+test "a period, or half of a split serial, doesn't pass for the file's serial" {
+  (numbers, next) = each(
+    ("7200 3600 1209600 300", 7201),
+    ("2027 010800 7200 3600 1209600 300", 2028),
+    ("20270108 00 2h 1h 2w 5m", 20270109),
+  )
+
+  file = small_zone.replace("100 2h 1h 2w 5m", numbers)
+  var trial = open(file)
+  expect trial.press("{retype(3, small_zone.lines()[2])}{ctrl_s}\r").contains("may be behind")
+  expect on_disk() == file
+  expect trial.press("y").contains("Saved.") and on_disk() == small_zone.replace("100", "{next}")
+}
+
 // One version of a file that two people edit. Each of their records is a line of its own.
 data Version { serial: Int = 98, lines: Text = "", records: List<Int> = [] }
 
