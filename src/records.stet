@@ -38,6 +38,7 @@ pub data Unread {
   // If it was meant as an SOA, its name and the number that's in the serial's place.
   zone_name: Name?,
   serial: u32?,
+  is_serial_in_doubt: Bool,
 }
 
 // All that a file says, in the order of its lines.
@@ -242,6 +243,12 @@ fn apparent_serial(entry: Entry) -> u32? {
   u32.of(try word.text.parse_digits(10))
 }
 
+// If an SOA hasn't its seven fields, the first of two numbers may be a period or half a serial.
+fn is_serial_in_doubt(entry: Entry) -> Bool {
+  words = soa_data(entry) else return false
+  words.size != 7 and words is [_, _, _, next, ..] and next.text.parse_digits(10) is not none
+}
+
 fn Listing.add(edit self, entry: Entry, edit context: Context) {
   if entry.fault is some(fault) {
     // The lines below still inherit from this one, and not from an older one.
@@ -292,6 +299,7 @@ fn Listing.add_unread(edit self, entry: Entry, context: Context, take mistake: T
     inherits: context.describe_inherited(entry),
     zone_name: context.apparent_zone_name(entry),
     serial: apparent_serial(entry),
+    is_serial_in_doubt: is_serial_in_doubt(entry),
   })
 }
 

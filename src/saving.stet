@@ -6,7 +6,7 @@ import ./records { FirstOrigin, Listing }
 import ./serials { is_later }
 
 // The serial as it is in the file, as it's typed in the editor, and as it will be saved. It may
-// be behind what secondaries hold if there was only the typed one to go on from.
+// be behind what secondaries hold if the one before it is unknown.
 pub data SerialChange { saved: u32?, typed: SerialField, next: u32, may_be_behind: Bool = false }
 
 pub data Renaming { from: Name, to: Name }
@@ -43,9 +43,10 @@ fn choose_serial(before: Listing, after: Listing, has_changed: Bool, seen: u32?)
   // The file's SOA is broken, so what looks like its serial may be another field, and the one
   // that's typed may be what secondaries hold. Going past both is safe.
   known = seen else typed.number
-  apparent = before.unread.first_where(entry => entry.serial is not none)?.serial
-  next = serials.raise(apparent else known, known, typed.number)
-  SerialChange { saved: none, typed, next, may_be_behind: apparent is none and seen is none }
+  broken = before.unread.first_where(entry => entry.serial is not none)
+  next = serials.raise(broken?.serial else known, known, typed.number)
+  is_found = broken is some(entry) and not entry.is_serial_in_doubt
+  SerialChange { saved: none, typed, next, may_be_behind: not is_found and seen is none }
 }
 
 // A mistake elsewhere in the file's SOA doesn't hide its name.
@@ -75,10 +76,11 @@ pub spec fn keeps_zone(before: Listing, after: Listing) -> Bool {
   any record in after.records { record.kind == "SOA" and record.owner == soa.owner }
 }
 
-// An SOA has a number in its serial's place, whether or not the rest of it can be read.
+// An SOA has a number that's plainly its serial, whether or not the rest of it can be read.
 pub spec fn shows_serial(listing: Listing) -> Bool {
   (any record in listing.records { record.content.serial is not none })
-    or any entry in listing.unread { entry.serial is not none }
+    or (listing.unread.first_where(entry => entry.serial is not none) is some(broken)
+      and not broken.is_serial_in_doubt)
 }
 
 fn with_serial(draft: Str, serial: SerialChange) -> Text {

@@ -382,6 +382,8 @@ test "Enter saves a mended SOA just when the file's serial can be found" {
     ("SOA", "SAO", false),
     ("@ SOA", "; @ SOA", false),
     ("2w", "2x", true),
+    ("2w", "", true),
+    ("2h 1h", "7200 1x", true),
     ("hostmaster", "a..b", true),
   )
 
