@@ -87,3 +87,8 @@ test "a target that has what its type needs gets no mark" {
 
   expect findings("from {pointer} a\n{needed}{each("", "\n$INCLUDE more")}").is_empty()
 }
+
+test "a missing final dot is caught in the SOA's mailbox" {
+  expect findings("@ SOA web hostmaster.x.com 1 1 1 1 1")
+    == ["W The mailbox is hostmaster.x.com.x.com. Is the final dot missing from hostmaster.x.com?"]
+}

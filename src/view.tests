@@ -407,6 +407,12 @@ test "a period, or half of a split serial, doesn't pass for the file's serial" {
   expect trial.press("y").contains("Saved.") and on_disk() == small_zone.replace("100", "{next}")
 }
 
+test "a mailbox is marked only if it seems to lack its final dot" {
+  mailbox = each("hostmaster.example.com", "hostmaster", `john\.smith`, "hostmaster.example.net.")
+  found = marks(open(small_zone.replace("hostmaster", mailbox)).press(""))
+  expect found.join(", ") == if mailbox == "hostmaster.example.com" { "3 W" } else { "" }
+}
+
 // One version of a file that two people edit. Each of their records is a line of its own.
 data Version { serial: Int = 98, lines: Text = "", records: List<Int> = [] }
 
