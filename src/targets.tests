@@ -1,3 +1,5 @@
+import ./drawn_zones { Labels }
+
 fn findings(lines: Str) -> List<Text> {
   zone = Zone.new("$TTL 1\nweb A 192.0.2.1\n{lines}", :given(names.full("x.com")))
   check(zone).map(problem => "{problem.severity.mark} {problem.message}")
@@ -91,4 +93,18 @@ test "a target that has what its type needs gets no mark" {
 test "a missing final dot is caught in the SOA's mailbox" {
   expect findings("@ SOA web hostmaster.x.com 1 1 1 1 1")
     == ["W The mailbox is hostmaster.x.com.x.com. Is the final dot missing from hostmaster.x.com?"]
+}
+
+type MailboxLabels = List<Labels> where 1 <= it.size <= 4
+
+test "a mailbox gets a warning just if it has several labels and the origin is added" (
+  labels: MailboxLabels,
+  is_full: Bool,
+) {
+  mailbox = labels.map(label => label.written).join(".") + if is_full { "." } else { "" }
+  has_several = labels.size > 1 or labels[0] is :two
+  record = each("SOA web {mailbox} 1 1 1 1 1", "RP {mailbox} about.staff")
+  found = findings("@ {record}\n{each("", "$INCLUDE more", "* TXT t")}")
+  expect found.size == if has_several and not is_full { 1 } else { 0 }
+  expect found.all(mark => mark.starts_with("W") and mark.ends_with("dot missing from {mailbox}?"))
 }
