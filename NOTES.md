@@ -16,8 +16,6 @@
 - **Is `acme.shop` in a lookup a full name, if the zone has a `shop`?** It's taken as relative, so the
   answer is about `acme.shop.example.com.`, and it takes a final dot to hear "unchecked" (rule 6). The
   alternative is the file's own rule, where a full name always needs its dot.
-- **Should more missing dots be marked?** The SOA's mailbox gets no mark, and a target that lands
-  below a delegation or a DNAME gets only a `?`. Both are spelled out below the text.
 - **Should `$INCLUDE`, `$GENERATE` and DNAME be followed?** They aren't, so a conflict or a loop through
   one is only unchecked. The margin also misses a `$TTL` in an included file (rule 1), and an `$INCLUDE`
   is listed as changed whenever the name above it changes, even if its file doesn't use that (rule 4).
@@ -57,6 +55,8 @@
   it's an error for A, AAAA, CNAME, DNAME, MX, NS, PTR, SOA and SRV, whose data the checks need.
 - An alias conflicts with every type but RRSIG and NSEC. One that only leads into a loop is flagged too.
 - Names at or below a delegation, or below a DNAME, are unchecked, like those outside the zone.
+  So a target there gets only a `?`, even if it has lost its final dot.
+- The mailbox of an SOA or an RP gets a warning if it has an unescaped dot and no final one.
 - A target of `.` means "none" in MX, SRV, NAPTR, HTTPS and SVCB, and gets no mark. An address in
   place of a target is an error, even if as a name it would be outside the zone.
 - A lookup follows aliases unless it asks for CNAME, RRSIG or NSEC. One with no type follows them too.

@@ -78,6 +78,8 @@ pub fn is_relative(word: Str) -> Bool {
   (front.size - front.trim_end_chars("\\").size) % 2 == 1
 }
 
+pub fn has_unescaped_dot(word: Str) -> Bool { word.replace(`\\`, "").replace(`\.`, "").has('.') }
+
 // Reads a name that's meant to be a full one, with or without its final dot.
 pub fn full(word: Str) -> Name { resolve(word, root()) }
 

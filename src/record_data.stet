@@ -33,6 +33,7 @@ pub data RecordData {
   // Every field, with names in full. An SOA's serial is left out, since saving looks after that.
   fields: List<Text> = [],
   target: Target? = none,
+  mailbox: Target? = none,
   serial: SerialField? = none,
 }
 
@@ -50,6 +51,11 @@ pub fn read_name(word: Word, origin: Name?) -> Name {
   names.resolve(word.text, origin) catch e {
     fail Mistake { message: "The name {word.text} {e.message}." }
   }
+}
+
+fn read_target(word: Word, origin: Name?) -> Target {
+  is_relative = names.is_relative(word.text)
+  Target { name: read_name(word, origin), written: word.text, is_relative }
 }
 
 fn read_string(word: Word) -> Text {
@@ -138,7 +144,7 @@ fn read_field(field: Field, words: [Word], origin: Name?) -> Text? {
     :number => "{try u16.of(try word.text.parse_digits(10))}"
     :serial => "{try u32.of(try word.text.parse_digits(10))}"
     :period => "{try lifetimes.parse_seconds(word.text)}"
-    :target | :other_name => read_name(word, origin).text
+    :target | :mailbox | :other_name => read_name(word, origin).text
     :tag => word.text.lower_ascii()
     :string => "\"{read_string(word)}\""
     :strings => words.map(part => "\"{read_short_string(part)}\"").join(" ")
@@ -176,11 +182,8 @@ pub fn read(fields: [Field], words: [Word], origin: Name?) -> RecordData {
       continue
     }
 
-    if field is :target {
-      is_relative = names.is_relative(word.text)
-      content.target = Target { name: read_name(word, origin), written: word.text, is_relative }
-    }
-
+    if field is :target { content.target = read_target(word, origin) }
+    if field is :mailbox { content.mailbox = read_target(word, origin) }
     content.fields.push(text)
   }
 

@@ -10,6 +10,7 @@ pub table Field | description: Str {
   serial        | "a serial number from 0 to 4294967295"
   period        | "a period such as 3600 or 1h"
   target        | "a name"
+  mailbox       | "a name"
   other_name    | "a name"
   tag           | "a word"
   string        | "a string"
@@ -29,12 +30,12 @@ table fields_by_name(name: Str) -> List<Field>? {
   "CNAME" or "DNAME" or "NS" or "PTR" => [:target]
   "MX" or "AFSDB" or "KX" or "RT"     => [:number, :target]
   "SRV"                               => [:number, :number, :number, :target]
-  "SOA"                               => [:target, :other_name, :serial, :period, :period, :period, :period]
+  "SOA"                               => [:target, :mailbox, :serial, :period, :period, :period, :period]
   "TXT" or "SPF"                      => [:strings]
   "CAA"                               => [:byte, :tag, :string]
   "HINFO"                             => [:string, :string]
   "URI"                               => [:number, :number, :string]
-  "RP"                                => [:other_name, :other_name]
+  "RP"                                => [:mailbox, :other_name]
   "NAPTR"                             => [:number, :number, :string, :string, :string, :target]
   "HTTPS" or "SVCB"                   => [:number, :target, :parameters]
   "SSHFP"                             => [:byte, :byte, :hex]

@@ -146,6 +146,13 @@ fn check_target(zone: Zone, record: Record, is_partial: Bool) -> Finding? {
   }
 }
 
+// An escaped dot is part of a person's name, as in john\.smith.
+fn check_mailbox(record: Record) -> Problem? {
+  mailbox = try record.content.mailbox
+  if not mailbox.is_relative or not names.has_unescaped_dot(mailbox.written) { return none }
+  problems.warning(record.line, "The mailbox is {mailbox.name.text}{dot_hint(mailbox)}")
+}
+
 pub fn check(zone: Zone) -> List<Problem> {
   claim every record in zone.listing.records {
     if points_outside(zone, record) {
@@ -178,6 +185,8 @@ pub fn check(zone: Zone) -> List<Problem> {
     if check_target(zone, record, is_partial) is some((severity, message)) {
       found.push(Problem { line: record.line, severity, message })
     }
+
+    if check_mailbox(record) is some(problem) { found.push(problem) }
   }
 
   found
