@@ -413,6 +413,22 @@ test "a mailbox is marked only if it seems to lack its final dot" {
   expect found.join(", ") == if mailbox == "hostmaster.example.com" { "3 W" } else { "" }
 }
 
+test "a lookup says when it takes a name with dots as relative" {
+  var trial = open("{small_zone}shop A 192.0.2.2")
+  shown = trial.press("{ctrl_t}acme.shop")
+  expect shown.contains("acme.shop.example.com. doesn't exist.")
+  expect shown.contains("The name was taken as relative. A final dot asks for it as typed.")
+
+  for (question, outcome) in [
+    ("acme.shop.", "Unchecked: acme.shop. is outside the zone."),
+    ("shop", "Answered from this zone."),
+    ("shop.example.com", "Answered from this zone."),
+  ] {
+    answer = trial.press(ctrl_u + question)
+    expect answer.contains(outcome) and not answer.contains("relative")
+  }
+}
+
 // One version of a file that two people edit. Each of their records is a line of its own.
 data Version { serial: Int = 98, lines: Text = "", records: List<Int> = [] }
 
