@@ -429,6 +429,24 @@ test "a lookup says when it takes a name with dots as relative" {
   }
 }
 
+// Returns what's on the screen below the question.
+fn Trial.look_up(edit self, question: Str) -> Text {
+  shown = @press(ctrl_t + ctrl_u + question)
+  panel = shown.cut_text("Trial lookup").1 else panic("the panel is open")
+  panel.lines()[2..].join("\n")
+}
+
+test "a name with dots is answered as it would be with a final one, or else the answer says so" {
+  set_time_limit(120s)
+  var trial = open("{small_zone}a.shop TXT t\na.loop CNAME a.loop\nsub NS ns1\n*.wild TXT t")
+  name = "{each("a", "b.a")}.{each("SHOP", "loop", "sub", "wild", "net", "shop.example.com")}"
+  kind = each("", "MX")
+  as_typed = trial.look_up("{name}. {kind}")
+  shown = trial.look_up("{name} {kind}")
+  expect not as_typed.contains("taken as relative")
+  expect shown.contains("taken as relative") == (shown != as_typed)
+}
+
 // One version of a file that two people edit. Each of their records is a line of its own.
 data Version { serial: Int = 98, lines: Text = "", records: List<Int> = [] }
 
