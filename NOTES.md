@@ -13,9 +13,6 @@
   like are compared word for word, an HTTPS parameter's value as a string, and `\#` data only with
   other `\#` data. So `port=0443` to `port=443` is listed as a change, despite rule 4. That costs a
   needless serial. The alternative is a full reader for each type.
-- **Is `acme.shop` in a lookup a full name, if the zone has a `shop`?** It's taken as relative, so the
-  answer is about `acme.shop.example.com.`, and it takes a final dot to hear "unchecked" (rule 6). The
-  alternative is the file's own rule, where a full name always needs its dot.
 - **Should `$INCLUDE`, `$GENERATE` and DNAME be followed?** They aren't, so a conflict or a loop through
   one is only unchecked. The margin also misses a `$TTL` in an included file (rule 1), and an `$INCLUDE`
   is listed as changed whenever the name above it changes, even if its file doesn't use that (rule 4).
@@ -60,8 +57,6 @@
 - A target of `.` means "none" in MX, SRV, NAPTR, HTTPS and SVCB, and gets no mark. An address in
   place of a target is an error, even if as a name it would be outside the zone.
 - A lookup follows aliases unless it asks for CNAME, RRSIG or NSEC. One with no type follows them too.
-- A name that's looked up needs no final dot. One with dots in it is taken as relative only if it
-  doesn't end in the zone's name, and its last label is in the zone, as in `_sip._tcp`.
 - A save is compared with what the file holds at that moment, and the serial goes on from there.
 - If the file's SOA can't be read, a save goes past both the number in its serial's place and the
   serial last opened or saved, or else the one that's typed.

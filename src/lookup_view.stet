@@ -75,6 +75,11 @@ fn show_answer(app: App, typed: Str) {
   answer = lookups.answer(zone, question)
   wanted = if question.kind is some(kind) { "{kind} record" } else { "records" }
   ui.styled_text([outcome(answer, wanted)])
+  if question.may_be_misread {
+    message = "The name was taken as relative. A final dot asks for it as typed."
+    ui.text(message, style: styles.warning)
+  }
+
   if not zone.listing.unread.is_empty() {
     line = zone.listing.unread[0].line + 1
     ui.text("This may be incomplete, since line {line} isn't understood.", style: styles.warning)

@@ -6,7 +6,12 @@ import ./records { Record }
 import ./zones { Place, Unchecked, Zone }
 
 // With no `kind`, it asks for records of every type.
-pub data Question { name: Name, kind: Text? = none }
+pub data Question {
+  name: Name,
+  kind: Text? = none,
+  // The name was typed with dots, like a full one, but it's taken as relative.
+  may_be_misread: Bool = false,
+}
 
 // A record that answers for `name`. Its own name differs if it's a wildcard.
 pub data Row { name: Name, record: Size }
@@ -142,15 +147,18 @@ pub fn answer(zone: Zone, question: Question) -> Answer {
 
 // People leave the final dot off a name that they look up, so this can't follow the file's rule. A
 // word with dots is relative only if it doesn't end in the zone's name, and its last label is one
-// that the zone has, as in _sip._tcp.
-fn read_name(zone: Zone, word: Str) -> Name {
+// that the zone has, as in _sip._tcp. Returns the name, and whether it's taken as relative.
+fn read_name(zone: Zone, word: Str) -> (Name, Bool) {
   as_full = names.full(word)
-  if word != "@" and (not names.is_relative(word) or zone.contains(as_full)) { return as_full }
-  if word.cut_last('.').1 is some(label) and zone.node(names.resolve(label, zone.apex)) is none {
-    return as_full
+  if word != "@" and (not names.is_relative(word) or zone.contains(as_full)) {
+    return (as_full, false)
   }
 
-  names.resolve(word, zone.apex)
+  if word.cut_last('.').1 is some(label) and zone.node(names.resolve(label, zone.apex)) is none {
+    return (as_full, false)
+  }
+
+  (names.resolve(word, zone.apex), true)
 }
 
 pub data BadQuestion { message: Text }
@@ -162,12 +170,13 @@ pub fn read_question(zone: Zone, typed: Str) -> Question {
     fail BadQuestion { message: "Type a name, and a type if you like, as in: www A" }
   }
 
-  name = read_name(zone, words[0]) catch e {
+  (name, is_relative) = read_name(zone, words[0]) catch e {
     fail BadQuestion { message: "The name {words[0]} {e.message}." }
   }
 
+  may_be_misread = is_relative and words[0].has('.')
   kind = record_types.usual_name(words.get(1) else "ANY")
-  if kind == "ANY" { return Question { name } }
+  if kind == "ANY" { return Question { name, may_be_misread } }
   if record_types.fields(kind) is none { fail BadQuestion { message: "There's no type {kind}." } }
-  Question { name, kind }
+  Question { name, kind, may_be_misread }
 }
