@@ -55,3 +55,29 @@ test "the SOA's name is compared with the file's, unless --origin is given" {
   expect check(Zone.new(text, each(:unknown, :given(names.full("y.com"))))).is_empty()
   expect check(Zone.new(text, :given(names.full("x.com")))).all(found => found.severity is :error)
 }
+
+// By RFC 1034, section 4.2.1, and RFC 4035, section 2.
+test "a delegation hides all but its own records and its servers' addresses" {
+  (record, belongs_at_cut, is_address) = each(
+    ("NS ns.net.", true, false),
+    ("DS 1 13 2 ab", true, false),
+    ("NSEC z NS DS", true, false),
+    ("RRSIG DS 13 3 1 2 1 7 @ AA==", true, false),
+    ("A 192.0.2.1", false, true),
+    ("AAAA 2001:db8::1", false, true),
+    ("MX 1 a", false, false),
+    ("DNSKEY 257 3 13 AA==", false, false),
+  )
+
+  (server, owner) = (each("sub", "ns.sub"), each("sub", "ns.sub", "www.sub"))
+  belongs = (belongs_at_cut and owner == "sub") or (is_address and owner == server)
+  expect findings("{top}sub NS {server}\n{owner} {record}").join("\n")
+    == if belongs { "" } else { "4 W This is hidden by the NS at sub.x.com." }
+}
+
+test "only a line that stands for other records excuses a missing NS" {
+  soa = top.lines()[0]
+  expect findings("{soa}\n{each("$INCLUDE servers", "$GENERATE 1-2 @ NS ns$")}").is_empty()
+  expect findings("{soa}\n{each("$INCLUD servers", "; $INCLUDE servers", "sub NS ns.net.")}")
+    == ["1 E The zone has no NS record at its own name."]
+}

@@ -447,6 +447,15 @@ test "a name with dots is answered as it would be with a final one, or else the 
   expect shown.contains("taken as relative") == (shown != as_typed)
 }
 
+test "a signed delegation with IPv6 glue has no mark" {
+  delegation = "sub NS ns.sub\nns.sub AAAA 2001:db8::1\nsub DS 1 13 2 {"ab".repeat(32)}"
+  expect marks(open(small_zone + delegation).press("")).is_empty()
+}
+
+test "NS records that an $INCLUDE may supply aren't reported missing" {
+  expect marks(open(small_zone.replace("@ NS ns1", "$INCLUDE servers")).press("")) == ["4 ?"]
+}
+
 // One version of a file that two people edit. Each of their records is a line of its own.
 data Version { serial: Int = 98, lines: Text = "", records: List<Int> = [] }
 
