@@ -1,24 +1,5 @@
 # Notes
 
-## Open questions
-- **May a serial be typed by hand?** SPEC.md says that it goes up only if the records changed. So a
-  typed serial is kept only if the records changed too, and it's ahead of the saved one. Staff can't
-  raise the serial alone to force a zone transfer.
-- **May a zone with errors be saved?** SPEC.md says only that they're flagged. So it may, after a
-  warning that Enter doesn't dismiss.
-- **Which lifetime should the margin show if records of one name and type disagree?** A server uses
-  just one (rule 1), but servers differ on which. Each record shows its own, with a warning, and
-  reordering them isn't a change.
-- **How far should spellings be matched in rare types?** NSEC's list of types, LOC's numbers and the
-  like are compared word for word, an HTTPS parameter's value as a string, and `\#` data only with
-  other `\#` data. So `port=0443` to `port=443` is listed as a change, despite rule 4. That costs a
-  needless serial. The alternative is a full reader for each type.
-- **Should `$INCLUDE`, `$GENERATE` and DNAME be followed?** They aren't, so a conflict or a loop through
-  one is only unchecked. The margin also misses a `$TTL` in an included file (rule 1), and an `$INCLUDE`
-  is listed as changed whenever the name above it changes, even if its file doesn't use that (rule 4).
-- **Should more files be editable?** One with a Latin-1 comment can't be opened. Records can't be saved
-  in one whose SOA is in an included file, or is there twice, as in the output of `dig AXFR`.
-
 ## Rules that must always hold
 1. The name and lifetime in the margin are the ones that a name server would give that record.
 2. Saving writes my text as I left it, comments and layout included. Only the serial may differ.
@@ -32,18 +13,28 @@
 
 ## Other rules
 - A serial goes up by one, even if it looks like a date. After 4294967295 comes 1.
+- A typed serial is kept only if the records changed too, and it's ahead of the saved one. So staff
+  can't raise the serial alone to force a zone transfer.
+- A zone with errors may be saved after `y`.
 - Changed records can't be saved unless the text has exactly one SOA that can be read, since there
   would be no one serial to raise. So a fragment for `$INCLUDE` can have only its comments changed,
   and a mistyped `$TTL` that the SOA inherits has to be mended first.
 - Order, letter case in names, repeated records, and other spellings of the same value aren't changes.
   A new lifetime is, and so is a new SOA field other than the serial.
+- Rare types' spellings are matched only so far. NSEC's list of types, LOC's numbers and the like are
+  compared word for word, an HTTPS parameter's value as a string, and `\#` data only with other `\#`
+  data. So `port=0443` to `port=443` counts as a change.
 - A line that isn't understood counts as changed if its words change, or what it would inherit.
   An `$INCLUDE` would inherit the name above it, since its file may start with an indented line.
 - `$INCLUDE` and `$GENERATE` are kept but not followed. They're marked unchecked, as is a target that
   they might supply, and each lookup says that it may be incomplete. But such a target gets a
   warning if it has dots and no final one.
+- DNAME isn't followed either. A conflict or a loop through any of the three is only unchecked, and
+  the margin takes no account of a `$TTL` in an included file.
 - A lifetime comes from the record, or else `$TTL`, or else the last one written. If the SOA has none
   of those, its minimum acts as `$TTL`, as in BIND.
+- If records of one name and type have different lifetimes, each shows its own, with a warning. A
+  server uses just one, but servers differ on which.
 - A line with a mistake still hands down its name and its lifetime. If the mistake is in one of
   those, the lines that would inherit it get errors too, and never another value. A mistyped keyword
   such as `$TLL` hands down nothing, since there's no telling what it was meant to be.
