@@ -34,7 +34,7 @@
 - A lifetime comes from the record, or else `$TTL`, or else the last one written. If the SOA has none
   of those, its minimum acts as `$TTL`, as in BIND.
 - If records of one name and type have different lifetimes, each shows its own, with a warning. A
-  server uses just one, but servers differ on which.
+  server uses just one, but servers differ on which, so reordering them isn't a change.
 - A line with a mistake still hands down its name and its lifetime. If the mistake is in one of
   those, the lines that would inherit it get errors too, and never another value. A mistyped keyword
   such as `$TLL` hands down nothing, since there's no telling what it was meant to be.
