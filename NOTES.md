@@ -10,6 +10,8 @@
    zone unchecked, never right or wrong.
 7. A save never leaves half a file, and never replaces a colleague's changes without telling me.
 8. Enter alone never saves a renamed zone, or a serial when the one before it is unknown.
+9. A sender never gets a verdict that depends on a name outside the zone.
+10. Enter alone never saves away a name's last MX, SPF or DMARC record.
 
 ## Other rules
 - A serial goes up by one, even if it looks like a date. After 4294967295 comes 1.
@@ -40,7 +42,8 @@
   such as `$TLL` hands down nothing, since there's no telling what it was meant to be.
 - Only class IN is read. A type that the editor doesn't know has to be written as `TYPE123 \# …`.
 - Any type may be written by its number. `\#` data isn't decoded, so a target in it gets no mark, and
-  it's an error for A, AAAA, CNAME, DNAME, MX, NS, PTR, SOA and SRV, whose data the checks need.
+  it's an error for A, AAAA, CNAME, DNAME, MX, NS, PTR, SOA and SRV, whose data the checks need. The one
+  exception is a TXT's, which the checks on mail do read.
 - An alias conflicts with every type but RRSIG and NSEC. One that only leads into a loop is flagged too.
 - Names at or below a delegation, or below a DNAME, are unchecked, like those outside the zone.
   So a target there gets only a `?`, even if it has lost its final dot.
@@ -59,3 +62,25 @@
   links keep the old text, and unless root saves it, the file becomes the saver's.
 - A signal or a lost terminal discards unsaved edits, and never writes them to the live zone.
 - A signed zone isn't signed again, so its RRSIG records go stale at a save.
+
+## Mail
+- Only a TXT can be an SPF record. The old type SPF is ignored, as it is by receivers.
+- Only a space ends a word of an SPF record. Text such as `v=spf1mx`, or with a blank before `v=spf1`,
+  gets an error but isn't the name's SPF record, since receivers pass over it.
+- A record is a repeat only if its strings are the same. The same text in other capitals, or split
+  elsewhere, is a second record, since a name server sends both.
+- A name in an SPF record that DNS can't hold, such as `a..example.com`, breaks the syntax. So does a
+  second `redirect=` or `exp=`. A record that breaks the syntax is marked for its first such term.
+- An `include:` or `redirect=` isn't followed into a broken SPF record, or a name that has two. The
+  error is on those records. Only a loop and the count of lookups are passed up to a record that leads there.
+- `exp=`, an unknown modifier and a term that `all` cuts off get no `?`, whatever they hold. Nor does
+  `mx` for a server that's unchecked, since the MX has that mark.
+- A DKIM key needs its `=` padding. Letter case is ignored in DMARC's and DKIM's `p=` too.
+- An error asks about quotes if any of the record's strings lacks them.
+- A term's line is the first line of its record.
+- A sender such as `::ffff:192.0.2.1` is taken as IPv4.
+- An eleventh lookup gives error even if its term would be unchecked.
+- The order of MX records doesn't matter. A server that has the address comes first, then one that's
+  unchecked, and then one that's an alias loop.
+- Losses are among the records that can be read, whether or not a lookup would reach them. So cutting
+  a line that isn't understood is no loss, and nor is delegating a name that keeps its MX.
