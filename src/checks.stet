@@ -1,6 +1,7 @@
 // Gathers all of a zone's problems.
 import ./aliases
 import ./chains
+import ./mail_checks
 import ./problems { Problem, has_error_on, has_fault_on, has_unchecked_on }
 import ./records { Unread }
 import ./structure
@@ -73,6 +74,7 @@ pub fn check(zone: Zone) -> List<Problem> {
   found.append(zone.listing.unread.map(unread_problem))
   found.append(structure.check(zone))
   found.append(targets.check(zone))
+  found.append(mail_checks.check(zone))
   found.sort_by(problem => (problem.line, Int(problem.severity)))
   found
 }

@@ -1,6 +1,7 @@
 // Reads what follows a record's type. The result has one spelling for each meaning, so two records
 // that are only written differently compare as equal.
 import addr
+import codec
 import ./entries { Word }
 import ./escapes
 import ./lifetimes
@@ -35,6 +36,7 @@ pub data RecordData {
   target: Target? = none,
   mailbox: Target? = none,
   serial: SerialField? = none,
+  has_unquoted_string: Bool = false,
 }
 
 const max_string_bytes = 255  // RFC 1035, section 3.3
@@ -184,6 +186,10 @@ pub fn read(fields: [Field], words: [Word], origin: Name?) -> RecordData {
 
     if field is :target { content.target = read_target(word, origin) }
     if field is :mailbox { content.mailbox = read_target(word, origin) }
+    if field is :strings {
+      content.has_unquoted_string = words.any(part => not part.is_quoted)
+    }
+
     content.fields.push(text)
   }
 
@@ -198,4 +204,33 @@ pub fn read(fields: [Field], words: [Word], origin: Name?) -> RecordData {
 pub fn RecordData.spelled_out(self) -> Text {
   serial = @serial else return @fields.join(" ")
   "{@fields[..2].join(" ")} {serial.number} {@fields[2..].join(" ")}"
+}
+
+// Raw strings each start with their length. Returns none if the last is cut short.
+fn join_raw_strings(raw: [u8]) -> List<u8>? {
+  var bytes = List<u8>(), at = 0
+  while raw.get(at) is some(length) {
+    end = at + 1 + Int(length)
+    bytes.extend(try raw.slice(at + 1, end))
+    at = end
+  }
+
+  bytes
+}
+
+// Returns the bytes of the strings in a TXT's one field, with nothing between them.
+pub fn join_strings(field: Str) -> List<u8>? {
+  if field.starts_with(`\#`) {
+    return join_raw_strings(try codec.from_hex(try field.words().get(2)))
+  }
+
+  var bytes = List<u8>(), at: Size = 0, is_in_string = false
+  bytes.reserve(field.size)
+  while field.get(at) is some(written) {
+    (byte, next) = if written == '\\' { try escapes.read(field, at) } else { (written, at + 1) }
+    if written == '"' { is_in_string = not is_in_string } else if is_in_string { bytes.push(byte) }
+    at = next
+  }
+
+  bytes
 }
