@@ -3,6 +3,7 @@ import ./mail_records { Kind, begins }
 import ./names { Name }
 import ./problems { Problem }
 import ./records { Record }
+import ./spf_checks
 import ./zones { Zone }
 
 const base64_digits = ascii_set_where(c => c is 'a'..='z' | 'A'..='Z' | '0'..='9' | '+' | '/')
@@ -115,6 +116,7 @@ pub fn check(zone: Zone) -> List<Problem> {
   }
 
   found.append(check_rivals(records, spf_records, :spf))
+  found.append(spf_checks.check(zone, spf_records))
   found.append(check_rivals(records, dmarc_records, :dmarc))
   found.append(check_dmarc_places(zone, dmarc_records))
 
