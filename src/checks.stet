@@ -11,7 +11,7 @@ import ./zones { Zone }
 fn unread_problem(entry: Unread) -> Problem {
   if entry.mistake is some(message) { return problems.error(entry.line, message) }
   message = "Unchecked: this editor doesn't read the records that this line stands for."
-  Problem { line: entry.line, severity: :unchecked, message }
+  problems.unchecked(entry.line, message)
 }
 
 pub fn check(zone: Zone) -> List<Problem> {

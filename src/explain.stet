@@ -2,6 +2,7 @@
 import ./lifetimes
 import ./names { Name }
 import ./records { Directive, Record }
+import ./spf
 import ./zones { Unchecked }
 
 fn owner_source(record: Record) -> Text {
@@ -45,5 +46,13 @@ pub fn unchecked(name: Name, reason: Unchecked) -> Text {
     :outside => "Unchecked: {name.text} is outside the zone."
     :delegated(cut) => "Unchecked: {name.text} is left to the name servers of {cut.text}"
     :renamed(owner) => "Unchecked: {name.text} is renamed by the DNAME at {owner.text}"
+  }
+}
+
+pub fn unknown(cause: spf.Unknown) -> Text {
+  match cause {
+    :ptr => "Unchecked: ptr depends on the sender's reverse DNS."
+    :macro => "Unchecked: this editor doesn't expand a macro."
+    :name(name, reason) => unchecked(name, reason)
   }
 }

@@ -18,6 +18,10 @@ pub fn warning(line: Size, take message: Text) -> Problem {
   Problem { line, severity: :warning, message }
 }
 
+pub fn unchecked(line: Size, take message: Text) -> Problem {
+  Problem { line, severity: :unchecked, message }
+}
+
 pub spec fn has_error_on(problems: [Problem], line: Size) -> Bool {
   any problem in problems { problem.line == line and problem.severity is :error }
 }

@@ -4,6 +4,9 @@ import ./mail_records
 import ./names { Name }
 import ./record_data { Mistake }
 import ./records { Record }
+import ./zones { Unchecked }
+
+pub const max_lookups = 10  // Section 4.6.4
 
 pub table Qualifier | sign: Str | verdict: Str {
   pass              | "+"       | "pass"
@@ -27,6 +30,9 @@ pub data Term { written: Text, qualifier: Qualifier, action: Action }
 // `terms` are in the order that they're tried, so a redirect= is last. `ignored` has those that an
 // `all` cuts off. No other modifier has a say in a verdict, so neither list has one.
 pub data Policy { terms: List<Term>, ignored: List<Term> }
+
+// Why a zone file can't say whether a term matches.
+pub type Unknown = ptr | macro | name(Name, Unchecked)
 
 const digits = ascii_set("0123456789")
 const delimiters = ascii_set(".-+,/_=")

@@ -26,3 +26,66 @@ test "a term that all cuts off gets only a warning" {
   expect messages("redirect=example.com -all")
     == `W "redirect=example.com" is never used, since the record has "all".`
 }
+
+test "an include or a redirect needs an SPF record, unless an $INCLUDE may supply it" {
+  expect marks_in(zone_with(`news TXT "v=spf1 include:mail.example.com -all"`)) == "9 E"
+
+  name = "{each("mail", "nope", "alias")}.example.com"
+  term = "{each("include:", "Redirect=")}{name}{each("", ".")}"
+  expect messages(term, "alias CNAME mail")
+    == "E \"{term}\" needs an SPF record, and {name}. has none."
+  expect marks_in(zone_with(each("$INCLUDE more", "$GENERATE 1-2 a$ TXT t"), term)) == "6 ?, 9 ?"
+}
+
+test "an unchecked name, ptr and a macro each get a ?" {
+  expect messages("mx include:_spf.example.net ip4:192.0.2.9 -all")
+    == `? Unchecked: _spf.example.net. is outside the zone. The term is "include:_spf.example.net".`
+
+  added = "sub NS ns1\nold DNAME mail\nalias CNAME example.net."
+  name = each("example.net", "sub.example.com", "a.old.example.com", "alias.example.com", `%{d}`)
+  term = each("include:", "redirect=", "a:", "mx:", "exists:") + name
+  expect marks_in(zone_with(added, term)) == "6 ?, 11 ?"
+}
+
+expect marks_in(zone_with("", each("ptr", "ptr:example.com"))) == "6 ?"
+expect messages(each("exp=example.net", `exp=%{i}.a.b`, "exp=no.example.com", `x=%{i}`)) == ""
+expect marks_in(zone_with("@ MX 5 mx.example.net.")) == "9 ?"
+expect messages("a:nope.example.com exists:example.com") == ""
+
+test "a loop is marked on each record that leads into it, through aliases and wildcards" {
+  (terms, alias) = ("include:spf.example.com ~all", "spf CNAME x.pool.example.com.")
+  sound = `*.pool TXT "v=spf1 -ip4:192.0.2.9 ip4:192.0.2.0/24 -all"`
+  expect messages(terms, "{alias}\n{sound}") == ""
+
+  back = `TXT "v=spf1 redirect=example.com"`
+  zone = zone_with("{alias}\n*.pool {back}\nnews {back}", terms)
+  expect marks_in(zone) == "6 E, 10 E, 11 E"
+  expect messages_in(zone).starts_with(`E "include:spf.example.com" leads into a loop of SPF`)
+}
+
+expect messages("include:a.example.com", "a CNAME a")
+  .starts_with(`E "include:a.example.com" leads into an alias loop.`)
+
+test "lookups count each time that they're reached" {
+  (twice, added) = ("include:b.example.com ".repeat(2), "b TXT \"v=spf1 a a a a\"\nb A 192.0.2.3")
+  expect messages("{twice}ip4:192.0.2.9 exp=example.com -all", added) == ""
+  expect marks_in(zone_with(added, "{twice}-all mx")) == "6 W"
+  expect marks_in(zone_with(added, each("{twice}mx -all", "mx {twice}-all"))) == "6 E"
+  expect messages("{twice}mx a -all", added)
+    == `E This needs more than ten lookups, which is SPF's limit. "mx" takes it over.`
+}
+
+test "each kind of lookup counts, even if it's unchecked" {
+  term = each("a", "mx", "ptr", `exists:%{i}`, "include:example.net", "redirect=example.net")
+  expect not messages("{"a ".repeat(9)}{term}").contains("ten lookups")
+  expect messages("{"a ".repeat(10)}{term}").contains("ten lookups")
+}
+
+test "a count that doubles with each record doesn't overflow" {
+  var added = "n0 TXT v=spf1\n"
+  for number in 1..=100 {
+    added.add("n{number} TXT \"v=spf1{" include:n{number - 1}.example.com".repeat(2)}\"\n")
+  }
+
+  expect marks_in(zone_with(added)).count("E") == 98
+}
