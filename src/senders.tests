@@ -1,3 +1,4 @@
+import ./drawn_mail { Host, Machine, Site, World }
 import ./mail_zones { zone_with }
 
 // Gives the verdict, and then each term that led to it, with its line.
@@ -84,4 +85,20 @@ test "only an eleventh lookup that's reached gives error" {
   expect tried("mx {twice}-all", added) == "pass by mx 6"
   term = each("mx", "ptr", "include:example.net")
   expect tried("{twice}{term} -all", added) == "error by {term} 6"
+}
+
+test "a verdict is the model's, and stands whatever the name outside the zone holds" (
+  world: World,
+  outsides: [Site; 4],
+) {
+  zone = zone_with(world.text())
+  for host in Host.all {
+    for sender in Machine.all {
+      answer = ask(zone, names.full(host.name).text, sender.address)
+      verdict = answer.cut(' ').0
+      expect verdict == world.verdict(host, sender, none)
+      if verdict == "unchecked" { continue }
+      for outside in outsides { expect verdict == world.verdict(host, sender, outside) }
+    }
+  }
 }

@@ -1,3 +1,5 @@
+import ./drawn_mail { Host, World }
+import ./mail_checks
 import ./mail_zones { marks_in, messages_in, zone_with }
 
 fn messages(terms: Str, added: Str = "") -> Text { messages_in(zone_with(added, terms)) }
@@ -88,4 +90,20 @@ test "a count that doubles with each record doesn't overflow" {
   }
 
   expect marks_in(zone_with(added)).count("E") == 98
+}
+
+test "loops and counts are those found by following every path" (world: World) {
+  zone = zone_with(world.text())
+  found = mail_checks.check(zone)
+  for host in Host.all {
+    site = world.sites[Int(host)]
+    if site.setup is :alias(_) | :two_records { continue }
+
+    owner = names.resolve(host.owner, zone.apex)
+    own = found.filter(problem => zone.listing.record_at(problem.line)?.owner == owner)
+    count = world.count_lookups(site)
+    expect own.any(problem => problem.message.contains("loop of SPF")) == (count is none)
+    expect own.any(problem => problem.message.contains("ten lookups"))
+      == (count is some(lookups) and lookups > 10)
+  }
 }
