@@ -1,4 +1,5 @@
 // The panel for trial lookups. It's answered again after every key, so it follows each edit.
+import addr { Addr }
 import extra/term_ui as ui
 import extra/tui { Run }
 import ./app { App }
@@ -7,6 +8,8 @@ import ./lifetimes
 import ./lookups { Answer, Question, Row }
 import ./names { Name }
 import ./problems
+import ./sender_view
+import ./senders
 import ./styles
 import ./zones { Zone }
 
@@ -65,16 +68,7 @@ fn show_row(app: App, row: Row) {
   }
 }
 
-fn show_answer(app: App, typed: Str) {
-  zone = app.zone()
-  question = lookups.read_question(zone, typed) catch e {
-    ui.text(e.message, style: styles.muted)
-    return
-  }
-
-  answer = lookups.answer(zone, question)
-  wanted = if question.kind is some(kind) { "{kind} record" } else { "records" }
-  ui.styled_text([outcome(answer, wanted)])
+fn show_doubts(zone: Zone, question: Question) {
   if question.may_be_misread {
     message = "The name was taken as relative. A final dot asks for it as typed."
     ui.text(message, style: styles.warning)
@@ -84,8 +78,35 @@ fn show_answer(app: App, typed: Str) {
     line = zone.listing.unread[0].line + 1
     ui.text("This may be incomplete, since line {line} isn't understood.", style: styles.warning)
   }
+}
 
+fn show_records(app: App, question: Question) {
+  answer = lookups.answer(app.zone(), question)
+  wanted = if question.kind is some(kind) { "{kind} record" } else { "records" }
+  ui.styled_text([outcome(answer, wanted)])
+  show_doubts(app.zone(), question)
   ui.scroll_list("rows", answer.rows.size, takes_focus: false, at => show_row(app, answer.rows[at]))
+}
+
+fn show_sender(zone: Zone, question: Question, sender: Addr) {
+  tried = senders.try_sender(zone, question.name, sender)
+  ui.styled_text([sender_view.headline(tried, question.name)])
+  show_doubts(zone, question)
+  rows = sender_view.rows(tried)
+  ui.scroll_list("steps", rows.size, takes_focus: false, at => ui.text(rows[at]))
+}
+
+fn show_answer(app: App, typed: Str) {
+  question = lookups.read_question(app.zone(), typed) catch e {
+    ui.text(e.message, style: styles.muted)
+    return
+  }
+
+  if question.sender is some(sender) {
+    show_sender(app.zone(), question, sender)
+  } else {
+    show_records(app, question)
+  }
 }
 
 // Suggests looking up the record that the cursor is on.

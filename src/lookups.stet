@@ -1,14 +1,17 @@
 // Answers a trial lookup from a zone, and follows its aliases.
+import addr { Addr }
 import ./name_rules
 import ./names { Name }
 import ./record_types
 import ./records { Record }
 import ./zones { Place, Unchecked, Zone }
 
-// With no `kind`, it asks for records of every type.
+// With no `kind`, it asks for records of every type. With a `sender`, it asks whether that may send
+// the name's mail, which is for `senders.try_sender` to answer.
 pub data Question {
   name: Name,
   kind: Text? = none,
+  sender: Addr? = none,
   // The name was typed with dots, like a full one, but it's taken as relative.
   may_be_misread: Bool = false,
 }
@@ -163,18 +166,29 @@ fn read_name(zone: Zone, word: Str) -> (Name, Bool) {
 
 pub data BadQuestion { message: Text }
 
-// Reads a name, which a type may follow.
+const forms = """
+  Type a name, and a type if you like, as in: www A
+  To try a sender, type NAME from ADDRESS, as in: @ from 192.0.2.1
+  """
+
+// Reads a name, which a type or a sender may follow.
 pub fn read_question(zone: Zone, typed: Str) -> Question {
   words = typed.words().list()
-  if words.size is not 1 | 2 {
-    fail BadQuestion { message: "Type a name, and a type if you like, as in: www A" }
-  }
+  has_sender = words.get(1) is some(word) and word.equals_no_case_ascii("from")
+  is_complete = if has_sender { words.size == 3 } else { words.size is 1 | 2 }
+  if not is_complete { fail BadQuestion { message: forms } }
 
   (name, is_relative) = read_name(zone, words[0]) catch e {
     fail BadQuestion { message: "The name {words[0]} {e.message}." }
   }
 
   may_be_misread = is_relative and words[0].has('.')
+  if has_sender {
+    sender = addr.parse(words[2])
+      else fail BadQuestion { message: "{words[2]} isn't an address, in IPv4 or IPv6." }
+    return Question { name, sender, may_be_misread }
+  }
+
   kind = record_types.usual_name(words.get(1) else "ANY")
   if kind == "ANY" { return Question { name, may_be_misread } }
   if record_types.fields(kind) is none { fail BadQuestion { message: "There's no type {kind}." } }

@@ -128,10 +128,11 @@ fn show_lookup(edit screen: Screen) {
 fn show_help() {
   if ui.has_focus(lookup_view.input) {
     key_help.show([
-      ("Enter", "keep it open and edit"),
+      ("Enter", "keep open"),
       ("^U", "clear"),
       ("PgDn", "more"),
       ("Esc", "close"),
+      ("NAME from ADDRESS", "try sender"),
     ])
     return
   }

@@ -1,6 +1,7 @@
 // A Session runs the view with no terminal.
 import system { FakeDisk }
 import ./drawn_zones { DrawnZone }
+import ./mail_zones { mail_zone }
 import ./names
 import ./records { FirstOrigin }
 
@@ -454,6 +455,65 @@ test "a signed delegation with IPv6 glue has no mark" {
 
 test "NS records that an $INCLUDE may supply aren't reported missing" {
   expect marks(open(small_zone.replace("@ NS ns1", "$INCLUDE servers")).press("")) == ["4 ?"]
+}
+
+test "a sender's verdict comes with its term and its line" {
+  var trial = open(mail_zone)
+  expect marks(trial.press("")).is_empty()
+  for (question, answer) in [
+    ("@ from 192.0.2.2", "The verdict is pass, by mx on line 6."),
+    ("@ from 192.0.2.9", "The verdict is fail, by -all on line 6."),
+    ("Example.com FROM 2001:db8::1", "The verdict is fail, by -all on line 6."),
+    ("mail from 192.0.2.2", "The verdict is none: mail.example.com. has no SPF record."),
+    ("from from 192.0.2.2", "The verdict is none: from.example.com. has no SPF record."),
+    ("example.net. from 192.0.2.2", "Unchecked: example.net. is outside the zone."),
+    ("@ from 192.0.2", "192.0.2 isn't an address"),
+    ("@ from", "type NAME from ADDRESS"),
+    ("@ from 192.0.2.2 x", "type NAME from ADDRESS"),
+  ] {
+    shown = trial.look_up(question)
+    expect shown.contains(answer) and shown.contains("verdict") == answer.contains("verdict")
+    expect not shown.contains("incomplete") and not shown.contains("relative")
+  }
+}
+
+test "the panel's help shows how to try a sender, on one row of 80 columns" {
+  expect open(mail_zone).press(down.repeat(5) + ctrl_t).lines().last()
+    == "Enter keep open  ^U clear  PgDn more  Esc close  NAME from ADDRESS try sender"
+}
+
+test "a sender that's left open shows its includes, and follows an edit" {
+  text = mail_zone.replace("mx -all", "include:spf.example.com ~all")
+    + "spf CNAME x.pool.example.com.\n*.pool TXT \"v=spf1 -ip4:192.0.2.9 ip4:192.0.2.0/24 -all\"\n"
+  var trial = open(text, (80, 40))
+  before = trial.press("{ctrl_t}@ from 192.0.2.7\r")
+  expect marks(before).is_empty() and before.contains("pass, by ip4:192.0.2.0/24 on line 10.")
+  expect before.contains("Through include:spf.example.com on line 6.")
+
+  after = trial.press(retype(10, `*.pool TXT "v=spf1 redirect=example.com"`))
+  expect marks(after) == ["6 E", "10 E"] and after.contains("The verdict is error")
+  expect after.contains("Through redirect=example.com on line 10.")
+}
+
+test "a trial that no term decides says why" {
+  (terms, reason, row) = each(
+    ("include:_spf.example.net", "Unchecked: _spf.example.net. is outside the zone.", true),
+    ("ptr", "Unchecked: ptr depends on", true),
+    (`exists:%{i}`, "Unchecked: this editor doesn't expand a macro.", true),
+    ("redirect=mail.example.com", "error: mail.example.com. has no SPF record.", true),
+    ("a:x.example.com", "error: x.example.com. leads into an alias loop.", true),
+    ("oops", `error: the record on line 6 can't be used. The SPF term "oops"`, false),
+    ("a\"\n TXT \"v=spf1", "error: one name has two SPF records, on lines 6 and 7.", false),
+    ("a", "neutral: no term on line 6 matches.", false),
+  )
+
+  shown = open(mail_zone.replace("mx -all", terms) + "x CNAME x").look_up("@ from ::1")
+  expect shown.contains(reason) and shown.contains("Stopped at {terms} on line 6.") == row
+}
+
+test "a sender's answer has the same doubts as any lookup's" {
+  shown = open(mail_zone + each("$INCLUDE more", "a A x")).look_up("a.mail from ::1")
+  expect shown.contains("may be incomplete, since line 9") and shown.contains("taken as relative")
 }
 
 // One version of a file that two people edit. Each of their records is a line of its own.
