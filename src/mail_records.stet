@@ -27,6 +27,8 @@ pub fn kind_of(text: Str) -> Kind? {
   if begins(text, "v=DKIM1") { :dkim } else { none }
 }
 
+pub fn kind_of_record(record: Record) -> Kind? { kind_of(try text_of(record)) }
+
 // A name server sends both of two records unless their strings are just the same.
 pub fn is_repeat(record: Record, other: Record) -> Bool {
   record.content.fields == other.content.fields

@@ -4,6 +4,7 @@ import extra/tui { Run, Style }
 import ./app { App, Review }
 import ./changes
 import ./key_help
+import ./losses
 import ./problems
 import ./records
 import ./saving { Plan }
@@ -89,6 +90,8 @@ fn cautions(app: App, review: Review) -> List<Text> {
       "The serial may be behind what secondaries hold, since none can be found in the file."
     )
   }
+
+  if not review.plan.losses.is_empty() { found.push(losses.describe(review.plan.losses)) }
 
   errors = problems.count(app.problems(), :error)
   if errors > 0 {

@@ -1,5 +1,6 @@
 // Decides what a save will write. Nothing here touches the disk.
 import ./changes { Changes, says_the_same }
+import ./losses { Loss }
 import ./names { Name }
 import ./record_data { SerialField }
 import ./records { FirstOrigin, Listing }
@@ -12,7 +13,13 @@ pub data SerialChange { saved: u32?, typed: SerialField, next: u32, may_be_behin
 pub data Renaming { from: Name, to: Name }
 
 // `serial` is none if the text has no SOA.
-pub data Plan { text: Text, changes: Changes, serial: SerialChange?, renaming: Renaming? }
+pub data Plan {
+  text: Text,
+  changes: Changes,
+  serial: SerialChange?,
+  renaming: Renaming?,
+  losses: List<Loss>,
+}
 
 // The records changed, and there's no one serial to raise.
 pub table Refusal | message: Str {
@@ -152,8 +159,14 @@ pub fn plan(on_disk: Str, draft: Str, origin: FirstOrigin, seen: u32?) -> Plan {
       panic("a new serial changes nothing else")
     }
 
-    return Plan { text, changes: difference, serial, renaming }
+    return Plan {
+      text,
+      changes: difference,
+      serial,
+      renaming,
+      losses: losses.find(before, written),
+    }
   }
 
-  Plan { text: draft, changes: difference, serial, renaming }
+  Plan { text: draft, changes: difference, serial, renaming, losses: losses.find(before, after) }
 }

@@ -37,10 +37,8 @@ type Trial { sender: Addr, finder: Finder, lookups_left: Size = spf.max_lookups 
 
 fn spf_records_at(zone: Zone, owner: Name) -> Holding? {
   records = zone.listing.records
-  indexes = zone.found_node(owner).records.filter(at => {
-    mail_records.text_of(records[at]) is some(text) and mail_records.kind_of(text) == :spf
-  })
-
+  indexes =
+    zone.found_node(owner).records.filter(at => mail_records.kind_of_record(records[at]) == :spf)
   mail_records.by_owner(records, indexes).get(owner)
 }
 

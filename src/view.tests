@@ -516,6 +516,52 @@ test "a sender's answer has the same doubts as any lookup's" {
   expect shown.contains("may be incomplete, since line 9") and shown.contains("taken as relative")
 }
 
+test "a second SPF record takes a y to save, but a repeat doesn't" {
+  second = `@ TXT "V=SPF1 ip4:192.0.2.9 ~all"`
+  var trial = open(mail_zone)
+  expect marks(trial.press(retype(9, second))) == ["6 E", "9 E"]
+  expect trial.press("{ctrl_s}\r").contains("2 errors") and on_disk() == mail_zone
+  _ = trial.press("y")
+  expect on_disk() == "{mail_zone.replace("100", "101")}{second}\n"
+
+  repeat = mail_zone.lines()[5]
+  expect marks(open(mail_zone).press("{retype(9, repeat)}{ctrl_s}\r")).is_empty()
+  expect on_disk() == "{mail_zone}{repeat}\n"
+}
+
+test "a line that takes over an indented MX takes a y to save, just once" {
+  var trial = open(mail_zone)
+  shown = trial.press("{down.repeat(4)}www A 192.0.2.3\r{ctrl_s}\r")
+  expect shown.contains("example.com. loses its last MX.") and on_disk() == mail_zone
+  _ = trial.press("y")
+  expect on_disk() == mail_zone.replace("100", "101").replace("  MX", "www A 192.0.2.3\n  MX")
+  expect trial.press("; note\r{ctrl_s}\r").contains("Saved.")
+}
+
+test "cutting the SPF record takes a y to save, even with a typed serial" {
+  var trial = open(mail_zone)
+  _ = trial.press(retype(3, mail_zone.lines()[2].replace("100", each("100", "101"))))
+  shown = trial.press("{down.repeat(2)}{ctrl_k}{ctrl_s}\r")
+  expect shown.contains("example.com. loses its SPF record.") and on_disk() == mail_zone
+  _ = trial.press("y")
+  expect on_disk() == mail_zone.replace("100", "101").replace("{mail_zone.lines()[5]}\n", "")
+}
+
+test "Enter saves a move to another mail server" {
+  _ = open(mail_zone).press("{retype(5, "  MX 10 mx.example.net.")}{ctrl_s}\r")
+  expect on_disk() == mail_zone.replace("100", "101").replace("10 mail", "10 mx.example.net.")
+}
+
+test "losses are from the file as it is now, and leave room for every other caution" {
+  var trial = open(mail_zone + "a CNAME gone\n")
+  for number in 0..20 { Fs.files[path].extend("n{number} MX 1 mail\n") }
+  shown = trial.press(retype(1, "$ORIGIN exmaple.com.") + ctrl_s)
+  expect shown.count(" loses ") == 3 and shown.contains("n0.example.com. loses its last MX.")
+  for part in ["Someone else", "renames", "And 19 more losses.", "has 1 error", "y save anyway"] {
+    expect shown.contains(part)
+  }
+}
+
 // One version of a file that two people edit. Each of their records is a line of its own.
 data Version { serial: Int = 98, lines: Text = "", records: List<Int> = [] }
 
