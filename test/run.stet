@@ -1,4 +1,4 @@
-// Edits a very large zone with the built program, PROGRAM, on a terminal of its own, and checks
+// Edits very large zones with the built program, PROGRAM, on a terminal of its own, and checks
 // what it draws and saves.
 import exec
 import io
@@ -25,7 +25,9 @@ fn large_zone(serial: Int) -> Text {
   text
 }
 
-fn main() {
+// Opens `text` in the program, lets `work` type at it, and then quits. `work` has to save its
+// edits.
+fn edit_zone<E>(text: Str, work: fn(net.Conn, edit tui.Pane) fails E) {
   program = settings.program("PROGRAM") else panic("PROGRAM isn't set")
   options = exec.Start {
     input: :terminal,
@@ -35,10 +37,19 @@ fn main() {
     input_permit: exec.any_input(),
   }
 
-  io.save("example.com.zone", large_zone(99))
+  io.save("example.com.zone", text)
   :started(child) = exec.start("{program} example.com.zone", options) else panic("it didn't start")
   terminal = Exec.stream(child, :input) else panic("it has no terminal")
   var screen = tui.Pane.new(80, 24, 0)
+  work(terminal, edit screen)
+  terminal.add("\x11".bytes)
+
+  // Read to the end, since it can't end while the terminal's buffer is full.
+  while tasks.limit_waits(10s, () => terminal.next()) is not none {}
+  if not exec.wait_for_end(child) is :exited(0) { panic("it didn't end cleanly") }
+}
+
+fn break_alias_loop(terminal: net.Conn, edit screen: tui.Pane) {
   wait_for(terminal, edit screen, "100,000 errors")
 
   // Go to the end, and break the loop by putting an x before its last target.
@@ -48,12 +59,42 @@ fn main() {
   wait_for(terminal, edit screen, "n1.example.com. 1h CNAME n2.example.com.")
   terminal.add("\x13y".bytes)
   wait_for(terminal, edit screen, "Saved. Records: 1 added, 1 removed. Serial 99 → 100.")
-  terminal.add("\x11".bytes)
+}
 
-  // Read to the end, since it can't end while the terminal's buffer is full.
-  while tasks.limit_waits(10s, () => terminal.next()) is not none {}
-  if not exec.wait_for_end(child) is :exited(0) { panic("it didn't end cleanly") }
+// Each SPF record includes the next twice, and the last includes the first. They all name the start
+// of one long chain of aliases, as each MX does, and that ends at a name with many addresses.
+fn tangled_zone() -> Text {
+  var text = "$TTL 1h\n@ SOA a. b. 1 1 1 1 1\n NS a.\n TXT \"v=spf1{" mx".repeat(10)} -all\"\n"
+  count = 25_000
+  for number in 0..count {
+    text.add("@ MX {number} c0\nc{number} CNAME c{number + 1}\n")
+    text.add("c{count} A 10.0.{number / 256}.{number % 256}\n")
+    includes = " include:n{(number + 1) % count}.example.com".repeat(2)
+    text.add("n{number} TXT \"v=spf1 a:c0.example.com{includes}\"\n")
+  }
+
+  text
+}
+
+fn break_include_loop(terminal: net.Conn, edit screen: tui.Pane) {
+  wait_for(terminal, edit screen, "25,000 errors")
+  terminal.add("\x14\x1b[200~@ from 192.0.2.1\x1b[201~\r".bytes)
+  wait_for(terminal, edit screen, "The verdict is fail, by -all on line 4.")
+
+  // Cut the last record. The one before it then has two errors, and the one before that has none.
+  terminal.add("\x1b[1;5F\x1b[A\x0b".bytes)
+  wait_for(terminal, edit screen, "24,999 errors")
+  terminal.add("\x13".bytes)
+  wait_for(terminal, edit screen, "n24999.example.com. loses its SPF record.")
+  terminal.add("y".bytes)
+  wait_for(terminal, edit screen, "Saved. Records: 1 removed.")
+}
+
+fn main() {
+  edit_zone(large_zone(99), break_alias_loop)
   if io.read_text("example.com.zone") != large_zone(100).replace("CNAME n0\r", "CNAME xn0\r") {
     panic("it saved something else")
   }
+
+  edit_zone(tangled_zone(), break_include_loop)
 }
