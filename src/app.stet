@@ -2,6 +2,7 @@
 import ./buffer { Buffer }
 import ./changes
 import ./checks
+import ./losses
 import ./problems { Problem }
 import ./records { FirstOrigin, Listing }
 import ./saving { Plan }
@@ -88,6 +89,9 @@ pub type Review {
   claim @plan.serial?.next == saving.serial_field(records.read(@plan.text, @origin))?.number
   claim if @on_disk is some(text) and @plan.renaming is none {
     saving.keeps_zone(records.read(text, @origin), records.read(@plan.text, @origin))
+  }
+  claim if @on_disk is some(text) and @plan.losses.is_empty() {
+    losses.keeps_mail(records.read(text, @origin), records.read(@plan.text, @origin))
   }
   claim if @on_disk is some(text) and @plan.serial is some(serial) and not serial.may_be_behind {
     saving.shows_serial(records.read(text, @origin)) or @seen is not none

@@ -153,6 +153,17 @@ pub fn show(edit app: App, review: Review, path: Path) -> Step? {
       }
   }
 
+  // It takes a y to save away a name's last MX, SPF or DMARC record.
+  claim before finish(saver, confirmed, _) {
+    ui.is_pressed(key: :char('y')) returned true
+      or if saver.is_reviewed_by(confirmed) {
+        losses.keeps_mail(
+          records.read(saver.saved_text, saver.first_origin),
+          records.read(confirmed.plan.text, saver.first_origin),
+        )
+      }
+  }
+
   var next: Step? = none
   ui.dialog("save", "Save {app.file_name}?", width: :percent(90), gap: 1, () => {
     warnings = cautions(app, review)

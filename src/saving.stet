@@ -143,6 +143,10 @@ pub fn plan(on_disk: Str, draft: Str, origin: FirstOrigin, seen: u32?) -> Plan {
     keeps_zone(was, records.read(result.text, origin))
   }
 
+  claim if succeeds and result.losses.is_empty() {
+    losses.keeps_mail(was, records.read(result.text, origin))
+  }
+
   claim if succeeds { result.changes.is_empty() == says_the_same(was, now) }
   claim if succeeds { result.changes == changes.compare(was, now) }
   claim fails == (not says_the_same(was, now) and soa_count(now) != 1)
