@@ -15,8 +15,14 @@ pub fn Finder.new(zone: Zone) -> Finder {
 
 // `zone` has to be the one that this was made for.
 pub fn Finder.find(edit self, zone: Zone, start: Name) -> Destination {
+  claim terminates
+  claim if zone.is_unchecked(start) { result is :unchecked(name, _) and name == start }
+
   var name = start, followed = List<Size>(), destination = Destination.missing
   loop {
+    decreases @known.count(known => known is none)
+    invariant name == start or not zone.is_unchecked(start)
+
     destination = match zone.locate(name) {
       :found(owner) => :found(owner)
       :missing => :missing

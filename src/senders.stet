@@ -35,6 +35,12 @@ type Finding = yes | no | stop(Ending)
 
 type Trial { sender: Addr, finder: Finder, lookups_left: Size = spf.max_lookups }
 
+// Whether the term matches is up to something that this file doesn't hold.
+spec fn looks_outside(zone: Zone, term: Term) -> Bool {
+  term.action is :lookup(lookup, domain)
+    and (lookup is :ptr or domain is :macro or (domain is :named(name) and zone.is_unchecked(name)))
+}
+
 fn spf_records_at(zone: Zone, owner: Name) -> Holding? {
   records = zone.listing.records
   indexes =
@@ -52,6 +58,12 @@ fn is_near(record: Record, sender: Addr, prefixes: Prefixes) -> Bool {
 // Looks for a record at any of these hosts. One that's found settles it, whatever the others hold.
 // An unchecked host comes before a loop, since it might have had the record.
 fn Trial.search(edit self, zone: Zone, hosts: [Name], is_wanted: fn(Record) -> Bool) -> Finding {
+  // An unchecked host is never taken to lack the record, or to have it.
+  claim if any host in hosts { zone.is_unchecked(host) } { result is :yes | :stop(:unchecked(_)) }
+  claim if result is :yes {
+    any host in hosts { not zone.is_unchecked(host) }
+  }
+
   var finding = Finding.no, searched = Set<Name>()
   for host in hosts {
     match @finder.find(zone, host) {
@@ -93,10 +105,13 @@ fn Trial.search_mail_servers(edit self, zone: Zone, name: Name, prefixes: Prefix
   @search_addresses(zone, servers, prefixes)
 }
 
-// Follows an include: or a redirect= to `name`. Returns none if the next term should be tried.
-fn Trial.follow(edit self, zone: Zone, name: Name, term: Term, line: Size) -> Outcome? {
+// Takes the outcome for `name` back to the include: or redirect= that led there. Returns none if
+// the next term should be tried.
+fn hand_back(take outcome: Outcome, name: Name, term: Term, line: Size) -> Outcome? {
+  // What's unchecked further on never turns into a verdict here.
+  claim if (old outcome).ending is :unchecked(_) { result?.ending == (old outcome).ending }
+
   step = Step { term: term.written, line }
-  var outcome = @check_host(zone, name)
   match outcome.ending {
     :no_record | :one_label => return Outcome {
       ending: :error(:nothing_to_follow(name)),
@@ -126,6 +141,18 @@ fn conclude(term: Term, line: Size, finding: Finding) -> Outcome? {
 
 // Tries a term of the record for `current`. Returns none if the next term should be tried.
 fn Trial.try_term(edit self, zone: Zone, current: Name, term: Term, line: Size) -> Outcome? {
+  claim if looks_outside(zone, term) {
+    result is some(outcome)
+      and if old @lookups_left == 0 {
+        outcome.ending is :error(:too_many_lookups)
+      } else {
+        outcome.ending is :unchecked(_)
+      }
+  }
+
+  claim @lookups_left <= old @lookups_left
+  decreases (@lookups_left, 0)
+
   :lookup(lookup, domain) = term.action else {
     if term.action is :network(network) and not network.contains_exact(@sender) { return none }
     return conclude(term, line, :yes)
@@ -143,7 +170,7 @@ fn Trial.try_term(edit self, zone: Zone, current: Name, term: Term, line: Size) 
   }
 
   finding: Finding = match lookup {
-    :include | :redirect => return @follow(zone, name, term, line)
+    :include | :redirect => return hand_back(@check_host(zone, name), name, term, line)
     :a(prefixes) => @search_addresses(zone, [name], prefixes)
     :mx(prefixes) => @search_mail_servers(zone, name, prefixes)
     :exists => @search(zone, [name], record => record.kind == "A")  // Even for an IPv6 sender.
@@ -154,6 +181,10 @@ fn Trial.try_term(edit self, zone: Zone, current: Name, term: Term, line: Size) 
 }
 
 fn Trial.check_host(edit self, zone: Zone, name: Name) -> Outcome {
+  claim if zone.is_unchecked(name) { result.ending is :unchecked(_) }
+  claim @lookups_left <= old @lookups_left
+  decreases (@lookups_left, 1)
+
   holding = match @finder.find(zone, name) {
     :unchecked(last, reason) => return Outcome { ending: :unchecked(:name(last, reason)) }
     _ if name.text.count(".") == 1 => return Outcome { ending: :one_label }  // Section 4.3
@@ -183,6 +214,9 @@ fn Trial.check_host(edit self, zone: Zone, name: Name) -> Outcome {
 }
 
 pub fn try_sender(zone: Zone, name: Name, sender: Addr) -> Outcome {
+  claim terminates
+  claim if zone.is_unchecked(name) { result.ending is :unchecked(_) }
+
   var trial = Trial { sender: sender.unmapped(), finder: Finder.new(zone) }
   trial.check_host(zone, name)
 }
