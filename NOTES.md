@@ -1,5 +1,10 @@
 # Notes
 
+## Open questions
+- What should follow a serial that's dated after today, or the day's 99th change? Today's date would
+  take it back, against rule 3, and secondaries would ignore the save. So it counts on, with no warning,
+  and shows a date that hasn't come yet. After 99 comes the next real day's 00, which keeps it dated.
+
 ## Rules that must always hold
 1. The name and lifetime in the margin are the ones that a name server would give that record.
 2. Saving writes my text as I left it, comments and layout included. Only the serial may differ.
@@ -12,9 +17,17 @@
 8. Enter alone never saves a renamed zone, or a serial when the one before it is unknown.
 9. A sender never gets a verdict that depends on a name outside the zone.
 10. Enter alone never saves away a name's last MX, SPF or DMARC record.
+11. The serial that's written is the one that the save showed me.
+12. A serial that isn't dated never jumps to today's date, unless I type it.
 
 ## Other rules
-- A serial goes up by one, even if it looks like a date. After 4294967295 comes 1.
+- A serial is dated if its number has ten digits, and the first eight are a real date in 1990 to 2099.
+  Leading zeros don't count. Raising one from an earlier day gives today's date and 01. Today is the
+  date in UTC at Ctrl-S.
+- A serial that isn't dated goes up by one, and so does 2099123199. After 4294967295 comes 1.
+- If the clock's year isn't in 1990 to 2099, no serial is dated today, so a dated one just counts on.
+- If a save goes on from a serial that's ahead of the file's, as when an older copy was put back, it
+  moves to today only if both are dated.
 - A typed serial is kept only if the records changed too, and it's ahead of the saved one. So staff
   can't raise the serial alone to force a zone transfer.
 - A zone with errors may be saved after `y`.
@@ -54,8 +67,8 @@
 - A save is compared with what the file holds at that moment, and the serial goes on from there.
 - If the file's SOA can't be read, a save goes past both the number in its serial's place and the
   serial last opened or saved, or else the one that's typed.
-- That number doesn't count as the file's serial for rule 8 if the SOA has too few or too many fields
-  and another plain number follows it, since it may be a period, or half of a serial.
+- That number doesn't count as the file's serial for rules 8 and 12 if the SOA has too few or too many
+  fields and another plain number follows it, since it may be a period, or half of a serial.
 - If the file's SOA has a mistake but its name can be read, saving another name is still a renaming.
 - The file has to exist and be UTF-8. New lines end as its first line does.
 - A save replaces the file. It keeps the mode and the group, and follows a symbolic link. Other hard
