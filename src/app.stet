@@ -1,4 +1,5 @@
 // The editor's state. This module knows nothing about the screen or the disk.
+import time { Date }
 import ./buffer { Buffer }
 import ./changes
 import ./checks
@@ -97,15 +98,20 @@ pub type Review {
     saving.shows_serial(records.read(text, @origin)) or @seen is not none
   }
 
-pub fn App.review(self, take on_disk: Text?) -> Review {
+pub fn App.review(self, take on_disk: Text?, today: Date) -> Review {
   claim if succeeds {
     result.on_disk == old on_disk
       and @is_reviewed_by(result)
-      and result.plan
-        == saving.plan(result.on_disk else @saved_text, @buffer.text, @first_origin, @saved_serial)
+      and result.plan == saving.plan(
+        result.on_disk else @saved_text,
+        @buffer.text,
+        @first_origin,
+        @saved_serial,
+        today,
+      )
   }
 
-  plan = saving.plan(on_disk else @saved_text, @buffer.text, @first_origin, @saved_serial)
+  plan = saving.plan(on_disk else @saved_text, @buffer.text, @first_origin, @saved_serial, today)
   rows = plan.changes.rows()
   Review { on_disk, plan, rows, draft: @buffer.text, origin: @first_origin, seen: @saved_serial }
 }

@@ -1,4 +1,5 @@
 // Saving takes two keys. The first shows what would change, and the second writes it.
+import time
 import extra/term_ui as ui
 import extra/tui { Run, Style }
 import ./app { App, Review }
@@ -20,12 +21,13 @@ fn failed(reason: Str) -> Step {
 
 // This compares with what the file holds now, since a colleague may have changed it.
 pub fn start(app: App, path: Path) -> Step {
+  today = time.date(Clock.now())
   on_disk = zone_file.read_again(path) catch e { return failed("{e}") }
   if on_disk == app.buffer.text and not app.has_unsaved_edits() {
     return :finished(Run { text: "There's nothing new to save." })
   }
 
-  :reviewing(Frozen.of(app.review(on_disk) catch e {
+  :reviewing(Frozen.of(app.review(on_disk, today) catch e {
     return failed("the serial can't be raised, because {e.message}.")
   }))
 }

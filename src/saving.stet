@@ -1,10 +1,11 @@
 // Decides what a save will write. Nothing here touches the disk.
+import time { Date }
 import ./changes { Changes, says_the_same }
 import ./losses { Loss }
 import ./names { Name }
 import ./record_data { SerialField }
 import ./records { FirstOrigin, Listing }
-import ./serials { is_later }
+import ./serials { is_dated, is_later }
 
 // The serial as it is in the file, as it's typed in the editor, and as it will be saved. It may
 // be behind what secondaries hold if the one before it is unknown.
@@ -35,7 +36,13 @@ fn soa_count(listing: Listing) -> Int {
   listing.records.count(record => record.content.serial is not none)
 }
 
-fn choose_serial(before: Listing, after: Listing, has_changed: Bool, seen: u32?) -> SerialChange? {
+fn choose_serial(
+  before: Listing,
+  after: Listing,
+  has_changed: Bool,
+  seen: u32?,
+  today: Date,
+) -> SerialChange? {
   if has_changed and soa_count(after) > 1 { fail Refusal.several_soas }
   typed = serial_field(after) else {
     if has_changed { fail Refusal.no_soa }
@@ -43,7 +50,12 @@ fn choose_serial(before: Listing, after: Listing, has_changed: Bool, seen: u32?)
   }
 
   if serial_field(before)?.number is some(saved) {
-    next = if has_changed { serials.raise(saved, seen else saved, typed.number) } else { saved }
+    next = if has_changed {
+      serials.raise(saved, seen else saved, typed.number, today)
+    } else {
+      saved
+    }
+
     return SerialChange { saved, typed, next }
   }
 
@@ -51,7 +63,7 @@ fn choose_serial(before: Listing, after: Listing, has_changed: Bool, seen: u32?)
   // that's typed may be what secondaries hold. Going past both is safe.
   known = seen else typed.number
   broken = before.unread.first_where(entry => entry.serial is not none)
-  next = serials.raise(broken?.serial else known, known, typed.number)
+  next = serials.raise(broken?.serial else known, known, typed.number, today)
   is_found = broken is some(entry) and not entry.is_serial_in_doubt
   SerialChange { saved: none, typed, next, may_be_behind: not is_found and seen is none }
 }
@@ -99,7 +111,7 @@ fn with_serial(draft: Str, serial: SerialChange) -> Text {
 
 // Plans to replace `on_disk` with `draft`. `seen` is the serial that this editor last read or
 // wrote.
-pub fn plan(on_disk: Str, draft: Str, origin: FirstOrigin, seen: u32?) -> Plan {
+pub fn plan(on_disk: Str, draft: Str, origin: FirstOrigin, seen: u32?, today: Date) -> Plan {
   spec was = records.read(on_disk, origin)
   spec now = records.read(draft, origin)
 
@@ -125,9 +137,10 @@ pub fn plan(on_disk: Str, draft: Str, origin: FirstOrigin, seen: u32?) -> Plan {
     }
   }
 
-  // It goes up by just one, unless it was typed over or a colleague has changed it.
+  // It goes up by just one, unless it's dated, it was typed over or a colleague has changed it.
   claim if succeeds and serial_field(was) is some(saved) and result.serial is some(serial) {
     if not says_the_same(was, now)
+        and not is_dated(saved.number)
         and seen == saved.number
         and serial.typed.number == saved.number {
       serial.next == max((saved.number + 1) % (1 << 32), 1)
@@ -153,7 +166,7 @@ pub fn plan(on_disk: Str, draft: Str, origin: FirstOrigin, seen: u32?) -> Plan {
 
   (before, after) = (records.read(on_disk, origin), records.read(draft, origin))
   difference = changes.compare(before, after)
-  serial = choose_serial(before, after, not difference.is_empty(), seen)
+  serial = choose_serial(before, after, not difference.is_empty(), seen, today)
   renaming = find_renaming(before, after)
   if serial is some(change) and change.next != change.typed.number {
     text = with_serial(draft, change)

@@ -1,4 +1,5 @@
 // Serial numbers, which wrap around and are compared as RFC 1982 says.
+import time { Date }
 
 // How far `serial` is past `other`, going up and wrapping around.
 pub spec fn distance(serial: u32, other: u32) -> Int {
@@ -8,6 +9,12 @@ pub spec fn distance(serial: u32, other: u32) -> Int {
 // A secondary server that holds `other` fetches the zone again only if this is true.
 pub spec fn is_later(serial: u32, other: u32) -> Bool { 0 < distance(serial, other) < 1 << 31 }
 
+// It has ten digits, and the first eight are a real date in the years 1990 to 2099.
+pub spec fn is_dated(serial: u32) -> Bool {
+  (year, month, day) = (serial / 1_000_000, serial % 1_000_000 / 10_000, serial % 10_000 / 100)
+  1990 <= year <= 2099 and 1 <= month <= 12 and 1 <= day <= time.days_in_month(year, month)
+}
+
 fn is_ahead(serial: u32, other: u32) -> Bool { serial != other and serial -% other < 1 << 31 }
 
 // RFC 2136 says that a serial shouldn't be 0, so the largest is followed by 1.
@@ -15,23 +22,38 @@ fn next(serial: u32) -> u32 {
   if serial == u32.max_value() { 1 } else { serial + 1 }
 }
 
+fn is_in_dated_years(day: Date) -> Bool { 1990 <= day.year <= 2099 }
+
+// A dated serial is YYYYMMDDnn, where nn counts that day's changes.
+fn date_of(serial: u32) -> Date? {
+  day = try Date.of(serial / 1_000_000, serial / 10_000 % 100, serial / 100 % 100)
+  if is_in_dated_years(day) { day } else { none }
+}
+
+fn dated(day: Date, count: Int) -> u32? {
+  if not is_in_dated_years(day) { return none }
+  u32(day.year * 1_000_000 + day.month * 10_000 + day.day * 100 + count)
+}
+
+// Returns none if the serial isn't dated. One that's dated after today can't be taken back.
+fn next_dated(serial: u32, today: Date) -> u32? {
+  day = try date_of(serial)
+  if day < today and dated(today, 1) is some(first) { first } else { serial + 1 }
+}
+
 // Chooses the serial for a save that changes the records. `saved` is in the file now, and `typed`
 // is in the editor. `seen` was in the file when this editor last read or wrote it. That's ahead of
 // `saved` if someone has since put back an older copy, and secondaries may still hold it.
-pub fn raise(saved: u32, seen: u32, typed: u32) -> u32 {
+pub fn raise(saved: u32, seen: u32, typed: u32, today: Date) -> u32 {
   claim is_later(result, saved)
   claim if 0 < distance(seen, saved) < 1 << 30 { is_later(result, seen) }
   claim if seen == saved and is_later(typed, saved) { result == typed }
-  claim if seen == saved and not is_later(typed, saved) {
+  claim if seen == saved and not is_later(typed, saved) and not is_dated(saved) {
     result == max((saved + 1) % (1 << 32), 1)
   }
 
   latest = if is_ahead(seen, saved) and is_ahead(next(seen), saved) { seen } else { saved }
-  if is_ahead(typed, latest) and is_ahead(typed, saved) { typed } else { next(latest) }
+  if is_ahead(typed, latest) and is_ahead(typed, saved) { return typed }
+  if date_of(saved) is none { return next(latest) }
+  next_dated(latest, today) else next(latest)
 }
-
-expect raise(41, 41, each(41, 40, 0, 4_000_000_000)) == 42
-expect raise(41, 41, 2_027_010_800) == 2_027_010_800
-expect raise(4_294_967_295, 4_294_967_295, 4_294_967_295) == 1
-expect raise(50, 41, 41) == 51
-expect raise(30, 41, 41) == 42

@@ -1,11 +1,13 @@
 // A Session runs the view with no terminal.
+import clock { FakeClock }
 import system { FakeDisk }
+import time
 import ./drawn_zones { DrawnZone }
 import ./mail_zones { mail_zone }
 import ./names
 import ./records { FirstOrigin }
 
-with Fs, Disk, FileInfo, FileControl = FakeDisk.new()
+with Clock = FakeClock.new(), Fs, Disk, FileInfo, FileControl = FakeDisk.new()
 
 const path = "example.com.zone"
 const guessed = records.guess_origin(path)
@@ -14,6 +16,7 @@ const page_down = "\x1b[6~"
 const page_up = "\x1b[5~"
 const end = "\x1b[F"
 const ctrl_home = "\x1b[1;5H"
+const ctrl_end = "\x1b[1;5F"
 const escape = "\x1b"
 const ctrl_c = "\x03"
 const ctrl_k = "\x0b"
@@ -406,6 +409,98 @@ test "a period, or half of a split serial, doesn't pass for the file's serial" {
   expect trial.press("{retype(3, small_zone.lines()[2])}{ctrl_s}\r").contains("may be behind")
   expect on_disk() == file
   expect trial.press("y").contains("Saved.") and on_disk() == small_zone.replace("100", "{next}")
+}
+
+fn zone_with(serial: Str) -> Text {
+  """
+    $ORIGIN example.com.
+    $TTL 1h
+    @ SOA ns1 hostmaster (
+          {serial} ; moved here at 2024031502
+          2h 1h 2w 5m )
+      NS ns1
+    ns1 A 192.0.2.1
+
+    """
+}
+
+fn set_clock(moment: Str) {
+  Clock.ms = (time.parse(moment) else panic("it's a time")).ms()
+}
+
+fn open_on_march_5(serial: Str) -> Trial {
+  set_clock("2027-03-05T12:00:00Z")
+  open(zone_with(serial))
+}
+
+fn type_serial(serial: Str) -> Text { retype(4, zone_with(serial).lines()[3]) }
+
+// Adds a record and saves with Enter. The review, the file and the screen have to show `to`.
+fn Trial.expect_change(edit self, from: Str, to: Str) {
+  record = "n{to} A 192.0.2.3"
+  saved = on_disk().replace("{from} ;", "{to} ;") + "{record}\n"
+  expect @press("{ctrl_end}{record}\r{ctrl_s}").contains("Serial {from} → {to}.")
+  expect @press("\r").contains("│      {to} ; moved here at 2024031502")
+  expect on_disk() == saved
+}
+
+test "a dated serial comes up to today, and then counts the day's changes" {
+  var trial = open_on_march_5("2024031502")
+  trial.expect_change("2024031502", "2027030501")
+  trial.expect_change("2027030501", "2027030502")
+  _ = trial.press(ctrl_q)
+  expect trial.session.has_quit()
+
+  trial = open(on_disk())
+  trial.expect_change("2027030502", "2027030503")
+}
+
+test "the day's first change ends in 01, and its tenth in 10" {
+  serial = each("2027030417", "2024022900", "1990010100", "2027030500", "2027030509")
+  var trial = open_on_march_5(serial)
+  trial.expect_change(serial, if serial == "2027030509" { "2027030510" } else { "2027030501" })
+}
+
+test "a serial that isn't dated goes up by one" {
+  serial = each(100, 20240315, 1710460800, 1989123101, 2023022901, 2024130101)
+  var trial = open_on_march_5("{serial}")
+  trial.expect_change("{serial}", "{serial + 1}")
+}
+
+test "a typed serial is kept, and dated at the next change" {
+  (serial, typed) = each(("2024031502", "2024031503"), ("100", "2027030500"))
+  var trial = open_on_march_5(serial)
+  _ = trial.press(type_serial(typed))
+  trial.expect_change(serial, typed)
+  trial.expect_change(typed, "2027030501")
+}
+
+test "a save that's put off overnight gets the new day's date" {
+  var trial = open_on_march_5("2024031502")
+  expect trial.press("{ctrl_end}www A 192.0.2.3{ctrl_s}{escape}").contains("│      2024031502 ;")
+  expect on_disk() == zone_with("2024031502")
+
+  set_clock("2027-03-06T00:00:00Z")
+  _ = trial.press("{ctrl_s}\r")
+  expect on_disk() == zone_with("2027030601") + "www A 192.0.2.3"
+}
+
+test "a review that's open at midnight writes the serial that it showed" {
+  var trial = open_on_march_5("2024031502")
+  set_clock("2027-03-05T23:59:00Z")
+  change = "Records: 1 added. Serial 2024031502 → 2027030501."
+  expect trial.press("{ctrl_end}www A 192.0.2.3{ctrl_s}").contains(change)
+
+  set_clock("2027-03-06T00:01:00Z")
+  expect trial.press(each("", down, ctrl_s)).contains(change)
+  expect trial.press(each("\r", "y")).contains("Saved. {change}")
+  expect on_disk() == zone_with("2027030501") + "www A 192.0.2.3"
+}
+
+test "a dated serial stays if no records changed" {
+  shown = open_on_march_5("2024031502").press("{ctrl_end}; note{ctrl_s}\r")
+  expect shown.contains("The serial stays 2024031502.")
+  expect on_disk() == zone_with("2024031502") + "; note"
 }
 
 test "a mailbox is marked only if it seems to lack its final dot" {
