@@ -99,8 +99,10 @@ fn model_serial(day: Date, count: Int) -> u32 {
 fn days_after(day: Date, days: Int) -> Date { day.plus_days(days) else panic("it's before 9999") }
 
 fn model_next(serial: u32, today: Date) -> u32 {
+  if serial == 2099_12_31_99 { return serial + 1 }
   day = model_date(serial) else return u32.of(Int(serial) + 1) else 1
-  if day < today { model_serial(today, 1) } else { serial + 1 }
+  if day < today { return model_serial(today, 1) }
+  if "{serial}".ends_with("99") { model_serial(days_after(day, 1), 0) } else { serial + 1 }
 }
 
 // Few numbers are dated, so some are drawn as dates around today.

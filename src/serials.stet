@@ -35,10 +35,16 @@ fn dated(day: Date, count: Int) -> u32? {
   u32(day.year * 1_000_000 + day.month * 10_000 + day.day * 100 + count)
 }
 
-// Returns none if the serial isn't dated. One that's dated after today can't be taken back.
+// Returns none if the serial isn't dated, or is the last one that is.
 fn next_dated(serial: u32, today: Date) -> u32? {
   day = try date_of(serial)
-  if day < today and dated(today, 1) is some(first) { first } else { serial + 1 }
+  if day < today and dated(today, 1) is some(first) { return first }
+
+  // A serial can't go back, so one that's dated after today counts on too.
+  if serial % 100 < 99 { return serial + 1 }
+
+  // At a month's end, adding one would make a day such as 32, and the date would never move again.
+  dated(try day.plus_days(1), 0)
 }
 
 // Chooses the serial for a save that changes the records. `saved` is in the file now, and `typed`

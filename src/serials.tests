@@ -14,6 +14,20 @@ test "a serial that today's date would take back counts on" {
   expect after(serial) == serial + 1
 }
 
+test "a serial is still dated after the 99th change on a month's last day" {
+  for (serial, following) in [
+    (2027_03_31_99, 2027_04_01_00),
+    (2027_12_31_99, 2028_01_01_00),
+    (2028_02_28_99, 2028_02_29_00),
+    (2028_02_29_99, 2028_03_01_00),
+  ] {
+    its_day = date_of(u32(serial)) else panic("it's dated")
+    for today in [march_5, its_day] { expect after(u32(serial), today) == following }
+  }
+
+  expect after(2027_02_28_99) == 2027_03_05_01
+}
+
 test "a clock outside the dated years gives no date" {
   today = Date { ..march_5, year: each(0, 1970, 2100, 4200, 9999) }
   expect after(2024_03_15_02, today) == 2024_03_15_03
