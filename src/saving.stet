@@ -63,8 +63,9 @@ fn choose_serial(
   // that's typed may be what secondaries hold. Going past both is safe.
   known = seen else typed.number
   broken = before.unread.first_where(entry => entry.serial is not none)
-  next = serials.raise(broken?.serial else known, known, typed.number, today)
   is_found = broken is some(entry) and not entry.is_serial_in_doubt
+  apparent = broken?.serial else known
+  next = serials.raise(apparent, known, typed.number, today, is_in_doubt: not is_found)
   SerialChange { saved: none, typed, next, may_be_behind: not is_found and seen is none }
 }
 

@@ -50,7 +50,8 @@ fn next_dated(serial: u32, today: Date) -> u32? {
 // Chooses the serial for a save that changes the records. `saved` is in the file now, and `typed`
 // is in the editor. `seen` was in the file when this editor last read or wrote it. That's ahead of
 // `saved` if someone has since put back an older copy, and secondaries may still hold it.
-pub fn raise(saved: u32, seen: u32, typed: u32, today: Date) -> u32 {
+// `is_in_doubt` says that `saved` may be no serial at all. It's then only a number to go past.
+pub fn raise(saved: u32, seen: u32, typed: u32, today: Date, is_in_doubt: Bool = false) -> u32 {
   claim is_later(result, saved)
   claim if 0 < distance(seen, saved) < 1 << 30 { is_later(result, seen) }
   claim if seen == saved and is_later(typed, saved) { result == typed }
@@ -60,6 +61,7 @@ pub fn raise(saved: u32, seen: u32, typed: u32, today: Date) -> u32 {
 
   latest = if is_ahead(seen, saved) and is_ahead(next(seen), saved) { seen } else { saved }
   if is_ahead(typed, latest) and is_ahead(typed, saved) { return typed }
-  if date_of(saved) is none { return next(latest) }
-  next_dated(latest, today) else next(latest)
+  if date_of(saved) is none and not is_in_doubt { return next(latest) }
+  if next_dated(latest, today) is some(serial) and is_ahead(serial, saved) { return serial }
+  next(latest)
 }

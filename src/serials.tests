@@ -53,3 +53,8 @@ test "after an older copy is put back, the serial moves to today only if both ar
   expect raise(100, 2024_03_15_02, 2024_03_15_02, march_5) == 2024_03_15_03
   expect raise(2023_01_01_01, 2024_13_01_01, 2024_13_01_01, march_5) == 2024_13_01_02
 }
+
+test "today's date is no use if it wraps round to behind a number that may be the file's serial" {
+  seen: u32 = 2024_03_15_02
+  expect raise(4_172_000_000, seen, seen, march_5, is_in_doubt: true) == 2024_03_15_03
+}

@@ -503,6 +503,20 @@ test "a dated serial stays if no records changed" {
   expect on_disk() == zone_with("2024031502") + "; note"
 }
 
+test "mending an SOA dates its serial, unless the file plainly has one that isn't dated" {
+  (broken, next, takes_y) = each(
+    ("2024031502 x", "2027030501", false),
+    ("2024O31502", "2027030501", true),
+    ("2024 031502", "2027030501", true),
+    ("100 x", "2024031503", false),
+  )
+
+  var trial = open_on_march_5(broken)
+  shown = trial.press(type_serial("2024031502") + ctrl_s)
+  expect shown.contains("Serial {next}.") and shown.contains("y save anyway") == takes_y
+  expect trial.press("y").contains("Saved.") and on_disk() == zone_with(next)
+}
+
 test "a mailbox is marked only if it seems to lack its final dot" {
   mailbox = each("hostmaster.example.com", "hostmaster", `john\.smith`, "hostmaster.example.net.")
   found = marks(open(small_zone.replace("hostmaster", mailbox)).press(""))
