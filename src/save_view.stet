@@ -52,6 +52,12 @@ fn finish(edit app: App, review: Review, path: Path) -> Step {
       and saving.writes_draft(review.plan, (old app).buffer.text)
   }
 
+  // The serial that's written is the review's, however long that has been open.
+  claim before zone_file.replace(_, _, text) {
+    saving.serial_field(records.read(text, (old app).first_origin))?.number
+      == review.plan.serial?.next
+  }
+
   // The editor then holds what the file does, or else it's as it was.
   claim every zone_file.replace(_, _, text) returned _ {
     app.buffer.text == text and app.saved_text == text
@@ -128,6 +134,9 @@ fn show_changes(app: App, review: Review) {
 
 // Returns the next step once the user has decided.
 pub fn show(edit app: App, review: Review, path: Path) -> Step? {
+  // What's saved is the review that was shown.
+  claim before finish(_, confirmed, _) { show_changes(_, confirmed) called }
+
   // It takes a y to save over someone else's changes, or to save errors.
   claim before finish(saver, confirmed, _) {
     ui.is_pressed(key: :char('y')) returned true

@@ -5,7 +5,7 @@ import ./losses { Loss }
 import ./names { Name }
 import ./record_data { SerialField }
 import ./records { FirstOrigin, Listing }
-import ./serials { is_dated, is_later }
+import ./serials { follows_dated, is_dated, is_later, is_one_past }
 
 // The serial as it is in the file, as it's typed in the editor, and as it will be saved. It may
 // be behind what secondaries hold if the one before it is unknown.
@@ -138,13 +138,25 @@ pub fn plan(on_disk: Str, draft: Str, origin: FirstOrigin, seen: u32?, today: Da
     }
   }
 
-  // It goes up by just one, unless it's dated, it was typed over or a colleague has changed it.
+  // It takes just one step, unless it was typed over or a colleague has changed it.
   claim if succeeds and serial_field(was) is some(saved) and result.serial is some(serial) {
     if not says_the_same(was, now)
-        and not is_dated(saved.number)
         and seen == saved.number
         and serial.typed.number == saved.number {
-      serial.next == max((saved.number + 1) % (1 << 32), 1)
+      if is_dated(saved.number) {
+        follows_dated(serial.next, saved.number, today)
+      } else {
+        is_one_past(serial.next, saved.number)
+      }
+    }
+  }
+
+  // A serial that isn't dated never jumps to today's date, unless that's typed.
+  claim if succeeds and serial_field(was) is some(saved) and result.serial is some(serial) {
+    if not is_dated(saved.number) and serial.next != saved.number {
+      serial.next == serial.typed.number
+        or is_one_past(serial.next, saved.number)
+        or (seen is some(last) and is_one_past(serial.next, last))
     }
   }
 

@@ -15,6 +15,21 @@ pub spec fn is_dated(serial: u32) -> Bool {
   1990 <= year <= 2099 and 1 <= month <= 12 and 1 <= day <= time.days_in_month(year, month)
 }
 
+pub spec fn is_one_past(serial: u32, other: u32) -> Bool {
+  serial == max((other + 1) % (1 << 32), 1)
+}
+
+// What follows a dated serial is today's first, or if that's no step forward, the next that's
+// dated.
+pub spec fn follows_dated(serial: u32, other: u32, today: Date) -> Bool {
+  first = ((today.year * 100 + today.month) * 100 + today.day) * 100 + 1
+  if other < first and today.year <= 2099 { return serial == first }
+  if other == 2099_12_31_99 { return serial == other + 1 }
+  serial > other and is_dated(serial) and every skipped: u32 {
+    if other < skipped < serial { not is_dated(skipped) }
+  }
+}
+
 fn is_ahead(serial: u32, other: u32) -> Bool { serial != other and serial -% other < 1 << 31 }
 
 // RFC 2136 says that a serial shouldn't be 0, so the largest is followed by 1.
@@ -55,8 +70,13 @@ pub fn raise(saved: u32, seen: u32, typed: u32, today: Date, is_in_doubt: Bool =
   claim is_later(result, saved)
   claim if 0 < distance(seen, saved) < 1 << 30 { is_later(result, seen) }
   claim if seen == saved and is_later(typed, saved) { result == typed }
-  claim if seen == saved and not is_later(typed, saved) and not is_dated(saved) {
-    result == max((saved + 1) % (1 << 32), 1)
+  claim if seen == saved and not is_later(typed, saved) {
+    if is_dated(saved) { follows_dated(result, saved, today) } else { is_one_past(result, saved) }
+  }
+
+  // A serial that isn't dated never jumps to today's date, unless that's typed.
+  claim if not is_dated(saved) and not is_in_doubt {
+    result == typed or is_one_past(result, saved) or is_one_past(result, seen)
   }
 
   latest = if is_ahead(seen, saved) and is_ahead(next(seen), saved) { seen } else { saved }
