@@ -126,6 +126,23 @@ test "of two people who save at once, one wins and the other is told" with scena
   })
 }
 
+test "two people who are shown the day's first serial don't both write it" with scenarios {
+  with_machine(() => {
+    // The simulated clock starts on 1 March 2027.
+    write_file(path, with_line("", 2024031502))
+    (ann, bob) = (start_editor(), start_editor())
+    press(ann, "{ctrl_end}a TXT a{ctrl_s}", "Serial 2024031502 → 2027030101.")
+    press(bob, "{ctrl_end}b TXT b{ctrl_s}", "Serial 2024031502 → 2027030101.")
+    press(ann, "\r", "Saved.")
+    press(bob, "\r", "Not saved")
+    expect read_file(path) == with_line("a TXT a", 2027030101)
+
+    press(bob, ctrl_s, "Serial 2027030101 → 2027030102.")
+    press(bob, "y", "Saved.")
+    expect read_file(path) == with_line("b TXT b", 2027030102)
+  })
+}
+
 test "a signal never saves half-finished edits" with scenarios {
   with_machine(() => {
     editor = about_to_save("a TXT a")

@@ -669,6 +669,8 @@ test "losses are from the file as it is now, and leave room for every other caut
   for part in ["Someone else", "renames", "And 19 more losses.", "has 1 error", "y save anyway"] {
     expect shown.contains(part)
   }
+
+  expect shown.contains("Serial 100 → 101.")
 }
 
 // One version of a file that two people edit. Each of their records is a line of its own.

@@ -5,6 +5,7 @@ import io
 import net
 import settings
 import tasks
+import time
 import extra/tui
 
 // Plays the program's output on `screen`, which is a terminal emulator, until that shows `text`.
@@ -64,7 +65,8 @@ fn break_alias_loop(terminal: net.Conn, edit screen: tui.Pane) {
 // Each SPF record includes the next twice, and the last includes the first. They all name the start
 // of one long chain of aliases, as each MX does, and that ends at a name with many addresses.
 fn tangled_zone() -> Text {
-  var text = "$TTL 1h\n@ SOA a. b. 1 1 1 1 1\n NS a.\n TXT \"v=spf1{" mx".repeat(10)} -all\"\n"
+  var text =
+    "$TTL 1h\n@ SOA a. b. 2024031502 1 1 1 1\n NS a.\n TXT \"v=spf1{" mx".repeat(10)} -all\"\n"
   count = 25_000
   for number in 0..count {
     text.add("@ MX {number} c0\nc{number} CNAME c{number + 1}\n")
@@ -90,11 +92,19 @@ fn break_include_loop(terminal: net.Conn, edit screen: tui.Pane) {
   wait_for(terminal, edit screen, "Saved. Records: 1 removed.")
 }
 
+fn first_serial_today() -> Text { "{time.date(Clock.now())}01".replace("-", "") }
+
 fn main() {
   edit_zone(large_zone(99), break_alias_loop)
   if io.read_text("example.com.zone") != large_zone(100).replace("CNAME n0\r", "CNAME xn0\r") {
     panic("it saved something else")
   }
 
+  // Midnight may pass while it runs.
+  at_start = first_serial_today()
   edit_zone(tangled_zone(), break_include_loop)
+  (saved, at_end) = (io.read_text("example.com.zone"), first_serial_today())
+  if not [at_start, at_end].any(serial => saved.contains("SOA a. b. {serial} ")) {
+    panic("it didn't bring the serial up to today")
+  }
 }
