@@ -75,3 +75,85 @@ Others:
   "Answered from this zone", with no word of the second.
 - A save leaves another hard link with the old text, a lost terminal discards the edits, and one
   Latin-1 byte in a comment keeps the file from opening.
+
+## 8 January 2027, a second review, of 9e84643
+The code is as it was for the first review, so its two bugs are still open. I drove the built program
+where that review hadn't:
+- The lookup panel and the rows below the text, on short and narrow screens, with long keys and many
+  marks. Paging through answers and changes, tabs and wide characters, and pastes of bad bytes.
+- About 35 lookups and senders, reverse zones, `$ORIGIN .`, files with no `$TTL`, and slips of typing.
+- A file that was empty, read-only, another user's, or turned into Latin-1 or a pipe while open; a link
+  that was broken or pointed elsewhere; and a folder that was removed or swapped. All of that was as
+  root, so a save by an ordinary user is still untried.
+- 45,000 random keys in 150 sessions, sent in bursts among resizes. Nothing panicked.
+- A chain of 5,000 aliases, 10,000 records at one name, a line of 1 MB and 20,000 edits in one session.
+  No key was slower than README.md says.
+- A time zone in which it's still yesterday. In a test, I also moved one session's clock over New Year,
+  backwards, to 1970 and 2100, and to a leap day. Every serial was right.
+
+I found no bug that writes a wrong file. Each case starts with the same seven lines as above.
+
+### Bugs
+**3. In a short terminal, a lookup gives its verdict without its warning or its records.**
+- Input: a terminal of 80 columns and 11 or 12 rows, which is half of a standard one. Add
+  `$INCLUDE extra.inc`, `@ MX 10 mail` and `@ TXT "v=spf1 mx -all"`. Press Ctrl-T, and ask
+  `@ from 192.0.2.2`.
+- Right: the answer says "This may be incomplete, since line 8 isn't understood", as it does on a taller
+  screen. NOTES.md says that with an `$INCLUDE` "each lookup says that it may be incomplete". If
+  extra.inc has `mail A 192.0.2.2`, the true verdict is pass.
+- Seen: only "The verdict is fail, by -all on line 10", and a `…` in the border. The help says
+  "PgDn more", but PgDn does nothing.
+- Likewise, add just `@ MX 10 nope`, and ask `@ MX`. All that can be seen is "Answered from this zone",
+  and not the record, or that its server doesn't exist. With an `$INCLUDE`, records show only from 15 rows.
+
+**4. A lookup that's left open can hide all of the text, while keys still edit it.**
+- Input: 80 columns and 11 rows. Press Ctrl-T, ask `@ MX`, press Enter, and type `zz`.
+- Right: the cursor's line stays in view. README.md says that Enter "leaves the answer open while you edit".
+- Seen: no line of the file is on the screen, and the `zz` goes into it all the same.
+- With the cursor on a DKIM key of 736 characters, which is 4096 bits, the same happens at 20 and 21
+  rows. At 24 rows, such a key or an SPF record with five providers leaves two lines of the text.
+
+**5. Unchecked terms crowd out an SPF error's term, however tall the screen is.** This is minor.
+- Input: 80 columns and 50 rows. Add `@ TXT "v=spf1 a mx include:spf1.example.net … -all"`, with nine
+  includes, spf1 to spf9. Press Ctrl-N.
+- Right: the error names `include:spf9.example.net`, since the mail ticket has each message quote "any
+  term at fault". README.md also says that those rows spell out the cursor's line.
+- Seen: "This needs more than ten lookups, which is SPF's limit. …", and then nine rows of "Unchecked",
+  each cut off too. The record isn't spelled out, though most of the screen is empty.
+
+**6. After some slips in a lifetime, the lines below take an older one.** This is minor, since the slip
+itself gets an `E`.
+- Input: remove the `$TTL` line, and make the SOA `@ 1h SOA`. Add `a 300 A 192.0.2.2`,
+  `b l200 A 192.0.2.3` (with a letter l) and `c A 192.0.2.4`.
+- Right: `c` gets an error, as it does after `12OO`. NOTES.md says that the lines which would inherit a
+  mistaken lifetime "get errors too, and never another value".
+- Seen: `c` has no mark, and shows 5m, "inherited from line 7". It's the same after `"1200"` in quotes.
+
+### For the owner to decide
+None of these breaks a written rule, but each could hurt a customer. I saw them all.
+
+Saved on Enter alone, with no warning:
+- Any change to the records of a signed zone. Its RRSIGs go stale, as NOTES.md says, so validating
+  resolvers would reject those answers. Neither the dialog nor README.md mentions it.
+- Cutting `mail A 192.0.2.2` beside `@ MX 10 mail` and `* A 192.0.2.80`. The mail then goes to the
+  wildcard's server, and no line has a mark. A typo such as `MX 10 mial` gets none there either.
+  With an unrelated `$INCLUDE` in place of the wildcard, the MX gets only `?`.
+- Taking the indent off `IN MX 20 b.example.net.`, which moves it to the name in.example.com. Or
+  "commenting out" a line with `#`, which makes the name #old.example.com. The summary does list both.
+- Open the file by a relative path, and then move its folder aside and put a copy in its place, as a
+  deployment might. The editor says "Saved", but the file at the original path doesn't get the change.
+
+Mistakes with no error or warning:
+- `MX 10 ns1.`, with a dot too many, and `w CNAME https://example.net.` get the same `?` as a good target.
+- `admin@example.com.` as the SOA's mailbox, and `MX 0 .` beside another MX.
+- `include=example.net` or `ip4=192.0.2.1` in an SPF record, `v=spf` without its 1, and a policy that's
+  only in the old type SPF. Receivers ignore them all.
+- `v=spf1 mx -all` with eleven MX records. A trial of the last server says pass, where RFC 7208 gives error.
+- A DMARC record at `shop._dmarc` in place of `_dmarc.shop`, one with a blank before `v=`, or one with
+  `p=rejct; p=none`. Also a DKIM record at `s.domainkey`, without the underscore.
+
+Others:
+- If a name has both an alias and an SPF record, trying a sender follows the alias and can say pass, with
+  no word of the conflict. A lookup of its TXT does mention it, and both lines have an `E`.
+- `* TXT "v=DMARC1; p=reject"` is warned of as a record that won't be found, though a lookup finds it.
+- In a terminal that doesn't mark pastes, pasting `gateway A 192.0.2.8` into the save dialog counts as `y`.
