@@ -1,31 +1,16 @@
 // A Session runs the view with no terminal.
 import clock { FakeClock }
 import system { FakeDisk }
-import time
 import ./drawn_zones { DrawnZone }
 import ./mail_zones { mail_zone }
 import ./names
-import ./records { FirstOrigin }
+import ./records
+import ./trials {
+  Stroke, Trial, ctrl_c, ctrl_end, ctrl_k, ctrl_n, ctrl_q, ctrl_s, ctrl_t, ctrl_u, ctrl_z, down,
+  end, escape, guessed, marks, on_disk, open, page_down, page_up, path, retype, set_clock,
+}
 
 with Clock = FakeClock.new(), Fs, Disk, FileInfo, FileControl = FakeDisk.new()
-
-const path = "example.com.zone"
-const guessed = records.guess_origin(path)
-const down = "\x1b[B"
-const page_down = "\x1b[6~"
-const page_up = "\x1b[5~"
-const end = "\x1b[F"
-const ctrl_home = "\x1b[1;5H"
-const ctrl_end = "\x1b[1;5F"
-const escape = "\x1b"
-const ctrl_c = "\x03"
-const ctrl_k = "\x0b"
-const ctrl_n = "\x0e"
-const ctrl_q = "\x11"
-const ctrl_s = "\x13"
-const ctrl_t = "\x14"
-const ctrl_u = "\x15"
-const ctrl_z = "\x1a"
 
 const sample = """
   $TTL 1h
@@ -38,24 +23,6 @@ const sample = """
   www  CNAME mail
 
   """
-
-type Trial { screen: Screen, session: ui.Session }
-
-// Types the keys, and returns what's then on the screen.
-fn Trial.press(edit self, keys: Str) -> Text {
-  @session.send_keys(keys)
-  @session
-    .render((edit provider) => with ui.View = edit provider { show(edit @screen, path) })
-    .text()
-}
-
-fn open(text: Str, size: (Int, Int) = (80, 24), origin: FirstOrigin = guessed) -> Trial {
-  Fs.files[path] = copy text.bytes
-  app = App.new(path, text, origin)
-  var trial = Trial { screen: Screen.new(app), session: ui.Session.new(size) }
-  _ = trial.press("")
-  trial
-}
 
 test "the text scrolls down to the cursor" {
   var text = ""
@@ -210,8 +177,6 @@ test "Ctrl-N goes round the problems" {
 
 const add_ftp = "{down.repeat(8)}ftp CNAME www"
 
-fn on_disk() -> Text { Fs.files[path].utf8_lossy() }
-
 test "a save shows its changes, and then raises the serial once" {
   var trial = open(sample)
   shown = trial.press(add_ftp + ctrl_s)
@@ -289,18 +254,7 @@ const small_zone = """
 
   """
 
-// Returns the keys that replace a line. Lines count from 1, as they do on the screen.
-fn retype(line: Int, text: Str) -> Text { "{ctrl_home}{down.repeat(line - 1)}{ctrl_k}{text}\r" }
-
 const add_www = retype(6, "www A 192.0.2.2")
-
-// Returns each mark in the margin, after its line's number.
-fn marks(shown: Str) -> List<Text> {
-  shown.lines().filter_map(row => {
-    [line, mark, ..] = row.words().list()[..] else return none
-    if mark is "E" | "W" | "?" { "{line} {mark}" } else { none }
-  })
-}
 
 test "a typo in $ORIGIN is marked, and takes a y to save" {
   var trial = open(small_zone)
@@ -422,10 +376,6 @@ fn zone_with(serial: Str) -> Text {
     ns1 A 192.0.2.1
 
     """
-}
-
-fn set_clock(moment: Str) {
-  Clock.ms = (time.parse(moment) else panic("it's a time")).ms()
 }
 
 fn open_on_march_5(serial: Str) -> Trial {
@@ -725,36 +675,6 @@ test "saves among a colleague's changes match a simple model" (turns: Turns) {
 
     expect on_disk() == file.text() and trial.screen.app.buffer.text == draft.text()
   }
-}
-
-table Stroke  | keys: Str {
-  up          | "\x1b[A"
-  down        | "\x1b[B"
-  right       | "\x1b[C"
-  end         | "\x1b[F"
-  page_down   | "\x1b[6~"
-  page_up     | "\x1b[5~"
-  delete      | "\x1b[3~"
-  backspace   | "\x7f"
-  enter       | "\r"
-  tab         | "\t"
-  escape      | "\x1b"
-  dot         | "."
-  digit       | "7"
-  yes         | "y"
-  quote       | "\""
-  bracket     | "("
-  backslash   | "\\"
-  comment     | ";"
-  wide        | "語"
-  accent      | "\u{301}"
-  cut         | "\x0b"
-  paste       | "\x15"
-  undo        | "\x1a"
-  problem     | "\x0e"
-  lookup      | "\x14"
-  save        | "\x13"
-  save_anyway | "\x13y"
 }
 
 test "whatever is pressed, the file is the text last saved" (

@@ -1,0 +1,93 @@
+// Runs the editor with no terminal, for the tests of its screen and its keys.
+import clock { FakeClock }
+import system { FakeDisk }
+import time
+import extra/term_ui as ui
+import ./app { App }
+import ./records { FirstOrigin }
+import ./view { Screen }
+
+with Clock = FakeClock.new(), Fs, Disk, FileInfo, FileControl = FakeDisk.new()
+
+pub const path = "example.com.zone"
+pub const guessed = records.guess_origin(path)
+pub const down = "\x1b[B"
+pub const page_down = "\x1b[6~"
+pub const page_up = "\x1b[5~"
+pub const end = "\x1b[F"
+pub const ctrl_home = "\x1b[1;5H"
+pub const ctrl_end = "\x1b[1;5F"
+pub const escape = "\x1b"
+pub const ctrl_c = "\x03"
+pub const ctrl_k = "\x0b"
+pub const ctrl_n = "\x0e"
+pub const ctrl_q = "\x11"
+pub const ctrl_s = "\x13"
+pub const ctrl_t = "\x14"
+pub const ctrl_u = "\x15"
+pub const ctrl_z = "\x1a"
+
+pub data Trial { screen: Screen, session: ui.Session }
+
+// Types the keys, and returns what's then on the screen.
+pub fn Trial.press(edit self, keys: Str) -> Text {
+  @session.send_keys(keys)
+  @session
+    .render((edit provider) => with ui.View = edit provider { view.show(edit @screen, path) })
+    .text()
+}
+
+pub fn open(text: Str, size: (Int, Int) = (80, 24), origin: FirstOrigin = guessed) -> Trial {
+  Fs.files[path] = copy text.bytes
+  app = App.new(path, text, origin)
+  var trial = Trial { screen: Screen.new(app), session: ui.Session.new(size) }
+  _ = trial.press("")
+  trial
+}
+
+pub fn on_disk() -> Text { Fs.files[path].utf8_lossy() }
+
+pub fn set_clock(moment: Str) {
+  Clock.ms = (time.parse(moment) else panic("it's a time")).ms()
+}
+
+// Returns the keys that replace a line. Lines count from 1, as they do on the screen.
+pub fn retype(line: Int, text: Str) -> Text { "{ctrl_home}{down.repeat(line - 1)}{ctrl_k}{text}\r" }
+
+// Returns each mark in the margin, after its line's number.
+pub fn marks(shown: Str) -> List<Text> {
+  shown.lines().filter_map(row => {
+    [line, mark, ..] = row.words().list()[..] else return none
+    if mark is "E" | "W" | "?" { "{line} {mark}" } else { none }
+  })
+}
+
+pub table Stroke | keys: Str {
+  up             | "\x1b[A"
+  down           | "\x1b[B"
+  right          | "\x1b[C"
+  end            | "\x1b[F"
+  page_down      | "\x1b[6~"
+  page_up        | "\x1b[5~"
+  delete         | "\x1b[3~"
+  backspace      | "\x7f"
+  enter          | "\r"
+  tab            | "\t"
+  escape         | "\x1b"
+  dot            | "."
+  digit          | "7"
+  yes            | "y"
+  quote          | "\""
+  bracket        | "("
+  backslash      | "\\"
+  comment        | ";"
+  wide           | "語"
+  accent         | "\u{301}"
+  cut            | "\x0b"
+  paste          | "\x15"
+  undo           | "\x1a"
+  problem        | "\x0e"
+  lookup         | "\x14"
+  save           | "\x13"
+  save_anyway    | "\x13y"
+}
