@@ -3,6 +3,7 @@ import clock { FakeClock }
 import system { FakeDisk }
 import time
 import extra/term_ui as ui
+import extra/tui { Frame }
 import ./app { App }
 import ./records { FirstOrigin }
 import ./view { Screen }
@@ -27,14 +28,33 @@ pub const ctrl_t = "\x14"
 pub const ctrl_u = "\x15"
 pub const ctrl_z = "\x1a"
 
+// A zone of seven lines, with no marks.
+pub const plain_zone = """
+  $ORIGIN example.com.
+  $TTL 1h
+  @ SOA ns1 hostmaster (
+        2024031502
+        2h 1h 2w 5m )
+    NS ns1
+  ns1 A 192.0.2.1
+
+  """
+
 pub data Trial { screen: Screen, session: ui.Session }
+
+pub fn Trial.frame(edit self) -> Frame {
+  @session.render((edit provider) => with ui.View = edit provider { view.show(edit @screen, path) })
+}
 
 // Types the keys, and returns what's then on the screen.
 pub fn Trial.press(edit self, keys: Str) -> Text {
   @session.send_keys(keys)
-  @session
-    .render((edit provider) => with ui.View = edit provider { view.show(edit @screen, path) })
-    .text()
+  @frame().text()
+}
+
+pub fn Trial.resize(edit self, size: (Int, Int)) -> Text {
+  @session.resize(size)
+  @frame().text()
 }
 
 pub fn open(text: Str, size: (Int, Int) = (80, 24), origin: FirstOrigin = guessed) -> Trial {
