@@ -1,7 +1,9 @@
 // How the screen's rows are shared out.
 import clock { FakeClock }
 import system { FakeDisk }
-import ./trials { Trial, ctrl_end, ctrl_t, ctrl_u, down, open, plain_zone }
+import ./trials {
+  DrawnSize, Stroke, Trial, on_disk, ctrl_end, ctrl_t, ctrl_u, down, open, plain_zone,
+}
 
 with Clock = FakeClock.new(), Fs, Disk, FileInfo, FileControl = FakeDisk.new()
 
@@ -40,5 +42,47 @@ test "a long DKIM key and a lookup leave the text a quarter of the screen" {
     shown = trial.resize((80, rows))
     expect text_rows(shown) >= least
     expect shown.contains("│s._domainkey") and shows_cursor(edit trial)
+  }
+}
+
+type Action = press(Stroke) | leave_lookup_open | resize(DrawnSize) | shrink(columns: u8, rows: u8)
+type Actions = List<Action> where it.size <= 30
+
+fn expect_text_in_view(edit trial: Trial) {
+  frame = trial.frame()
+  expect text_rows(frame.text()) >= frame.rows / 4 and shows_cursor(edit trial)
+}
+
+test "on any screen, a key edits the text only while that's in view" (
+  first_size: DrawnSize,
+  line: u8,
+  actions: Actions,
+) {
+  set_time_limit(120s)
+
+  // Each of these lines takes many rows, in the margin or below the text.
+  long_name = "{"n".repeat(60)}.".repeat(3)
+  providers = " include:spf.example.net".repeat(11)
+  text = "{plain_zone}{dkim_record}\n{long_name}a MX 1 {long_name}b\n@ TXT \"v=spf1{providers}\"\n"
+  var trial = open(text, first_size.value())
+  _ = trial.press(down.repeat(10 - line % 11))
+  for action in actions {
+    keys = match action {
+      :press(stroke) => stroke.keys
+      :leave_lookup_open => leave_lookup_open
+      :resize(size) => {
+        _ = trial.resize(size.value())
+        ""
+      }
+      :shrink(columns, rows) => {
+        _ = trial.resize((Int(columns % 90), Int(rows % 14)))
+        "7"
+      }
+    }
+
+    (draft, file) = (copy trial.screen.app.buffer.text, on_disk())
+    _ = trial.press(keys)
+    has_edited = trial.screen.app.buffer.text != draft and on_disk() == file
+    if has_edited or trial.session.focused_name() == "text" { expect_text_in_view(edit trial) }
   }
 }

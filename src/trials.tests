@@ -111,3 +111,16 @@ pub table Stroke | keys: Str {
   save           | "\x13"
   save_anyway    | "\x13y"
 }
+
+pub table Width | columns: Int {
+  standard | 80
+  odd | 93
+  wide | 200
+}
+
+// A screen of at least 80 columns and 10 rows, and most often a short one.
+pub data DrawnSize { width: Width, extra_rows: u8, is_tall: Bool }
+
+pub fn DrawnSize.value(self) -> (Int, Int) {
+  (@width.columns, 10 + Int(@extra_rows) % if @is_tall { 32 } else { 4 })
+}
