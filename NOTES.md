@@ -19,6 +19,7 @@
 10. Enter alone never saves away a name's last MX, SPF or DMARC record.
 11. The serial that's written is the one that the save showed me.
 12. A serial that isn't dated never jumps to today's date, unless I type it.
+13. A key never edits the text while the cursor's line is out of view.
 
 ## Other rules
 - A serial is dated if its number has ten digits, and the first eight are a real date in 1990 to 2099.
@@ -75,6 +76,10 @@
   links keep the old text, and unless root saves it, the file becomes the saver's.
 - A signal or a lost terminal discards unsaved edits, and never writes them to the live zone.
 - A signed zone isn't signed again, so its RRSIG records go stale at a save.
+
+## The screen
+- When rows are short, those that spell out the cursor's line give way first. A lookup that's left open
+  can take them all.
 
 ## Mail
 - Only a TXT can be an SPF record. The old type SPF is ignored, as it is by receivers.

@@ -2,7 +2,8 @@
 import clock { FakeClock }
 import system { FakeDisk }
 import ./trials {
-  DrawnSize, Stroke, Trial, on_disk, ctrl_end, ctrl_t, ctrl_u, down, open, plain_zone,
+  DrawnSize, Stroke, Trial, on_disk, ctrl_end, ctrl_q, ctrl_s, ctrl_z, ctrl_t, ctrl_u, down, open,
+  plain_zone,
 }
 
 with Clock = FakeClock.new(), Fs, Disk, FileInfo, FileControl = FakeDisk.new()
@@ -43,6 +44,31 @@ test "a long DKIM key and a lookup leave the text a quarter of the screen" {
     expect text_rows(shown) >= least
     expect shown.contains("│s._domainkey") and shows_cursor(edit trial)
   }
+}
+
+test "a screen that's too small takes no edit or save, and goes on where it was once it grows" {
+  (before, after, outcome) = each(
+    ("", "b", "│; ab"),
+    ("{ctrl_t}ns", "1", "ns1.example.com. 1h A"),
+    ("{ctrl_t}ns\r", "b", "│; ab"),
+    (ctrl_s, "\r", "Saved."),
+  )
+
+  var trial = open(plain_zone)
+  _ = trial.press("{ctrl_end}; a{before}")
+  expect trial.resize(each((79, 24), (80, 9))).contains("too small")
+  expect trial.press("x{ctrl_z}\x1b[200~x\x1b[201~{ctrl_s}\ry").contains("too small")
+  expect trial.screen.app.buffer.text == "{plain_zone}; a" and on_disk() == plain_zone
+  expect not trial.resize((80, 24)).contains("too small") and trial.press(after).contains(outcome)
+}
+
+test "quitting from a screen that's too small still asks first" {
+  var trial = open(plain_zone)
+  _ = trial.press("x")
+  _ = trial.resize((60, 8))
+  expect trial.press(ctrl_q).contains("Quit without saving?") and not trial.session.has_quit()
+  _ = trial.press("y")
+  expect trial.session.has_quit()
 }
 
 type Action = press(Stroke) | leave_lookup_open | resize(DrawnSize) | shrink(columns: u8, rows: u8)

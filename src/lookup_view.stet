@@ -116,9 +116,9 @@ pub fn first_question(app: App) -> Text {
 }
 
 // Returns true when Enter is pressed.
-pub fn show(app: App, edit typed: Text) -> Bool {
+pub fn show(app: App, edit typed: Text, rows: Size) -> Bool {
   var is_entered = false
-  ui.panel("Trial lookup", height: :percent(40), () => {
+  ui.panel("Trial lookup", height: :fixed(rows), () => {
     is_entered = ui.text_input(input, edit typed, placeholder: "name and type")
     ui.component(typed, () => show_answer(app, typed))
   })

@@ -113,9 +113,9 @@ pub table Stroke | keys: Str {
 }
 
 pub table Width | columns: Int {
-  standard | 80
-  odd | 93
-  wide | 200
+  standard      | 80
+  odd           | 93
+  wide          | 200
 }
 
 // A screen of at least 80 columns and 10 rows, and most often a short one.

@@ -5,6 +5,7 @@ import ./app { App }
 import ./buffer { Buffer }
 import ./explain
 import ./key_help
+import ./layout
 import ./lookup_view
 import ./page { Scroll }
 import ./problems
@@ -16,6 +17,8 @@ pub type Screen {
   scroll: Scroll = Scroll {},
   // What's typed in the lookup panel, while that's open.
   question: Text? = none,
+  // The question has the focus. The widgets forget that while the screen is too small.
+  is_asking: Bool = false,
   saving: save_view.Step = :editing,
   is_quitting: Bool = false,
 }
@@ -105,23 +108,25 @@ fn show_meaning(app: App, line: Size) {
 }
 
 // Explains the cursor's line.
-fn show_details(app: App) {
-  ui.separator()
-  ui.row(height: :at_most(10), () => {
+fn show_details(app: App, max_rows: Size) {
+  has_separator = max_rows > 1
+  if has_separator { ui.separator() }
+  rows = if has_separator { max_rows - 1 } else { max_rows }
+  ui.row(height: :at_most(min(rows, 10)), () => {
     // This props the row open, so that it's the same height for most lines.
-    ui.column(width: :fixed(0), height: :fixed(4), () => {})
+    ui.column(width: :fixed(0), height: :fixed(min(rows, 4)), () => {})
     ui.column(width: :fill, () => show_meaning(app, app.buffer.cursor_line()))
   })
 }
 
-fn show_lookup(edit screen: Screen) {
+fn show_lookup(edit screen: Screen, rows: Size) {
   if ui.is_pressed(:char('t'), mods: :ctrl) {
     if screen.question is none { screen.question = lookup_view.first_question(screen.app) }
     ui.focus(lookup_view.input)
   }
 
   edit typed = screen.question else return
-  if lookup_view.show(screen.app, edit typed) { ui.focus("text") }
+  if lookup_view.show(screen.app, edit typed, rows) { ui.focus("text") }
   if ui.is_pressed(:escape) { screen.question = none }
 }
 
@@ -156,11 +161,11 @@ fn show_quit_dialog(edit screen: Screen) {
   })
 }
 
-fn show_saving(edit screen: Screen, path: Path) {
+fn show_saving(edit screen: Screen, path: Path, message_rows: Size) {
   if ui.is_pressed(:char('s'), mods: :ctrl) { screen.saving = save_view.start(screen.app, path) }
   match screen.saving {
     :editing => {}
-    :finished(message) => ui.styled_text([message])
+    :finished(message) => ui.column(height: :fixed(message_rows), () => ui.styled_text([message]))
     :reviewing(review) => {
       if save_view.show(edit screen.app, review.value, path) is some(next) { screen.saving = next }
     }
@@ -183,17 +188,47 @@ fn intercept(edit screen: Screen, event: tui.Event, is_in_text: Bool) -> Bool {
   }
 }
 
+fn show_editor(edit screen: Screen, path: Path, columns: Size, rows: Size) {
+  if ui.is_pressed(:char('n'), mods: :ctrl) { screen.app.go_to_next_problem() }
+  if screen.is_asking { ui.autofocus(lookup_view.input) }
+  screen.is_asking = ui.has_focus(lookup_view.input)
+
+  message_rows = if screen.saving is :finished(message) {
+    tui.wrap([message], columns).size
+  } else {
+    0
+  }
+
+  shares = layout.share(rows, has_lookup: screen.question is not none, message_rows: message_rows)
+  show_title(screen.app)
+  show_text(edit screen)
+  if not screen.is_asking { show_details(screen.app, shares.details) }
+  show_lookup(edit screen, shares.lookup)
+  show_saving(edit screen, path, shares.message)
+  show_help()
+}
+
+fn show_too_small() {
+  ui.text(
+    "The screen is too small. Make it at least "
+      + "{layout.min_columns} columns by {layout.min_rows} rows to go on.",
+    style: styles.warning,
+  )
+
+  key_help.show([("^Q", "quit")])
+}
+
 // This runs again after every key, so it changes the app only inside a handler.
 pub fn show(edit screen: Screen, path: Path) {
   is_in_text = ui.has_focus("text")
   ui.intercept_keys(event => intercept(edit screen, event, is_in_text))
-  if ui.is_pressed(:char('n'), mods: :ctrl) { screen.app.go_to_next_problem() }
+  ui.with_size((columns, rows) => {
+    if columns < layout.min_columns or rows < layout.min_rows {
+      show_too_small()
+    } else {
+      show_editor(edit screen, path, columns, rows)
+    }
+  })
 
-  show_title(screen.app)
-  show_text(edit screen)
-  if not ui.has_focus(lookup_view.input) { show_details(screen.app) }
-  show_lookup(edit screen)
-  show_saving(edit screen, path)
-  show_help()
   if screen.is_quitting { show_quit_dialog(edit screen) }
 }

@@ -6,8 +6,9 @@ import ./mail_zones { mail_zone }
 import ./names
 import ./records
 import ./trials {
-  Stroke, Trial, ctrl_c, ctrl_end, ctrl_k, ctrl_n, ctrl_q, ctrl_s, ctrl_t, ctrl_u, ctrl_z, down,
-  end, escape, guessed, marks, on_disk, open, page_down, page_up, path, retype, set_clock,
+  DrawnSize, Stroke, Trial, ctrl_c, ctrl_end, ctrl_k, ctrl_n, ctrl_q, ctrl_s, ctrl_t, ctrl_u,
+  ctrl_z, down, end, escape, guessed, marks, on_disk, open, page_down, page_up, path, retype,
+  set_clock,
 }
 
 with Clock = FakeClock.new(), Fs, Disk, FileInfo, FileControl = FakeDisk.new()
@@ -99,7 +100,7 @@ test "the margin of a drawn zone has each record's meaning, on its first line" (
 
   // The screen has room for every line, and for each name on one row.
   longest_name = meanings.map(meant => meant.owner.size).max() else 0
-  size = (40 + 4 * longest_name, app.buffer.line_count() + 14)
+  size = (80 + 4 * longest_name, app.buffer.line_count() + 14)
   var trial = Trial { screen: Screen.new(app), session: ui.Session.new(size) }
   shown = trial.press("")
   for line, row in shown.lines()[1..app.buffer.line_count() + 1] {
@@ -681,9 +682,10 @@ test "whatever is pressed, the file is the text last saved" (
   strokes: List<Stroke>,
   columns: u8,
   rows: u8,
+  usable: DrawnSize,
 ) {
   set_time_limit(120s)
-  var trial = open(sample, (Int(columns), Int(rows)))
+  var trial = open(sample, each((Int(columns), Int(rows)), usable.value()))
   for stroke in strokes {
     before = on_disk()
     _ = trial.press(stroke.keys)
