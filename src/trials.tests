@@ -82,6 +82,30 @@ pub fn marks(shown: Str) -> List<Text> {
   })
 }
 
+// Returns the rows inside the first dialog or panel, without its border and its scrollbar.
+pub fn boxed_rows(shown: Str) -> List<Text> {
+  rows = shown.lines().map(row => row.char_list())
+  top = rows.find_where(row => row.has('╭')) else return []
+  (left, right) = (rows[top].find('╭') else 0, rows[top].find('╮') else 0)
+  var found = List<Text>()
+  for row in rows[top + 1..] {
+    if row.get(left) != '│' { break }
+    found.push(row[left + 1..right].filter(c => c != '┃').map(c => "{c}").join("").trim())
+  }
+
+  found
+}
+
+// Presses a key until the screen stays the same. Returns each screen, including the first.
+pub fn Trial.page_through(edit self, key: Str) -> List<Text> {
+  var pages: List<Text> = [@press("")]
+  loop {
+    shown = @press(key)
+    if shown == pages.last() { return pages }
+    pages.push(shown)
+  }
+}
+
 pub table Stroke | keys: Str {
   up             | "\x1b[A"
   down           | "\x1b[B"
