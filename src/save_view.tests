@@ -2,8 +2,8 @@
 import clock { FakeClock }
 import system { FakeDisk }
 import ./trials {
-  Trial, ctrl_k, ctrl_s, down, on_disk, open, page_down, page_up, path, plain_zone, retype,
-  set_clock, boxed_rows,
+  DrawnSize, Trial, ctrl_q, end, escape, ctrl_k, ctrl_s, down, on_disk, open, page_down, page_up,
+  path, plain_zone, retype, set_clock, boxed_rows,
 }
 
 with Clock = FakeClock.new(), Fs, Disk, FileInfo, FileControl = FakeDisk.new()
@@ -54,4 +54,101 @@ test "y waits until every reason has been shown" {
 test "y saves at once if the reasons fit" {
   expect many_reasons(each(14, 40)).press("{ctrl_s}y").contains("Saved.")
   expect on_disk() == saved_zone.replace("example", "exmaple")
+}
+
+type Colleague = changes_file | removes_file | does_nothing
+
+// The reasons why a save takes y. A long name for the zone makes them take more rows.
+data Reasons {
+  colleague: Colleague,
+  keeps_name: Bool,
+  has_serial: Bool,
+  losses: u8,
+  long_labels: u8,
+}
+
+// There's always an error too.
+fn Reasons.edit_zone(self) -> Trial {
+  name = "{"n".repeat(60)}.".repeat(@long_labels % 4) + "example.com."
+  zone = plain_zone.replace("example.com.", name)
+  var file = if @has_serial { copy zone } else { zone.replace("2024031502", "x") }
+  for number in 0..@losses % 6 { file.add("m{number} MX 10 ns1\n") }
+  draft =
+    zone.replace("example", if @keeps_name { "example" } else { "exmaple" }) + "www CNAME nope"
+
+  var trial = open(file, (1000, 60))
+  _ = trial.press("{ctrl_k.repeat(file.count("\n"))}\x1b[200~{draft}\x1b[201~")
+  match @colleague {
+    :changes_file => Fs.files[path].extend("shop A 192.0.2.9\n")
+    :removes_file => _ = Fs.files.swap_remove(path)
+    :does_nothing => {}
+  }
+
+  trial
+}
+
+type Move =
+  | page_down
+  | page_up
+  | down
+  | end
+  | resize(DrawnSize)
+  | shrink_and_grow(DrawnSize)
+  | grow_and_shrink_while_covered(DrawnSize)
+
+type Moves = List<Move> where it.size <= 12
+
+fn Move.make(self, edit trial: Trial) {
+  _ = match self {
+    :page_down => trial.press(page_down)
+    :page_up => trial.press(page_up)
+    :down => trial.press(down)
+    :end => trial.press(end)
+    :resize(size) => trial.resize(size.value())
+    :shrink_and_grow(size) => {
+      _ = trial.resize((40, 60))
+      trial.resize(size.value())
+    }
+    :grow_and_shrink_while_covered(size) => {
+      _ = trial.press(ctrl_q)
+      _ = trial.resize((80, 60))
+      _ = trial.resize(size.value())
+      trial.press(escape)
+    }
+  }
+}
+
+fn without_blanks(rows: [Text]) -> Text { rows.join("").replace(" ", "") }
+
+test "y saves just when all of every reason has been on the screen" (
+  reasons: Reasons,
+  size: DrawnSize,
+  moves: Moves,
+) {
+  set_time_limit(120s)
+  set_clock("2027-03-05T12:00:00Z")
+
+  // The first screen has room for all of the dialog.
+  var trial = reasons.edit_zone()
+  whole = without_blanks(boxed_rows(trial.press(ctrl_s)))
+  reasons_size = whole.cut_text("Records:").0.size
+  var was_shown = List.filled(whole.size, false)
+  _ = trial.press(escape)
+  _ = trial.resize(size.value())
+  expect whole.starts_with(without_blanks(boxed_rows(trial.press(ctrl_s))[..1]))
+
+  for at in 0..=moves.size {
+    rows = boxed_rows(trial.press(""))
+    page = without_blanks(rows[..rows.size - 2])
+    if whole.find_bytes(page) is some(start) {
+      for place in start..start + page.size { was_shown[place] = true }
+    }
+
+    keys = rows[rows.size - 1]
+    expect keys.contains("y save anyway") and without_blanks(rows).contains("2027030501")
+    expect keys.contains("see every warning") == was_shown[..reasons_size].has(false)
+    if moves.get(at) is some(move) { move.make(edit trial) }
+  }
+
+  expect trial.press("y").contains("Saved.") == not was_shown[..reasons_size].has(false)
 }
