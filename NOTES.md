@@ -20,6 +20,7 @@
 11. The serial that's written is the one that the save showed me.
 12. A serial that isn't dated never jumps to today's date, unless I type it.
 13. A key never edits the text while the cursor's line is out of view.
+14. `y` never saves until I've been shown every reason why it's needed.
 
 ## Other rules
 - A serial is dated if its number has ten digits, and the first eight are a real date in 1990 to 2099.
@@ -80,6 +81,9 @@
 ## The screen
 - When rows are short, those that spell out the cursor's line give way first. A lookup that's left open
   can take them all.
+- A reason for `y` has been shown once each part of it has been in view since Ctrl-S, in any order and at
+  any size. Paging that's typed ahead counts. Losses after the third are shown only by their count.
+- While a save's summary is out of view, its serial is repeated above the keys, for rule 11.
 
 ## Mail
 - Only a TXT can be an SPF record. The old type SPF is ignored, as it is by receivers.

@@ -9,11 +9,21 @@ import ./losses
 import ./problems
 import ./records
 import ./saving { Plan }
+import ./seen { Seen }
 import ./styles
 import ./zone_file
 
-// What a step of saving leaves on the screen.
-pub type Step = editing | reviewing(Frozen<Review>) | finished(Run)
+// What a step of saving leaves on the screen. `Seen` is for the review's cautions.
+pub type Step = editing | reviewing(Frozen<Review>, Seen) | finished(Run)
+
+// Each side of the dialog has a border and a blank, and its list has a scrollbar.
+const columns_beside_list = 5
+
+// A dialog leaves one row of the screen free. It has two borders, the serial and the keys.
+const rows_outside_list = 5
+
+// However tall the screen is, the dialog grows only this much for the changes.
+const rows_for_changes = 12
 
 fn failed(reason: Str) -> Step {
   :finished(Run { text: "Not saved: {reason}", style: styles.error })
@@ -27,9 +37,11 @@ pub fn start(app: App, path: Path) -> Step {
     return :finished(Run { text: "There's nothing new to save." })
   }
 
-  :reviewing(Frozen.of(app.review(on_disk, today) catch e {
+  review = app.review(on_disk, today) catch e {
     return failed("the serial can't be raised, because {e.message}.")
-  }))
+  }
+
+  :reviewing(Frozen.of(review), Seen.new())
 }
 
 fn describe_serial(plan: Plan) -> Text {
@@ -117,25 +129,89 @@ fn row_style(kind: changes.Kind) -> Style {
   }
 }
 
-fn show_changes(app: App, review: Review) {
-  ui.text(summary(review), style: styles.strong)
+fn wrap(text: Str, style: Style, columns: Size) -> List<List<Run>> {
+  tui.wrap([Run { text, style }], columns)
+}
+
+fn summary_rows(app: App, review: Review, columns: Size) -> List<List<Run>> {
+  var rows = wrap(summary(review), styles.strong, columns)
   if review.plan.serial is some(serial)
       and serial.typed.number != serial.next
       and serial.typed.number != app.saved_serial {
-    ui.text("The serial in the text, {serial.typed.number}, is replaced.", style: styles.warning)
+    message = "The serial in the text, {serial.typed.number}, is replaced."
+    rows.append(wrap(message, styles.warning, columns))
   }
 
-  if review.rows.is_empty() { return }
-  ui.scroll_list("changes", review.rows.size, height: :at_most(12), at => {
-    row = review.rows[at]
-    ui.text("{row.kind.sign} {row.text}", style: row_style(row.kind))
-  })
+  rows
 }
 
-// Returns the next step once the user has decided.
-pub fn show(edit app: App, review: Review, path: Path) -> Step? {
-  // What's saved is the review that was shown.
-  claim before finish(_, confirmed, _) { show_changes(_, confirmed) called }
+fn show_keys(is_safe: Bool, is_warned: Bool, has_more: Bool) {
+  save = if is_safe { ("Enter", "save") } else { ("y", "save anyway") }
+  back = ("Esc", "back")
+  if not is_warned {
+    key_help.show([("PgDn/PgUp", "see every warning, then"), save, back])
+  } else if has_more {
+    key_help.show([save, back, ("PgDn/PgUp", "more")])
+  } else {
+    key_help.show([save, back])
+  }
+}
+
+// Shows the cautions, the summary and the changes in one list, with the keys below it. Returns true
+// once all of every caution has been in view.
+fn show_review(
+  app: App,
+  review: Review,
+  warnings: [Text],
+  edit seen: Seen,
+  dialog_width: Size,
+  screen_rows: Size,
+) -> Bool {
+  // Each row above the changes is an item, since the list can tell only which items are in view.
+  columns = dialog_width - columns_beside_list
+  caution_rows = warnings.flat_map(warning => wrap(warning, styles.error, columns))
+  var heading = copy caution_rows
+  if not heading.is_empty() { heading.push([]) }
+  summary_start = heading.size
+  heading.append(summary_rows(app, review, columns))
+  summary_end = heading.size
+  if not review.rows.is_empty() { heading.push([]) }
+
+  count = heading.size + review.rows.size
+  height = min(screen_rows - rows_outside_list, heading.size + rows_for_changes)
+  ui.scroll_list("review", count, height: :at_most(height), at => {
+    if at < heading.size {
+      ui.canvas(height: :fixed(1), (edit frame) => frame.put_row(0, 0, heading[at]))
+    } else {
+      row = review.rows[at - heading.size]
+      ui.text("{row.kind.sign} {row.text}", style: row_style(row.kind))
+    }
+  })
+
+  // Just after a resize, `items_end` is still that of the old layout, so it can't say what's seen.
+  (first, items_end) = ui.visible_items("review")
+  end = first + height
+  seen.add(caution_rows, first, end)
+
+  // Whichever page a save is made from, its serial is on the screen.
+  shows_summary = first <= summary_start and summary_end <= end
+  ui.label(if shows_summary { "" } else { describe_serial(review.plan) }, style: styles.strong)
+  is_warned = seen.has_all(caution_rows)
+  show_keys(warnings.is_empty(), is_warned, has_more: first > 0 or items_end < count)
+  is_warned
+}
+
+// Returns the next step once the user has decided. `columns` and `rows` are the screen's.
+pub fn show(
+  edit app: App,
+  review: Review,
+  edit seen: Seen,
+  path: Path,
+  columns: Size,
+  rows: Size,
+) -> Step? {
+  // What's saved is the review that was shown, with all of its cautions.
+  claim before finish(_, confirmed, _) { show_review(review: confirmed) returned true }
 
   // It takes a y to save over someone else's changes, or to save errors.
   claim before finish(saver, confirmed, _) {
@@ -176,15 +252,14 @@ pub fn show(edit app: App, review: Review, path: Path) -> Step? {
   }
 
   var next: Step? = none
-  ui.dialog("save", "Save {app.file_name}?", width: :percent(90), gap: 1, () => {
+  width = columns * 9 / 10
+  ui.dialog("save", "Save {app.file_name}?", width: :fixed(width), () => {
     warnings = cautions(app, review)
-    for warning in warnings { ui.text(warning, style: styles.error) }
-    show_changes(app, review)
+    is_warned = show_review(app, review, warnings, edit seen, width, rows)
 
     // A habit of pressing Enter mustn't carry anyone past a caution.
     is_safe = warnings.is_empty()
-    key_help.show([if is_safe { ("Enter", "save") } else { ("y", "save anyway") }, ("Esc", "back")])
-    if ui.is_pressed(:char('y')) or (is_safe and ui.is_pressed(:enter)) {
+    if is_warned and (ui.is_pressed(:char('y')) or (is_safe and ui.is_pressed(:enter))) {
       next = finish(edit app, review, path)
     }
 

@@ -161,14 +161,15 @@ fn show_quit_dialog(edit screen: Screen) {
   })
 }
 
-fn show_saving(edit screen: Screen, path: Path, message_rows: Size) {
+fn show_saving(edit screen: Screen, path: Path, columns: Size, rows: Size) {
   if ui.is_pressed(:char('s'), mods: :ctrl) { screen.saving = save_view.start(screen.app, path) }
-  match screen.saving {
-    :editing => {}
-    :finished(message) => ui.column(height: :fixed(message_rows), () => ui.styled_text([message]))
-    :reviewing(review) => {
-      if save_view.show(edit screen.app, review.value, path) is some(next) { screen.saving = next }
-    }
+
+  // A caution mustn't count as seen while another dialog covers it.
+  if screen.is_quitting { return }
+  if edit screen.saving is :reviewing(review, seen)
+      and save_view.show(edit screen.app, review.value, edit seen, path, columns, rows)
+        is some(next) {
+    screen.saving = next
   }
 }
 
@@ -204,7 +205,11 @@ fn show_editor(edit screen: Screen, path: Path, columns: Size, rows: Size) {
   show_text(edit screen)
   if not screen.is_asking { show_details(screen.app, shares.details) }
   show_lookup(edit screen, shares.lookup)
-  show_saving(edit screen, path, shares.message)
+  show_saving(edit screen, path, columns, rows)
+  if screen.saving is :finished(message) {
+    ui.column(height: :fixed(shares.message), () => ui.styled_text([message]))
+  }
+
   show_help()
 }
 
