@@ -84,6 +84,8 @@
 - A reason for `y` has been shown once each part of it has been in view since Ctrl-S, in any order and at
   any size. Paging that's typed ahead counts. Losses after the third are shown only by their count.
 - While a save's summary is out of view, its serial is repeated above the keys, for rule 11.
+- If an answer's opening lines leave no row for the rest, they're paged with it, and the warning that it
+  may be incomplete stays above them.
 
 ## Mail
 - Only a TXT can be an SPF record. The old type SPF is ignored, as it is by receivers.

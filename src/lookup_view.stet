@@ -68,44 +68,72 @@ fn show_row(app: App, row: Row) {
   }
 }
 
-fn show_doubts(zone: Zone, question: Question) {
+// What comes before an answer's rows. `warning` says that the answer may be incomplete.
+data Heading { lines: List<Run>, warning: Run? = none }
+
+fn Heading.new(zone: Zone, question: Question, take headline: Run) -> Heading {
+  var heading = Heading { lines: [headline] }
   if question.may_be_misread {
-    message = "The name was taken as relative. A final dot asks for it as typed."
-    ui.text(message, style: styles.warning)
+    text: Text = "The name was taken as relative. A final dot asks for it as typed."
+    heading.lines.push(Run { text, style: styles.warning })
   }
 
-  if not zone.listing.unread.is_empty() {
-    line = zone.listing.unread[0].line + 1
-    ui.text("This may be incomplete, since line {line} isn't understood.", style: styles.warning)
+  if zone.listing.unread.first() is some(entry) {
+    text = "This may be incomplete, since line {entry.line + 1} isn't understood."
+    heading.warning = Run { text, style: styles.warning }
   }
+
+  heading
 }
 
-fn show_records(app: App, question: Question) {
+fn Heading.height(self, columns: Size) -> Int {
+  warning_rows = if @warning is some(warning) { tui.wrap([warning], columns).size } else { 0 }
+  @lines.sum(line => tui.wrap([line], columns).size) + warning_rows
+}
+
+// The part of the panel that's below the question.
+data Room { columns: Size, rows: Size }
+
+// The heading stays put above the `count` items if that leaves them a row. Otherwise its lines are
+// paged with them. The warning always stays, so no part of the answer shows without it.
+fn show_pages(room: Room, heading: Heading, count: Size, show_item: fn(Size)) {
+  stays_put = heading.height(room.columns) + min(count, 1) <= room.rows
+  if stays_put {
+    for line in heading.lines { ui.styled_text([line]) }
+  }
+
+  if heading.warning is some(warning) { ui.styled_text([warning]) }
+  paged_lines = if stays_put { 0 } else { heading.lines.size }
+  if paged_lines + count == 0 { return }
+  ui.scroll_list("answer", paged_lines + count, takes_focus: false, at => {
+    if at < paged_lines { ui.styled_text([heading.lines[at]]) } else { show_item(at - paged_lines) }
+  })
+}
+
+fn show_records(app: App, question: Question, room: Room) {
   answer = lookups.answer(app.zone(), question)
   wanted = if question.kind is some(kind) { "{kind} record" } else { "records" }
-  ui.styled_text([outcome(answer, wanted)])
-  show_doubts(app.zone(), question)
-  ui.scroll_list("rows", answer.rows.size, takes_focus: false, at => show_row(app, answer.rows[at]))
+  heading = Heading.new(app.zone(), question, outcome(answer, wanted))
+  show_pages(room, heading, answer.rows.size, at => show_row(app, answer.rows[at]))
 }
 
-fn show_sender(zone: Zone, question: Question, sender: Addr) {
+fn show_sender(zone: Zone, question: Question, sender: Addr, room: Room) {
   tried = senders.try_sender(zone, question.name, sender)
-  ui.styled_text([sender_view.headline(tried, question.name)])
-  show_doubts(zone, question)
+  heading = Heading.new(zone, question, sender_view.headline(tried, question.name))
   rows = sender_view.rows(tried)
-  ui.scroll_list("steps", rows.size, takes_focus: false, at => ui.text(rows[at]))
+  show_pages(room, heading, rows.size, at => ui.text(rows[at]))
 }
 
-fn show_answer(app: App, typed: Str) {
+fn show_answer(app: App, typed: Str, room: Room) {
   question = lookups.read_question(app.zone(), typed) catch e {
-    ui.text(e.message, style: styles.muted)
+    show_pages(room, Heading { lines: [] }, 1, _ => ui.text(e.message, style: styles.muted))
     return
   }
 
   if question.sender is some(sender) {
-    show_sender(app.zone(), question, sender)
+    show_sender(app.zone(), question, sender, room)
   } else {
-    show_records(app, question)
+    show_records(app, question, room)
   }
 }
 
@@ -116,11 +144,13 @@ pub fn first_question(app: App) -> Text {
 }
 
 // Returns true when Enter is pressed.
-pub fn show(app: App, edit typed: Text, rows: Size) -> Bool {
+pub fn show(app: App, edit typed: Text, height: Size) -> Bool {
   var is_entered = false
-  ui.panel("Trial lookup", height: :fixed(rows), () => {
+  ui.panel("Trial lookup", height: :fixed(height), () => {
     is_entered = ui.text_input(input, edit typed, placeholder: "name and type")
-    ui.component(typed, () => show_answer(app, typed))
+    ui.with_size((columns, rows) => {
+      ui.component(typed, () => show_answer(app, typed, Room { columns, rows }))
+    })
   })
 
   is_entered

@@ -83,12 +83,15 @@ test "paging reaches all of an answer, whose first line never shows without its 
   expect shows_start(pages[0], whole[0])
   expect covers(pages.flat_map(page => copy page), whole)
 
-  // It's left open, and then has less room because a save is refused.
   pages.append(trial.page_through(page_up).map(page => answer_rows(page)))
   pages.push(answer_rows(trial.press("\r")))
-  pages.push(answer_rows(trial.press("({ctrl_s}")))
   pages.push(answer_rows(trial.resize(later_size.value())))
   for page in pages {
     if shows_start(page, whole[0]) { expect page.has(warning) == whole.has(warning) }
   }
+
+  // The ( spoils line 1. The refused save's message may leave the panel one row, ending in "…".
+  rows = answer_rows(trial.press("({ctrl_s}"))
+  has_warning = rows.any(row => row.starts_with(warning.replace("8", "1")))
+  expect has_warning == (asked is not :bad_question)
 }
