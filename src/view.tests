@@ -7,8 +7,8 @@ import ./names
 import ./records
 import ./trials {
   DrawnSize, Stroke, Trial, ctrl_c, ctrl_end, ctrl_k, ctrl_n, ctrl_q, ctrl_s, ctrl_t, ctrl_u,
-  ctrl_z, down, end, escape, guessed, marks, on_disk, open, page_down, page_up, path, retype,
-  set_clock,
+  ctrl_z, down, end, escape, guessed, marks, on_disk, open, page_down, page_up, path, plain_zone,
+  retype, set_clock,
 }
 
 with Clock = FakeClock.new(), Fs, Disk, FileInfo, FileControl = FakeDisk.new()
@@ -605,6 +605,22 @@ test "cutting the SPF record takes a y to save, even with a typed serial" {
   expect shown.contains("example.com. loses its SPF record.") and on_disk() == mail_zone
   _ = trial.press("y")
   expect on_disk() == mail_zone.replace("100", "101").replace("{mail_zone.lines()[5]}\n", "")
+}
+
+test "an MX whose server has only a wildcard's address gets a warning, and takes no y" {
+  var trial = open("{plain_zone}@ MX 10 mail\n* A 192.0.2.80\nwww CNAME web\nmail A 192.0.2.2\n")
+  expect marks(trial.press("")).is_empty()
+  shown = trial.press(down.repeat(10) + ctrl_k + ctrl_n)
+  expect marks(shown) == ["8 W"] and shown.contains("Only a wildcard answers for mail.example.com.")
+  expect trial.look_up("@ MX").contains("mail.example.com. is at 192.0.2.80")
+  _ = trial.press(escape)
+  expect trial.press("{ctrl_s}\r").contains("Saved.")
+
+  expect marks(trial.press("{ctrl_end}$INCLUDE extra.inc\r")) == ["8 W", "11 ?"]
+  expect marks(trial.press("mail AAAA 2001:db8::2\r")) == ["11 ?"]
+  expect marks(trial.press(retype(8, "@ MX 10 mial"))) == ["8 W", "11 ?"]
+  undotted = trial.press(retype(8, "@ MX 10 mail.example.net") + ctrl_n)
+  expect undotted.contains(" 1 warning,") and undotted.contains("Is the final dot")
 }
 
 test "Enter saves a move to another mail server" {
