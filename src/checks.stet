@@ -50,6 +50,11 @@ pub fn check(zone: Zone) -> List<Problem> {
     }
   }
 
+  // Nor does it go quietly to a wildcard's server.
+  claim every record in zone.listing.records {
+    if targets.borrows_mail_address(zone, record) { has_fault_on(result, record.line) }
+  }
+
   // A target that has lost its final dot doesn't pass for one that's only unchecked.
   claim every record in zone.listing.records {
     if targets.seems_to_lack_dot(zone, record) { has_fault_on(result, record.line) }

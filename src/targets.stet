@@ -32,6 +32,17 @@ pub spec fn lacks_mail_server(zone: Zone, record: Record) -> Bool {
     and not has_record(zone.listing.records, host, "AAAA")
 }
 
+// Mail goes to an address that was written for another name than its server's, which only a
+// wildcard can bring about.
+pub spec fn borrows_mail_address(zone: Zone, record: Record) -> Bool {
+  target = record.content.target else return false
+  host = zone.source(target.name) else return false
+  record.kind == "MX"
+    and host != target.name.text
+    and (has_record(zone.listing.records, host, "A")
+      or has_record(zone.listing.records, host, "AAAA"))
+}
+
 // The target is written like a full name but for its final dot, and adding the origin made a name
 // that's up to this zone and isn't among its records.
 pub spec fn seems_to_lack_dot(zone: Zone, record: Record) -> Bool {
@@ -125,6 +136,7 @@ fn check_target(zone: Zone, record: Record, is_partial: Bool) -> Finding? {
   }
 
   claim if lacks_mail_server(zone, record) { result is not none }
+  claim if borrows_mail_address(zone, record) { result is some((:error | :warning, _)) }
   claim if seems_to_lack_dot(zone, record) { result is some((:error | :warning, _)) }
 
   // Whatever the zone seems to lack may be among the records that aren't read.
@@ -172,6 +184,10 @@ pub fn check(zone: Zone) -> List<Problem> {
 
   claim every record in zone.listing.records {
     if seems_to_lack_dot(zone, record) { has_fault_on(result, record.line) }
+  }
+
+  claim every record in zone.listing.records {
+    if borrows_mail_address(zone, record) { has_fault_on(result, record.line) }
   }
 
   is_partial = zone.listing.is_partial()
