@@ -88,6 +88,7 @@
   may be incomplete stays above them.
 
 ## Mail
+- An MX that names a wildcard itself, as in `MX 10 *`, gets no warning, since the address is that name's own.
 - Only a TXT can be an SPF record. The old type SPF is ignored, as it is by receivers.
 - Only a space ends a word of an SPF record. Text such as `v=spf1mx`, or with a blank before `v=spf1`,
   gets an error but isn't the name's SPF record, since receivers pass over it.

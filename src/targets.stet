@@ -126,7 +126,12 @@ fn check_found(
     return (:warning, "{name} is an alias, which the target of {record.kind} mustn't be.")
   }
 
-  if node.has_address { none } else { lacking(record, "{name} has no address.", is_partial) }
+  if not node.has_address { return lacking(record, "{name} has no address.", is_partial) }
+  if record.kind == "MX" and owner != target.name {
+    return (:warning, "Only a wildcard answers for {name} Mail goes to the wildcard's address.")
+  }
+
+  none
 }
 
 fn check_target(zone: Zone, record: Record, is_partial: Bool) -> Finding? {

@@ -18,11 +18,32 @@ test "a lone dot is outside the zone too, unless the type takes it to mean no ta
   expect findings("a {each("SRV 0 0 0", "HTTPS 1", "SVCB 0", `NAPTR 1 1 u s r`)} .").is_empty()
 }
 
+fn by_wildcard(name: Str) -> Text {
+  "W Only a wildcard answers for {name}.x.com. Mail goes to the wildcard's address."
+}
+
+test "a mail server that a wildcard answers for gets just one mark" {
+  (wildcard, mark) = each(
+    ("A 192.0.2.2", by_wildcard("a")),
+    ("AAAA ::2", by_wildcard("a")),
+    ("CNAME web", "W a.x.com. is an alias, which the target of MX mustn't be."),
+  )
+
+  unread = each("", "$INCLUDE more", "$GENERATE 1-2 a$ A 192.0.2.$")
+  expect findings("@ MX 1 {each("a", "A.x.com.")}\n* {wildcard}\n{unread}") == [mark]
+}
+
+expect findings("@ MX 1 a.b.x.com.\n*.b A 192.0.2.2") == [by_wildcard("a.b")]
+expect findings("@ MX 1 a\n* TXT t") == ["E a.x.com. has no address."]
+expect findings("@ {each("NS a", "SRV 0 0 1 a", "MX 1 web", "MX 0 .")}\n* A 192.0.2.2").is_empty()
+
 test "a missing final dot is caught" {
   expect findings("@ MX 1 web.x.com")
     == ["E web.x.com.x.com. doesn't exist. Is the final dot missing from web.x.com?"]
-  expect findings("* A 192.0.2.1\n@ MX 1 mx.net\n MX 2 any")
-    == ["W Only a wildcard answers for mx.net.x.com. Is the final dot missing from mx.net?"]
+  expect findings("* A 192.0.2.1\n@ MX 1 mx.net\n MX 2 any") == [
+    "W Only a wildcard answers for mx.net.x.com. Is the final dot missing from mx.net?",
+    by_wildcard("any"),
+  ]
   expect findings("x.com MX 1 web")
     == ["W x.com.x.com. has the zone's name twice. Is a final dot missing?"]
   expect findings("$ORIGIN sub\nweb.x.com A 192.0.2.1").size == 1
