@@ -366,6 +366,28 @@ test "a period, or half of a split serial, doesn't pass for the file's serial" {
   expect trial.press("y").contains("Saved.") and on_disk() == small_zone.replace("100", "{next}")
 }
 
+fn one_line_soa(numbers: Str) -> Text {
+  plain_zone.replace("(\n      2024031502\n      2h 1h 2w 5m )", numbers)
+}
+
+test "mending an SOA takes a y if it had too few or too many fields" {
+  (broken, typed, saved, takes_y) = each(
+    ("7200 1h 2w 5m", "1 7200 1h 2w 5m", "7201 7200 1h 2w 5m", true),
+    ("500 1h 2w 5m", "500 2h 1h 2w 5m", "501 2h 1h 2w 5m", true),
+    ("500 2h 1h 2w 5m 5m", "500 2h 1h 2w 5m", "501 2h 1h 2w 5m", true),
+    ("500 2h 1x 2w 5m", "500 2h 1h 2w 5m", "501 2h 1h 2w 5m", false),
+  )
+
+  var trial = open(one_line_soa(broken))
+  shown = trial.press("{retype(3, "@ SOA ns1 hostmaster {typed}")}{ctrl_s}\r")
+  if takes_y {
+    expect on_disk() == one_line_soa(broken) and shown.contains("The serial may be behind")
+    _ = trial.press("y")
+  }
+
+  expect on_disk() == one_line_soa(saved)
+}
+
 fn zone_with(serial: Str) -> Text {
   """
     $ORIGIN example.com.
