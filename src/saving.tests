@@ -165,3 +165,23 @@ test "only the serial of a drawn zone is rewritten, wherever its SOA is" (
     plan(on_disk, draft.text(serial), :given(names.full(drawn_zones.first_origin)), serial, march_5)
   expect planned.text == draft.text(model_next(serial, march_5))
 }
+
+table Spelling | text: Str {
+  plain        | "7200"
+  with_unit    | "2h"
+  dated        | "2024031502"
+  mistyped     | "2x"
+}
+
+type SoaNumbers = List<Spelling> where it.size <= 8
+
+test "a serial is known just when the SOA has all seven fields, and the third is a number" (
+  numbers: SoaNumbers,
+) {
+  names_written = each("a b", "a", "", "a b c")
+  fields = "{names_written} {numbers.map(number => number.text).join(" ")}"
+  on_disk = each("@ 1h SOA {fields}", "@ 1h SOA ( {fields.replace(" ", " ; 1\n")} )")
+  words = fields.words().list()
+  is_known = words.size == 7 and words[2].bytes.all(byte => byte.is_digit())
+  expect plan(on_disk, zone, origin, none, march_5).serial?.may_be_behind == not is_known
+}
