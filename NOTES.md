@@ -70,7 +70,7 @@
 - If the file's SOA can't be read, a save goes past both the number in its serial's place and the
   serial last opened or saved, or else the one that's typed.
 - That number doesn't count as the file's serial for rules 8 and 12 if the SOA has too few or too many
-  fields and another plain number follows it, since it may be a period, or half of a serial.
+  fields, since it may be a period, or half of a serial. Words that an unclosed `(` swallows count as fields.
 - If the file's SOA has a mistake but its name can be read, saving another name is still a renaming.
 - The file has to exist and be UTF-8. New lines end as its first line does.
 - A save replaces the file. It keeps the mode and the group, and follows a symbolic link. Other hard

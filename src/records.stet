@@ -243,11 +243,8 @@ fn apparent_serial(entry: Entry) -> u32? {
   u32.of(try word.text.parse_digits(10))
 }
 
-// If an SOA hasn't its seven fields, the first of two numbers may be a period or half a serial.
-fn is_serial_in_doubt(entry: Entry) -> Bool {
-  words = soa_data(entry) else return false
-  words.size != 7 and words is [_, _, _, next, ..] and next.text.parse_digits(10) is not none
-}
+// If an SOA hasn't its seven fields, nobody can tell which of them is the serial.
+fn is_serial_in_doubt(entry: Entry) -> Bool { soa_data(entry) is some(words) and words.size != 7 }
 
 fn Listing.add(edit self, entry: Entry, edit context: Context) {
   if entry.fault is some(fault) {

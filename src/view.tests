@@ -341,7 +341,7 @@ test "Enter saves a mended SOA just when the file's serial can be found" {
     ("SOA", "SAO", false),
     ("@ SOA", "; @ SOA", false),
     ("2w", "2x", true),
-    ("2w", "", true),
+    ("2w", "", false),
     ("2h 1h", "7200 1x", true),
     ("hostmaster", "a..b", true),
   )
@@ -477,15 +477,18 @@ test "a dated serial stays if no records changed" {
 }
 
 test "mending an SOA dates its serial, unless the file plainly has one that isn't dated" {
-  (broken, next, takes_y) = each(
-    ("2024031502 x", "2027030501", false),
-    ("2024O31502", "2027030501", true),
-    ("2024 031502", "2027030501", true),
-    ("100 x", "2024031503", false),
+  (serial, refresh, next, takes_y) = each(
+    ("2024031502", "2x", "2027030501", false),
+    ("2024031502 x", "2h", "2027030501", true),
+    ("2024O31502", "2h", "2027030501", true),
+    ("2024 031502", "2h", "2027030501", true),
+    ("100", "2x", "2024031503", false),
+    ("100 x", "2h", "2027030501", true),
   )
 
-  var trial = open_on_march_5(broken)
-  shown = trial.press(type_serial("2024031502") + ctrl_s)
+  set_clock("2027-03-05T12:00:00Z")
+  var trial = open(zone_with(serial).replace("2h", refresh))
+  shown = trial.press(type_serial("2024031502") + retype(5, "      2h 1h 2w 5m )") + ctrl_s)
   expect shown.contains("Serial {next}.") and shown.contains("y save anyway") == takes_y
   expect trial.press("y").contains("Saved.") and on_disk() == zone_with(next)
 }
