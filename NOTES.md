@@ -1,9 +1,9 @@
 # Notes
 
 ## Open questions
-- What should follow a serial that's dated after today, or the day's 99th change? Today's date would
-  take it back, against rule 3, and secondaries would ignore the save. So it counts on, with no warning,
-  and shows a date that hasn't come yet. After 99 comes the next real day's 00, which keeps it dated.
+- If someone else leaves the file's SOA with too few or too many fields while I have it open, should my
+  save say that the serial may be behind? It doesn't if a serial was last opened or saved, since it goes
+  past that one. It still takes `y`, for their change.
 
 ## Rules that must always hold
 1. The name and lifetime in the margin are the ones that a name server would give that record.
@@ -26,6 +26,7 @@
 - A serial is dated if its number has ten digits, and the first eight are a real date in 1990 to 2099.
   Leading zeros don't count. Raising one from an earlier day gives today's date and 01. Today is the
   date in UTC at Ctrl-S.
+- A serial that's dated after today counts on with no warning, and so does the day's 99th change.
 - A serial that isn't dated goes up by one, and so does 2099123199. After 4294967295 comes 1.
 - If the clock's year isn't in 1990 to 2099, no serial is dated today, so a dated one just counts on.
 - If a save goes on from a serial that's ahead of the file's, as when an older copy was put back, it
@@ -45,7 +46,7 @@
   An `$INCLUDE` would inherit the name above it, since its file may start with an indented line.
 - `$INCLUDE` and `$GENERATE` are kept but not followed. They're marked unchecked, as is a target that
   they might supply, and each lookup says that it may be incomplete. But such a target gets a
-  warning if it has dots and no final one.
+  warning if it has dots and no final one, unless there's a record below the name that it makes.
 - DNAME isn't followed either. A conflict or a loop through any of the three is only unchecked, and
   the margin takes no account of a `$TTL` in an included file.
 - A lifetime comes from the record, or else `$TTL`, or else the last one written. If the SOA has none
@@ -53,8 +54,9 @@
 - If records of one name and type have different lifetimes, each shows its own, with a warning. A
   server uses just one, but servers differ on which, so reordering them isn't a change.
 - A line with a mistake still hands down its name and its lifetime. If the mistake is in one of
-  those, the lines that would inherit it get errors too, and never another value. A mistyped keyword
-  such as `$TLL` hands down nothing, since there's no telling what it was meant to be.
+  those, the lines that would inherit it get errors too. But a mistyped keyword such as `$TLL` hands down
+  nothing, since there's no telling what it was meant to be. Nor does a record's lifetime that's in quotes
+  or doesn't start with a digit, such as `l200`. The lines below those take an older value, with no mark.
 - Only class IN is read. A type that the editor doesn't know has to be written as `TYPE123 \# …`.
 - Any type may be written by its number. `\#` data isn't decoded, so a target in it gets no mark, and
   it's an error for A, AAAA, CNAME, DNAME, MX, NS, PTR, SOA and SRV, whose data the checks need. The one
@@ -76,7 +78,6 @@
 - A save replaces the file. It keeps the mode and the group, and follows a symbolic link. Other hard
   links keep the old text, and unless root saves it, the file becomes the saver's.
 - A signal or a lost terminal discards unsaved edits, and never writes them to the live zone.
-- A signed zone isn't signed again, so its RRSIG records go stale at a save.
 
 ## The screen
 - When rows are short, those that spell out the cursor's line give way first. A lookup that's left open
