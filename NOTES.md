@@ -1,10 +1,5 @@
 # Notes
 
-## Open questions
-- If someone else leaves the file's SOA with too few or too many fields while I have it open, should my
-  save say that the serial may be behind? It doesn't if a serial was last opened or saved, since it goes
-  past that one. It still takes `y`, for their change.
-
 ## Rules that must always hold
 1. The name and lifetime in the margin are the ones that a name server would give that record.
 2. Saving writes my text as I left it, comments and layout included. Only the serial may differ.
@@ -73,6 +68,8 @@
   serial last opened or saved, or else the one that's typed.
 - That number doesn't count as the file's serial for rules 8 and 12 if the SOA has too few or too many
   fields, since it may be a period, or half of a serial. Words that an unclosed `(` swallows count as fields.
+- If someone else breaks the file's SOA while I have it open, my save doesn't say that the serial may be
+  behind, since it goes past the one last opened or saved. It takes `y` for their change.
 - If the file's SOA has a mistake but its name can be read, saving another name is still a renaming.
 - The file has to exist and be UTF-8. New lines end as its first line does.
 - A save replaces the file. It keeps the mode and the group, and follows a symbolic link. Other hard
