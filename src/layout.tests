@@ -1,10 +1,8 @@
 // How the screen's rows are shared out.
 import clock { FakeClock }
 import system { FakeDisk }
-import ./trials {
-  DrawnSize, Stroke, Trial, on_disk, ctrl_end, ctrl_q, ctrl_s, ctrl_z, ctrl_t, ctrl_u, down, open,
-  plain_zone,
-}
+import /test/key_codes { ctrl_end, ctrl_q, ctrl_s, ctrl_t, ctrl_u, ctrl_z, down, paste }
+import ./trials { DrawnSize, Stroke, Trial, on_disk, open, plain_zone }
 
 with Clock = FakeClock.new(), Fs, Disk, FileInfo, FileControl = FakeDisk.new()
 
@@ -57,7 +55,7 @@ test "a screen that's too small takes no edit or save, and goes on where it was 
   var trial = open(plain_zone)
   _ = trial.press("{ctrl_end}; a{before}")
   expect trial.resize(each((79, 24), (80, 9))).contains("too small")
-  expect trial.press("x{ctrl_z}\x1b[200~x\x1b[201~{ctrl_s}\ry").contains("too small")
+  expect trial.press("x{ctrl_z}{paste("x")}{ctrl_s}\ry").contains("too small")
   expect trial.screen.app.buffer.text == "{plain_zone}; a" and on_disk() == plain_zone
   expect not trial.resize((80, 24)).contains("too small") and trial.press(after).contains(outcome)
 }

@@ -1,7 +1,8 @@
 // The lookup panel, on screens that may be too short for its answer.
 import clock { FakeClock }
 import system { FakeDisk }
-import ./trials { DrawnSize, boxed_rows, ctrl_s, ctrl_t, open, page_down, page_up, plain_zone }
+import /test/key_codes { ctrl_s, ctrl_t, page_down, page_up, paste }
+import ./trials { DrawnSize, boxed_rows, open, plain_zone }
 
 with Clock = FakeClock.new(), Fs, Disk, FileInfo, FileControl = FakeDisk.new()
 
@@ -73,8 +74,7 @@ test "paging reaches all of an answer, whose first line never shows without its 
 
   // The first screen has room for all of the answer.
   var trial = open(text, (size.width.columns, 120))
-  whole =
-    answer_rows(trial.press("{ctrl_t}\x1b[200~{asked.question.replace("NAME", name)}\x1b[201~"))
+  whole = answer_rows(trial.press(ctrl_t + paste(asked.question.replace("NAME", name))))
   warning = "This may be incomplete, since line 8 isn't understood."
   expect whole.has(warning) == (not is_complete and asked is not :bad_question)
 

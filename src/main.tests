@@ -3,11 +3,9 @@ import extra/tui
 import server/scenarios {
   HostProcess, becomes_true, power_loss, read_file, run_command, start_command, wait, write_file,
 }
+import /test/key_codes { ctrl_end, ctrl_q, ctrl_s }
 
 const path = "example.com.zone"
-const ctrl_q = "\x11"
-const ctrl_s = "\x13"
-const ctrl_end = "\x1b[1;5F"
 
 const original = """
   $TTL 1h ; an hour

@@ -1,10 +1,10 @@
 // The save dialog, on screens that may be too short for it.
 import clock { FakeClock }
 import system { FakeDisk }
-import ./trials {
-  DrawnSize, Trial, ctrl_q, end, escape, ctrl_k, ctrl_s, down, on_disk, open, page_down, page_up,
-  path, plain_zone, retype, set_clock, boxed_rows,
+import /test/key_codes {
+  ctrl_k, ctrl_q, ctrl_s, down, end, escape, page_down, page_up, paste_over, retype,
 }
+import ./trials { DrawnSize, Trial, boxed_rows, on_disk, open, path, plain_zone, set_clock }
 
 with Clock = FakeClock.new(), Fs, Disk, FileInfo, FileControl = FakeDisk.new()
 
@@ -77,7 +77,7 @@ fn Reasons.edit_zone(self) -> Trial {
     zone.replace("example", if @keeps_name { "example" } else { "exmaple" }) + "www CNAME nope"
 
   var trial = open(file, (1000, 60))
-  _ = trial.press("{ctrl_k.repeat(file.count("\n"))}\x1b[200~{draft}\x1b[201~")
+  _ = trial.press(paste_over(file, draft))
   match @colleague {
     :changes_file => Fs.files[path].extend("shop A 192.0.2.9\n")
     :removes_file => _ = Fs.files.swap_remove(path)

@@ -4,6 +4,7 @@ import system { FakeDisk }
 import time
 import extra/term_ui as ui
 import extra/tui { Frame }
+import /test/key_codes
 import ./app { App }
 import ./records { FirstOrigin }
 import ./view { Screen }
@@ -12,21 +13,6 @@ with Clock = FakeClock.new(), Fs, Disk, FileInfo, FileControl = FakeDisk.new()
 
 pub const path = "example.com.zone"
 pub const guessed = records.guess_origin(path)
-pub const down = "\x1b[B"
-pub const page_down = "\x1b[6~"
-pub const page_up = "\x1b[5~"
-pub const end = "\x1b[F"
-pub const ctrl_home = "\x1b[1;5H"
-pub const ctrl_end = "\x1b[1;5F"
-pub const escape = "\x1b"
-pub const ctrl_c = "\x03"
-pub const ctrl_k = "\x0b"
-pub const ctrl_n = "\x0e"
-pub const ctrl_q = "\x11"
-pub const ctrl_s = "\x13"
-pub const ctrl_t = "\x14"
-pub const ctrl_u = "\x15"
-pub const ctrl_z = "\x1a"
 
 // A zone of seven lines, with no marks.
 pub const plain_zone = """
@@ -71,9 +57,6 @@ pub fn set_clock(moment: Str) {
   Clock.ms = (time.parse(moment) else panic("it's a time")).ms()
 }
 
-// Returns the keys that replace a line. Lines count from 1, as they do on the screen.
-pub fn retype(line: Int, text: Str) -> Text { "{ctrl_home}{down.repeat(line - 1)}{ctrl_k}{text}\r" }
-
 // Returns each mark in the margin, after its line's number.
 pub fn marks(shown: Str) -> List<Text> {
   shown.lines().filter_map(row => {
@@ -107,17 +90,17 @@ pub fn Trial.page_through(edit self, key: Str) -> List<Text> {
 }
 
 pub table Stroke | keys: Str {
-  up             | "\x1b[A"
-  down           | "\x1b[B"
-  right          | "\x1b[C"
-  end            | "\x1b[F"
-  page_down      | "\x1b[6~"
-  page_up        | "\x1b[5~"
-  delete         | "\x1b[3~"
-  backspace      | "\x7f"
+  up             | key_codes.up
+  down           | key_codes.down
+  right          | key_codes.right_arrow
+  end            | key_codes.end
+  page_down      | key_codes.page_down
+  page_up        | key_codes.page_up
+  delete         | key_codes.delete
+  backspace      | key_codes.backspace
   enter          | "\r"
   tab            | "\t"
-  escape         | "\x1b"
+  escape         | key_codes.escape
   dot            | "."
   digit          | "7"
   yes            | "y"
@@ -127,13 +110,13 @@ pub table Stroke | keys: Str {
   comment        | ";"
   wide           | "語"
   accent         | "\u{301}"
-  cut            | "\x0b"
-  paste          | "\x15"
-  undo           | "\x1a"
-  problem        | "\x0e"
-  lookup         | "\x14"
-  save           | "\x13"
-  save_anyway    | "\x13y"
+  cut            | key_codes.ctrl_k
+  paste          | key_codes.ctrl_u
+  undo           | key_codes.ctrl_z
+  problem        | key_codes.ctrl_n
+  lookup         | key_codes.ctrl_t
+  save           | key_codes.ctrl_s
+  save_anyway    | "{key_codes.ctrl_s}y"
 }
 
 pub table Width | columns: Int {

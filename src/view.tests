@@ -1,14 +1,16 @@
 // A Session runs the view with no terminal.
 import clock { FakeClock }
 import system { FakeDisk }
+import /test/key_codes {
+  backspace, ctrl_c, ctrl_end, ctrl_k, ctrl_n, ctrl_q, ctrl_s, ctrl_t, ctrl_u, ctrl_z, down, end,
+  escape, page_down, page_up, paste, paste_over, retype,
+}
 import ./drawn_zones { DrawnZone }
 import ./mail_zones { mail_zone }
 import ./names
 import ./records
 import ./trials {
-  DrawnSize, Stroke, Trial, ctrl_c, ctrl_end, ctrl_k, ctrl_n, ctrl_q, ctrl_s, ctrl_t, ctrl_u,
-  ctrl_z, down, end, escape, guessed, marks, on_disk, open, page_down, page_up, path, plain_zone,
-  retype, set_clock,
+  DrawnSize, Stroke, Trial, guessed, marks, on_disk, open, path, plain_zone, set_clock,
 }
 
 with Clock = FakeClock.new(), Fs, Disk, FileInfo, FileControl = FakeDisk.new()
@@ -211,8 +213,7 @@ test "Esc leaves the file alone, and errors take a y" {
 
 test "nothing changes the text while a save is being reviewed" {
   var trial = open(sample)
-  keys =
-    each("x", "\t", "\tx", "\x7f", "\x0b", ctrl_z, "{ctrl_t}x", "{ctrl_q}nx", "\x1b[200~x\x1b[201~")
+  keys = each("x", "\t", "\tx", backspace, ctrl_k, ctrl_z, "{ctrl_t}x", "{ctrl_q}nx", paste("x"))
   expect trial.press("{add_ftp}{ctrl_s}{keys}y").contains("Saved.")
   expect on_disk() == sample.replace("41", "42") + "ftp CNAME www"
   expect trial.screen.app.buffer.text == on_disk()
@@ -307,7 +308,7 @@ test "Enter saves just when the zone keeps its name, wherever that's written" {
   draft = text.replace("NAME", name) + " TXT new\n"
 
   var trial = open(file, origin: each(guessed, :unknown, :given(names.full("example.com"))))
-  shown = trial.press("{ctrl_k.repeat(file.count("\n"))}\x1b[200~{draft}\x1b[201~{ctrl_s}")
+  shown = trial.press(paste_over(file, draft) + ctrl_s)
   expect shown.contains("renames the zone from example.com. to {name}") == not is_same
   _ = trial.press("\r")
   expect on_disk() == if is_same { draft.replace("7", "8") } else { file }

@@ -7,6 +7,7 @@ import settings
 import tasks
 import time
 import extra/tui
+import ./key_codes { ctrl_end, ctrl_k, ctrl_q, ctrl_s, ctrl_t, ctrl_u, left_arrow, paste, up }
 
 // Plays the program's output on `screen`, which is a terminal emulator, until that shows `text`.
 fn wait_for(terminal: net.Conn, edit screen: tui.Pane, text: Str) {
@@ -43,7 +44,7 @@ fn edit_zone<E>(text: Str, work: fn(net.Conn, edit tui.Pane) fails E) {
   terminal = Exec.stream(child, :input) else panic("it has no terminal")
   var screen = tui.Pane.new(80, 24, 0)
   work(terminal, edit screen)
-  terminal.add("\x11".bytes)
+  terminal.add(ctrl_q)
 
   // Read to the end, since it can't end while the terminal's buffer is full.
   while tasks.limit_waits(10s, () => terminal.next()) is not none {}
@@ -54,11 +55,11 @@ fn break_alias_loop(terminal: net.Conn, edit screen: tui.Pane) {
   wait_for(terminal, edit screen, "100,000 errors")
 
   // Go to the end, and break the loop by putting an x before its last target.
-  terminal.add("\x1b[1;5F\x1b[D\x1b[D\x1b[Dx".bytes)
+  terminal.add("{ctrl_end}{left_arrow.repeat(3)}x")
   wait_for(terminal, edit screen, " 1 error,")
-  terminal.add("\x14\x15n0\r".bytes)
+  terminal.add("{ctrl_t}{ctrl_u}n0\r")
   wait_for(terminal, edit screen, "n1.example.com. 1h CNAME n2.example.com.")
-  terminal.add("\x13y".bytes)
+  terminal.add("{ctrl_s}y")
   wait_for(terminal, edit screen, "Saved. Records: 1 added, 1 removed. Serial 99 → 100.")
 }
 
@@ -80,15 +81,15 @@ fn tangled_zone() -> Text {
 
 fn break_include_loop(terminal: net.Conn, edit screen: tui.Pane) {
   wait_for(terminal, edit screen, "25,000 errors")
-  terminal.add("\x14\x1b[200~@ from 192.0.2.1\x1b[201~\r".bytes)
+  terminal.add("{ctrl_t}{paste("@ from 192.0.2.1")}\r")
   wait_for(terminal, edit screen, "The verdict is fail, by -all on line 4.")
 
   // Cut the last record. The one before it then has two errors, and the one before that has none.
-  terminal.add("\x1b[1;5F\x1b[A\x0b".bytes)
+  terminal.add("{ctrl_end}{up}{ctrl_k}")
   wait_for(terminal, edit screen, "24,999 errors")
-  terminal.add("\x13".bytes)
+  terminal.add(ctrl_s)
   wait_for(terminal, edit screen, "n24999.example.com. loses its SPF record.")
-  terminal.add("y".bytes)
+  terminal.add("y")
   wait_for(terminal, edit screen, "Saved. Records: 1 removed.")
 }
 
