@@ -2,23 +2,23 @@
 import clock { FakeClock }
 import system { FakeDisk }
 import /test/key_codes { ctrl_s, ctrl_t, page_down, page_up, paste }
-import ./trials { DrawnSize, boxed_rows, open, plain_zone }
+import ./test_editor { DrawnSize, boxed_rows, open, plain_zone }
 
 with Clock = FakeClock.new(), Fs, Disk, FileInfo, FileControl = FakeDisk.new()
 
 test "on a short screen a verdict comes with its warning, also when it's left open" {
   added = "$INCLUDE extra.inc\n@ MX 10 mail\n@ TXT \"v=spf1 mx -all\"\n"
-  var trial = open(plain_zone + added, (80, each(10, 11, 12)))
+  var editor = open(plain_zone + added, (80, each(10, 11, 12)))
   for keys in ["{ctrl_t}@ from 192.0.2.2", "\r"] {
-    shown = trial.press(keys)
+    shown = editor.press(keys)
     expect shown.contains("The verdict is fail") and shown.contains("This may be incomplete")
   }
 }
 
 test "on a short screen a mail record and its missing server can be reached" {
-  var trial = open("{plain_zone}@ MX 10 nope\n", (80, each(10, 11, 12)))
-  _ = trial.press("{ctrl_t}@ MX")
-  pages = trial.page_through(page_down).join("")
+  var editor = open("{plain_zone}@ MX 10 nope\n", (80, each(10, 11, 12)))
+  _ = editor.press("{ctrl_t}@ MX")
+  pages = editor.page_through(page_down).join("")
   expect pages.contains("example.com. 1h MX 10 nope.example.com.")
   expect pages.contains("nope.example.com. doesn't exist.")
 }
@@ -73,25 +73,25 @@ test "paging reaches all of an answer, whose first line never shows without its 
   text.add("@ TXT \"v=spf1 include:www.example.com -all\"\n")
 
   // The first screen has room for all of the answer.
-  var trial = open(text, (size.width.columns, 120))
-  whole = answer_rows(trial.press(ctrl_t + paste(asked.question.replace("NAME", name))))
+  var editor = open(text, (size.width.columns, 120))
+  whole = answer_rows(editor.press(ctrl_t + paste(asked.question.replace("NAME", name))))
   warning = "This may be incomplete, since line 8 isn't understood."
   expect whole.has(warning) == (not is_complete and asked is not :bad_question)
 
-  _ = trial.resize(size.value())
-  var pages = trial.page_through(page_down).map(page => answer_rows(page))
+  _ = editor.resize(size.value())
+  var pages = editor.page_through(page_down).map(page => answer_rows(page))
   expect shows_start(pages[0], whole[0])
   expect covers(pages.flat_map(page => copy page), whole)
 
-  pages.append(trial.page_through(page_up).map(page => answer_rows(page)))
-  pages.push(answer_rows(trial.press("\r")))
-  pages.push(answer_rows(trial.resize(later_size.value())))
+  pages.append(editor.page_through(page_up).map(page => answer_rows(page)))
+  pages.push(answer_rows(editor.press("\r")))
+  pages.push(answer_rows(editor.resize(later_size.value())))
   for page in pages {
     if shows_start(page, whole[0]) { expect page.has(warning) == whole.has(warning) }
   }
 
   // The ( spoils line 1. The refused save's message may leave the panel one row, ending in "…".
-  rows = answer_rows(trial.press("({ctrl_s}"))
+  rows = answer_rows(editor.press("({ctrl_s}"))
   has_warning = rows.any(row => row.starts_with(warning.replace("8", "1")))
   expect has_warning == (asked is not :bad_question)
 }

@@ -4,50 +4,52 @@ import system { FakeDisk }
 import /test/key_codes {
   ctrl_k, ctrl_q, ctrl_s, down, end, escape, page_down, page_up, paste_over, retype,
 }
-import ./trials { DrawnSize, Trial, boxed_rows, on_disk, open, path, plain_zone, set_clock }
+import ./test_editor {
+  DrawnSize, TestEditor, boxed_rows, on_disk, open, path, plain_zone, set_clock,
+}
 
 with Clock = FakeClock.new(), Fs, Disk, FileInfo, FileControl = FakeDisk.new()
 
 // Replaces the added lines with a broken alias, while a colleague adds a record.
-fn clash(added: Str, rows: Int) -> Trial {
+fn clash(added: Str, rows: Int) -> TestEditor {
   set_clock("2027-03-05T12:00:00Z")
-  var trial = open(plain_zone + added, (80, rows))
-  _ = trial.press("{down.repeat(7)}{ctrl_k.repeat(added.count("\n"))}www CNAME nope")
+  var editor = open(plain_zone + added, (80, rows))
+  _ = editor.press("{down.repeat(7)}{ctrl_k.repeat(added.count("\n"))}www CNAME nope")
   Fs.files[path].extend("shop A 192.0.2.9\n")
-  trial
+  editor
 }
 
 const saved_zone = plain_zone.replace("2024031502", "2027030501") + "www CNAME nope"
 
 test "on a short screen the dialog opens at its first line, and all of it can be reached" {
-  var trial = clash("@ MX 10 ns1\n@ TXT \"v=spf1 mx -all\"\n", each(10, 11, 12))
-  first = trial.press(ctrl_s)
+  var editor = clash("@ MX 10 ns1\n@ TXT \"v=spf1 mx -all\"\n", each(10, 11, 12))
+  first = editor.press(ctrl_s)
   expect boxed_rows(first)[0].starts_with("Someone else has changed the file")
 
-  pages = trial.page_through(page_down)
+  pages = editor.page_through(page_down)
   for part in ["its last MX.", "its SPF record.", "has 1 error.", "- shop.example.com. 1h A"] {
     expect pages.any(page => page.contains(part))
   }
 
   expect pages.all(page => page.contains("y save anyway") and page.contains("Esc back"))
-  expect trial.page_through(page_up).last() == first
-  expect trial.press("y").contains("Saved.") and on_disk() == saved_zone
+  expect editor.page_through(page_up).last() == first
+  expect editor.press("y").contains("Saved.") and on_disk() == saved_zone
 }
 
-fn many_reasons(rows: Int) -> Trial {
-  var trial = clash("a MX 10 ns1\nb MX 10 ns1\nc MX 10 ns1\nd MX 10 ns1\n", rows)
-  _ = trial.press(retype(1, "$ORIGIN exmaple.com."))
-  trial
+fn many_reasons(rows: Int) -> TestEditor {
+  var editor = clash("a MX 10 ns1\nb MX 10 ns1\nc MX 10 ns1\nd MX 10 ns1\n", rows)
+  _ = editor.press(retype(1, "$ORIGIN exmaple.com."))
+  editor
 }
 
 test "y waits until every reason has been shown" {
-  var trial = many_reasons(10)
+  var editor = many_reasons(10)
   theirs = on_disk()
-  shown = trial.press("{ctrl_s}yy\r")
+  shown = editor.press("{ctrl_s}yy\r")
   expect on_disk() == theirs and shown.contains("PgDn")
 
-  _ = trial.page_through(page_down)
-  expect trial.press("y").contains("Saved.")
+  _ = editor.page_through(page_down)
+  expect editor.press("y").contains("Saved.")
     and on_disk() == saved_zone.replace("example", "exmaple")
 }
 
@@ -68,7 +70,7 @@ data Reasons {
 }
 
 // There's always an error too.
-fn Reasons.edit_zone(self) -> Trial {
+fn Reasons.edit_zone(self) -> TestEditor {
   name = "{"n".repeat(60)}.".repeat(@long_labels % 4) + "example.com."
   zone = plain_zone.replace("example.com.", name)
   var file = if @has_serial { copy zone } else { zone.replace("2024031502", "x") }
@@ -76,15 +78,15 @@ fn Reasons.edit_zone(self) -> Trial {
   draft =
     zone.replace("example", if @keeps_name { "example" } else { "exmaple" }) + "www CNAME nope"
 
-  var trial = open(file, (1000, 60))
-  _ = trial.press(paste_over(file, draft))
+  var editor = open(file, (1000, 60))
+  _ = editor.press(paste_over(file, draft))
   match @colleague {
     :changes_file => Fs.files[path].extend("shop A 192.0.2.9\n")
     :removes_file => _ = Fs.files.swap_remove(path)
     :does_nothing => {}
   }
 
-  trial
+  editor
 }
 
 type Move =
@@ -98,22 +100,22 @@ type Move =
 
 type Moves = List<Move> where it.size <= 12
 
-fn Move.make(self, edit trial: Trial) {
+fn Move.make(self, edit editor: TestEditor) {
   _ = match self {
-    :page_down => trial.press(page_down)
-    :page_up => trial.press(page_up)
-    :down => trial.press(down)
-    :end => trial.press(end)
-    :resize(size) => trial.resize(size.value())
+    :page_down => editor.press(page_down)
+    :page_up => editor.press(page_up)
+    :down => editor.press(down)
+    :end => editor.press(end)
+    :resize(size) => editor.resize(size.value())
     :shrink_and_grow(size) => {
-      _ = trial.resize((40, 60))
-      trial.resize(size.value())
+      _ = editor.resize((40, 60))
+      editor.resize(size.value())
     }
     :grow_and_shrink_while_covered(size) => {
-      _ = trial.press(ctrl_q)
-      _ = trial.resize((80, 60))
-      _ = trial.resize(size.value())
-      trial.press(escape)
+      _ = editor.press(ctrl_q)
+      _ = editor.resize((80, 60))
+      _ = editor.resize(size.value())
+      editor.press(escape)
     }
   }
 }
@@ -129,16 +131,16 @@ test "y saves just when all of every reason has been on the screen" (
   set_clock("2027-03-05T12:00:00Z")
 
   // The first screen has room for all of the dialog.
-  var trial = reasons.edit_zone()
-  whole = without_blanks(boxed_rows(trial.press(ctrl_s)))
+  var editor = reasons.edit_zone()
+  whole = without_blanks(boxed_rows(editor.press(ctrl_s)))
   reasons_size = whole.cut_text("Records:").0.size
   var was_shown = List.filled(whole.size, false)
-  _ = trial.press(escape)
-  _ = trial.resize(size.value())
-  expect whole.starts_with(without_blanks(boxed_rows(trial.press(ctrl_s))[..1]))
+  _ = editor.press(escape)
+  _ = editor.resize(size.value())
+  expect whole.starts_with(without_blanks(boxed_rows(editor.press(ctrl_s))[..1]))
 
   for at in 0..=moves.size {
-    rows = boxed_rows(trial.press(""))
+    rows = boxed_rows(editor.press(""))
     page = without_blanks(rows[..rows.size - 2])
     if whole.find_bytes(page) is some(start) {
       for place in start..start + page.size { was_shown[place] = true }
@@ -147,8 +149,8 @@ test "y saves just when all of every reason has been on the screen" (
     keys = rows[rows.size - 1]
     expect keys.contains("y save anyway") and without_blanks(rows).contains("2027030501")
     expect keys.contains("see every warning") == was_shown[..reasons_size].has(false)
-    if moves.get(at) is some(move) { move.make(edit trial) }
+    if moves.get(at) is some(move) { move.make(edit editor) }
   }
 
-  expect trial.press("y").contains("Saved.") == not was_shown[..reasons_size].has(false)
+  expect editor.press("y").contains("Saved.") == not was_shown[..reasons_size].has(false)
 }

@@ -9,8 +9,8 @@ import ./drawn_zones { DrawnZone }
 import ./mail_zones { mail_zone }
 import ./names
 import ./records
-import ./trials {
-  DrawnSize, Stroke, Trial, guessed, marks, on_disk, open, path, plain_zone, set_clock,
+import ./test_editor {
+  DrawnSize, Stroke, TestEditor, guessed, marks, on_disk, open, path, plain_zone, set_clock,
 }
 
 with Clock = FakeClock.new(), Fs, Disk, FileInfo, FileControl = FakeDisk.new()
@@ -30,17 +30,17 @@ const sample = """
 test "the text scrolls down to the cursor" {
   var text = ""
   for number in 1..=100 { text.add("; line {number}.\n") }
-  var trial = open(text)
-  expect trial.press("").contains("; line 1.")
-  shown = trial.press(page_down + page_down + down)
+  var editor = open(text)
+  expect editor.press("").contains("; line 1.")
+  shown = editor.press(page_down + page_down + down)
   expect not shown.contains("; line 1.") and shown.contains("; line 36.")
 }
 
 test "PgDn skips no record whose name takes two rows" {
   var text = ""
   for number in 1..=40 { text.add("selector._domainkey 1 TXT <{number}>\n") }
-  var trial = open(text)
-  shown = trial.press("") + trial.press(page_down) + trial.press(page_down)
+  var editor = open(text)
+  shown = editor.press("") + editor.press(page_down) + editor.press(page_down)
   for number in 1..=24 { expect shown.contains("<{number}>") }
 }
 
@@ -52,34 +52,34 @@ test "paging down or up shows every line" (sizes: [(u8, u8); 24], extra_rows: u8
     text.add("n{at}-{"n".repeat(name % 60)} 1 TXT t {"abcd ".repeat(content)}\n")
   }
 
-  var trial = open(text, (80, 16 + Int(extra_rows % 16)))
+  var editor = open(text, (80, 16 + Int(extra_rows % 16)))
   for (key, last_line) in [(page_down, sizes.size), (page_up, 0)] {
-    var shown = trial.press("")
-    while trial.screen.app.buffer.cursor_line() != last_line { shown.add(trial.press(key)) }
+    var shown = editor.press("")
+    while editor.screen.app.buffer.cursor_line() != last_line { shown.add(editor.press(key)) }
     for at in 0..sizes.size { expect shown.contains("│n{at}-") }
   }
 }
 
 test "the text scrolls sideways to the cursor" {
-  var trial = open("; start" + " ".repeat(200) + "finish")
-  expect not trial.press("").contains("finish")
-  expect trial.press(end).contains("finish")
+  var editor = open("; start" + " ".repeat(200) + "finish")
+  expect not editor.press("").contains("finish")
+  expect editor.press(end).contains("finish")
 }
 
 test "typing changes the text, and undo takes it back" {
-  var trial = open("; end\n")
-  expect trial.press("www\tA\r").contains("[unsaved]")
-  expect trial.screen.app.buffer.text == "www\tA\n; end\n"
-  expect not trial.press(ctrl_z.repeat(4)).contains("[unsaved]")
+  var editor = open("; end\n")
+  expect editor.press("www\tA\r").contains("[unsaved]")
+  expect editor.screen.app.buffer.text == "www\tA\n; end\n"
+  expect not editor.press(ctrl_z.repeat(4)).contains("[unsaved]")
 }
 
 test "quitting asks first if there are unsaved edits" {
-  var trial = open("")
+  var editor = open("")
   quit = each(ctrl_q, ctrl_c)
-  expect trial.press("x{quit}{quit}\r").contains("Quit without saving?")
-  expect not trial.press(escape).contains("Quit without saving?") and not trial.session.has_quit()
-  _ = trial.press("{quit}y")
-  expect trial.session.has_quit() and trial.screen.app.buffer.text == "x"
+  expect editor.press("x{quit}{quit}\r").contains("Quit without saving?")
+  expect not editor.press(escape).contains("Quit without saving?") and not editor.session.has_quit()
+  _ = editor.press("{quit}y")
+  expect editor.session.has_quit() and editor.screen.app.buffer.text == "x"
 }
 
 test "the margin has each record's full name and lifetime" {
@@ -103,8 +103,8 @@ test "the margin of a drawn zone has each record's meaning, on its first line" (
   // The screen has room for every line, and for each name on one row.
   longest_name = meanings.map(meant => meant.owner.size).max() else 0
   size = (80 + 4 * longest_name, app.buffer.line_count() + 14)
-  var trial = Trial { screen: Screen.new(app), session: ui.Session.new(size) }
-  shown = trial.press("")
+  var editor = TestEditor { screen: Screen.new(app), session: ui.Session.new(size) }
+  shown = editor.press("")
   for line, row in shown.lines()[1..app.buffer.line_count() + 1] {
     margin = row.cut_text("│").0.words().filter(word => word is not "E" | "W" | "?").join(" ")
     expect margin
@@ -145,13 +145,13 @@ test "a lookup starts from the cursor's record, and follows a mail server to its
 }
 
 test "a lookup that's left open answers from the unsaved text" {
-  var trial = open(sample)
-  expect trial.press("{ctrl_t}www a\r").contains("mail.example.com. 5m A 192.0.2.2  (line 7)")
-  expect trial.press("{down.repeat(7)}{end}x").contains("mailx.example.com. doesn't exist.")
-  expect trial.press(".net.").contains("Unchecked: mailx.net. is outside the zone.")
-  expect trial.press("{ctrl_t}{ctrl_u}ns mx").contains("ns.example.com. has no MX record.")
-  expect not trial.press(escape).contains("Trial lookup")
-  expect trial.press(" ; back").contains("mailx.net. ; back")
+  var editor = open(sample)
+  expect editor.press("{ctrl_t}www a\r").contains("mail.example.com. 5m A 192.0.2.2  (line 7)")
+  expect editor.press("{down.repeat(7)}{end}x").contains("mailx.example.com. doesn't exist.")
+  expect editor.press(".net.").contains("Unchecked: mailx.net. is outside the zone.")
+  expect editor.press("{ctrl_t}{ctrl_u}ns mx").contains("ns.example.com. has no MX record.")
+  expect not editor.press(escape).contains("Trial lookup")
+  expect editor.press(" ; back").contains("mailx.net. ; back")
 }
 
 test "a lookup through an alias that hides a mail record says so" {
@@ -163,77 +163,77 @@ test "a lookup admits to lines that it couldn't use" {
 }
 
 test "a conflict is marked on both lines as it's typed" {
-  var trial = open(sample)
-  expect trial.press("").contains("0 errors")
-  shown = trial.press("{down.repeat(8)} MX 1 mail")
+  var editor = open(sample)
+  expect editor.press("").contains("0 errors")
+  shown = editor.press("{down.repeat(8)} MX 1 mail")
   expect shown.contains("8 E www.example.com.") and shown.contains("9 E www.example.com.")
   expect shown.contains("www.example.com. is an alias on line 8, so it can't have MX too.")
   expect shown.contains("2 errors")
 }
 
 test "Ctrl-N goes round the problems" {
-  var trial = open("{sample}a CNAME a\n$INCLUDE more\nb A (\n 1.2.3 )")
-  expect trial.press(ctrl_n).contains("Alias loop: a.example.com. → a.example.com.")
-  expect trial.press(ctrl_n + down).contains("Expected an IPv4 address, but found 1.2.3")
-  expect trial.press(ctrl_n).contains("Alias loop")
+  var editor = open("{sample}a CNAME a\n$INCLUDE more\nb A (\n 1.2.3 )")
+  expect editor.press(ctrl_n).contains("Alias loop: a.example.com. → a.example.com.")
+  expect editor.press(ctrl_n + down).contains("Expected an IPv4 address, but found 1.2.3")
+  expect editor.press(ctrl_n).contains("Alias loop")
 }
 
 const add_ftp = "{down.repeat(8)}ftp CNAME www"
 
 test "a save shows its changes, and then raises the serial once" {
-  var trial = open(sample)
-  shown = trial.press(add_ftp + ctrl_s)
+  var editor = open(sample)
+  shown = editor.press(add_ftp + ctrl_s)
   expect shown.contains("Records: 1 added. Serial 41 → 42.")
   expect shown.contains("+ ftp.example.com. 1h CNAME www.example.com.") and on_disk() == sample
 
   saved = sample.replace("41", "42") + "ftp CNAME www"
-  expect trial.press("\r").contains("Saved. Records: 1 added. Serial 41 → 42.")
-  expect on_disk() == saved and not trial.screen.app.has_unsaved_edits()
-  expect trial.press(ctrl_s).contains("nothing new to save")
-  expect trial.press(" ; note{ctrl_s}\r")
+  expect editor.press("\r").contains("Saved. Records: 1 added. Serial 41 → 42.")
+  expect on_disk() == saved and not editor.screen.app.has_unsaved_edits()
+  expect editor.press(ctrl_s).contains("nothing new to save")
+  expect editor.press(" ; note{ctrl_s}\r")
     .contains("Saved. No records changed. The serial stays 42.")
   expect on_disk() == saved + " ; note"
 }
 
 test "undoing past a save doesn't take the serial back" {
-  var trial = open(sample)
-  _ = trial.press("{add_ftp}{ctrl_s}\r{ctrl_z.repeat(9)}")
-  expect trial.screen.app.buffer.text == sample
-  expect trial.press(ctrl_s).contains("The serial in the text, 41, is replaced.")
-  _ = trial.press("\r")
+  var editor = open(sample)
+  _ = editor.press("{add_ftp}{ctrl_s}\r{ctrl_z.repeat(9)}")
+  expect editor.screen.app.buffer.text == sample
+  expect editor.press(ctrl_s).contains("The serial in the text, 41, is replaced.")
+  _ = editor.press("\r")
   expect on_disk() == sample.replace("41", "43")
 }
 
 test "Esc leaves the file alone, and errors take a y" {
-  var trial = open(sample)
-  _ = trial.press(add_ftp + ctrl_s + escape)
-  expect trial.press("x{ctrl_s}\r").contains("The zone has 1 error.") and on_disk() == sample
-  expect trial.press("y").contains("Saved.") and on_disk().ends_with("wwwx")
+  var editor = open(sample)
+  _ = editor.press(add_ftp + ctrl_s + escape)
+  expect editor.press("x{ctrl_s}\r").contains("The zone has 1 error.") and on_disk() == sample
+  expect editor.press("y").contains("Saved.") and on_disk().ends_with("wwwx")
 }
 
 test "nothing changes the text while a save is being reviewed" {
-  var trial = open(sample)
+  var editor = open(sample)
   keys = each("x", "\t", "\tx", backspace, ctrl_k, ctrl_z, "{ctrl_t}x", "{ctrl_q}nx", paste("x"))
-  expect trial.press("{add_ftp}{ctrl_s}{keys}y").contains("Saved.")
+  expect editor.press("{add_ftp}{ctrl_s}{keys}y").contains("Saved.")
   expect on_disk() == sample.replace("41", "42") + "ftp CNAME www"
-  expect trial.screen.app.buffer.text == on_disk()
+  expect editor.screen.app.buffer.text == on_disk()
 }
 
 test "the editor holds the saved text when the serial changes its length" {
   (before, after) = each(("99", "100"), ("0041", "42"), ("4294967295", "1"))
   text = "; e\u{301}語\r\n@ 1 SOA . . (\r\nSERIAL\r\n1 1 1 1 )"
-  var trial = open(text.replace("SERIAL", before))
-  _ = trial.press("a 1 TXT t{ctrl_s}yx")
+  var editor = open(text.replace("SERIAL", before))
+  _ = editor.press("a 1 TXT t{ctrl_s}yx")
   expect on_disk() == "a 1 TXT t{text.replace("SERIAL", after)}"
-  expect trial.screen.app.buffer.text == "a 1 TXT tx{text.replace("SERIAL", after)}"
+  expect editor.screen.app.buffer.text == "a 1 TXT tx{text.replace("SERIAL", after)}"
 }
 
 test "a failed save keeps the edits, and doesn't use up a serial" {
-  var trial = open(sample)
+  var editor = open(sample)
   Fs.free_bytes = 0
-  expect trial.press("{add_ftp}{ctrl_s}\r").contains("Not saved") and on_disk() == sample
+  expect editor.press("{add_ftp}{ctrl_s}\r").contains("Not saved") and on_disk() == sample
   Fs.free_bytes = 1 << 20
-  expect trial.press("{ctrl_s}\r").contains("Saved. Records: 1 added. Serial 41 → 42.")
+  expect editor.press("{ctrl_s}\r").contains("Saved. Records: 1 added. Serial 41 → 42.")
 }
 
 test "a record can't be changed while the SOA is broken" {
@@ -241,10 +241,10 @@ test "a record can't be changed while the SOA is broken" {
 }
 
 test "a file that has gone is saved only after a y" {
-  var trial = open(sample)
+  var editor = open(sample)
   _ = Fs.files.swap_remove(path)
-  expect trial.press("{ctrl_s}\r").contains("has been removed") and not Fs.files.has(path)
-  expect trial.press("y").contains("The serial stays 41.") and on_disk() == sample
+  expect editor.press("{ctrl_s}\r").contains("has been removed") and not Fs.files.has(path)
+  expect editor.press("y").contains("The serial stays 41.") and on_disk() == sample
 }
 
 const small_zone = """
@@ -259,42 +259,42 @@ const small_zone = """
 const add_www = retype(6, "www A 192.0.2.2")
 
 test "a typo in $ORIGIN is marked, and takes a y to save" {
-  var trial = open(small_zone)
-  shown = trial.press(retype(1, "$ORIGIN exmaple.com.") + ctrl_n)
+  var editor = open(small_zone)
+  shown = editor.press(retype(1, "$ORIGIN exmaple.com.") + ctrl_n)
   expect marks(shown) == ["3 W"] and shown.contains("--origin")
   expect shown.contains("The SOA is for exmaple.com. but the file is named for example.com.")
-  expect trial.press("{ctrl_s}\r").contains("renames the zone from example.com. to exmaple.com.")
+  expect editor.press("{ctrl_s}\r").contains("renames the zone from example.com. to exmaple.com.")
   expect on_disk() == small_zone
-  expect trial.press("y").contains("Saved.")
+  expect editor.press("y").contains("Saved.")
   expect on_disk() == small_zone.replace("example", "exmaple").replace("100", "101")
   expect marks(open(on_disk()).press("")) == ["3 W"]
 }
 
 test "capitals don't rename a zone" {
-  var trial = open(small_zone)
-  expect marks(trial.press(retype(1, "$ORIGIN EXAMPLE.com."))).is_empty()
-  expect trial.press("{ctrl_s}\r").contains("Saved.")
+  var editor = open(small_zone)
+  expect marks(editor.press(retype(1, "$ORIGIN EXAMPLE.com."))).is_empty()
+  expect editor.press("{ctrl_s}\r").contains("Saved.")
   expect on_disk() == small_zone.replace("example", "EXAMPLE")
 }
 
 test "renaming a template clears its mark, and takes a y just once" {
-  var trial = open(small_zone, origin: records.guess_origin("acme.net.zone"))
-  expect marks(trial.press("")) == ["3 W"]
-  expect marks(trial.press(retype(1, "$ORIGIN acme.net."))).is_empty()
-  expect trial.press("{ctrl_s}\r").contains("renames the zone from example.com. to acme.net.")
+  var editor = open(small_zone, origin: records.guess_origin("acme.net.zone"))
+  expect marks(editor.press("")) == ["3 W"]
+  expect marks(editor.press(retype(1, "$ORIGIN acme.net."))).is_empty()
+  expect editor.press("{ctrl_s}\r").contains("renames the zone from example.com. to acme.net.")
   expect on_disk() == small_zone
 
   renamed = small_zone.replace("example.com", "acme.net")
-  expect trial.press("y").contains("Saved.") and on_disk() == renamed.replace("100", "101")
-  expect trial.press("{add_www}{ctrl_s}\r").contains("Saved.")
+  expect editor.press("y").contains("Saved.") and on_disk() == renamed.replace("100", "101")
+  expect editor.press("{add_www}{ctrl_s}\r").contains("Saved.")
   expect on_disk() == renamed.replace("100", "102") + "www A 192.0.2.2\n"
 }
 
 test "renaming takes a y even if the file's name gives no zone" {
-  var trial = open(small_zone, origin: records.guess_origin("customer17.txt"))
-  expect marks(trial.press(retype(1, "$ORIGIN exmaple.com."))).is_empty()
-  expect trial.press("{ctrl_s}\r").contains("renames the zone") and on_disk() == small_zone
-  expect trial.press("y").contains("Saved.")
+  var editor = open(small_zone, origin: records.guess_origin("customer17.txt"))
+  expect marks(editor.press(retype(1, "$ORIGIN exmaple.com."))).is_empty()
+  expect editor.press("{ctrl_s}\r").contains("renames the zone") and on_disk() == small_zone
+  expect editor.press("y").contains("Saved.")
   expect on_disk() == small_zone.replace("example", "exmaple").replace("100", "101")
 }
 
@@ -307,30 +307,30 @@ test "Enter saves just when the zone keeps its name, wherever that's written" {
   file = text.replace("NAME", "example.com.").replace("1\n", "{minimum}\n")
   draft = text.replace("NAME", name) + " TXT new\n"
 
-  var trial = open(file, origin: each(guessed, :unknown, :given(names.full("example.com"))))
-  shown = trial.press(paste_over(file, draft) + ctrl_s)
+  var editor = open(file, origin: each(guessed, :unknown, :given(names.full("example.com"))))
+  shown = editor.press(paste_over(file, draft) + ctrl_s)
   expect shown.contains("renames the zone from example.com. to {name}") == not is_same
-  _ = trial.press("\r")
+  _ = editor.press("\r")
   expect on_disk() == if is_same { draft.replace("7", "8") } else { file }
 }
 
 test "a long list of changes leaves room for every caution" {
   var text: Text = small_zone
   for number in 0..20 { text.add("n{number} CNAME gone\n") }
-  var trial = open(text)
+  var editor = open(text)
   Fs.files[path].extend("; a colleague's note")
-  shown = trial.press(retype(1, "$ORIGIN exmaple.com.") + ctrl_s)
+  shown = editor.press(retype(1, "$ORIGIN exmaple.com.") + ctrl_s)
   expect shown.contains(each("Someone else", "renames the zone", "20 errors", "y save anyway"))
 }
 
 test "a serial takes a y if the one before it is unknown" {
   file = small_zone.replace("100", "20270108O0")
-  var trial = open(file)
+  var editor = open(file)
   mend = retype(3, "@ SOA ns1 hostmaster 5 2h 1h 2w 5m")
-  expect trial.press("{mend}{ctrl_s}\r").contains("may be behind what secondaries hold")
+  expect editor.press("{mend}{ctrl_s}\r").contains("may be behind what secondaries hold")
   expect on_disk() == file
-  expect trial.press("y").contains("Saved.") and on_disk() == small_zone.replace("100", "6")
-  expect trial.press("{add_www}{ctrl_s}\r").contains("Saved.")
+  expect editor.press("y").contains("Saved.") and on_disk() == small_zone.replace("100", "6")
+  expect editor.press("{add_www}{ctrl_s}\r").contains("Saved.")
   expect on_disk() == small_zone.replace("100", "7") + "www A 192.0.2.2\n"
 }
 
@@ -361,10 +361,10 @@ test "a period, or half of a split serial, doesn't pass for the file's serial" {
   )
 
   file = small_zone.replace("100 2h 1h 2w 5m", numbers)
-  var trial = open(file)
-  expect trial.press("{retype(3, small_zone.lines()[2])}{ctrl_s}\r").contains("may be behind")
+  var editor = open(file)
+  expect editor.press("{retype(3, small_zone.lines()[2])}{ctrl_s}\r").contains("may be behind")
   expect on_disk() == file
-  expect trial.press("y").contains("Saved.") and on_disk() == small_zone.replace("100", "{next}")
+  expect editor.press("y").contains("Saved.") and on_disk() == small_zone.replace("100", "{next}")
 }
 
 fn one_line_soa(numbers: Str) -> Text {
@@ -379,11 +379,11 @@ test "mending an SOA takes a y if it had too few or too many fields" {
     ("500 2h 1x 2w 5m", "500 2h 1h 2w 5m", "501 2h 1h 2w 5m", false),
   )
 
-  var trial = open(one_line_soa(broken))
-  shown = trial.press("{retype(3, "@ SOA ns1 hostmaster {typed}")}{ctrl_s}\r")
+  var editor = open(one_line_soa(broken))
+  shown = editor.press("{retype(3, "@ SOA ns1 hostmaster {typed}")}{ctrl_s}\r")
   if takes_y {
     expect on_disk() == one_line_soa(broken) and shown.contains("The serial may be behind")
-    _ = trial.press("y")
+    _ = editor.press("y")
   }
 
   expect on_disk() == one_line_soa(saved)
@@ -402,7 +402,7 @@ fn zone_with(serial: Str) -> Text {
     """
 }
 
-fn open_on_march_5(serial: Str) -> Trial {
+fn open_on_march_5(serial: Str) -> TestEditor {
   set_clock("2027-03-05T12:00:00Z")
   open(zone_with(serial))
 }
@@ -410,7 +410,7 @@ fn open_on_march_5(serial: Str) -> Trial {
 fn type_serial(serial: Str) -> Text { retype(4, zone_with(serial).lines()[3]) }
 
 // Adds a record and saves with Enter. The review, the file and the screen have to show `to`.
-fn Trial.expect_change(edit self, from: Str, to: Str) {
+fn TestEditor.expect_change(edit self, from: Str, to: Str) {
   record = "n{to} A 192.0.2.3"
   saved = on_disk().replace("{from} ;", "{to} ;") + "{record}\n"
   expect @press("{ctrl_end}{record}\r{ctrl_s}").contains("Serial {from} → {to}.")
@@ -419,55 +419,55 @@ fn Trial.expect_change(edit self, from: Str, to: Str) {
 }
 
 test "a dated serial comes up to today, and then counts the day's changes" {
-  var trial = open_on_march_5("2024031502")
-  trial.expect_change("2024031502", "2027030501")
-  trial.expect_change("2027030501", "2027030502")
-  _ = trial.press(ctrl_q)
-  expect trial.session.has_quit()
+  var editor = open_on_march_5("2024031502")
+  editor.expect_change("2024031502", "2027030501")
+  editor.expect_change("2027030501", "2027030502")
+  _ = editor.press(ctrl_q)
+  expect editor.session.has_quit()
 
-  trial = open(on_disk())
-  trial.expect_change("2027030502", "2027030503")
+  editor = open(on_disk())
+  editor.expect_change("2027030502", "2027030503")
 }
 
 test "the day's first change ends in 01, and its tenth in 10" {
   serial = each("2027030417", "2024022900", "1990010100", "2027030500", "2027030509")
-  var trial = open_on_march_5(serial)
-  trial.expect_change(serial, if serial == "2027030509" { "2027030510" } else { "2027030501" })
+  var editor = open_on_march_5(serial)
+  editor.expect_change(serial, if serial == "2027030509" { "2027030510" } else { "2027030501" })
 }
 
 test "a serial that isn't dated goes up by one" {
   serial = each(100, 20240315, 1710460800, 1989123101, 2023022901, 2024130101)
-  var trial = open_on_march_5("{serial}")
-  trial.expect_change("{serial}", "{serial + 1}")
+  var editor = open_on_march_5("{serial}")
+  editor.expect_change("{serial}", "{serial + 1}")
 }
 
 test "a typed serial is kept, and dated at the next change" {
   (serial, typed) = each(("2024031502", "2024031503"), ("100", "2027030500"))
-  var trial = open_on_march_5(serial)
-  _ = trial.press(type_serial(typed))
-  trial.expect_change(serial, typed)
-  trial.expect_change(typed, "2027030501")
+  var editor = open_on_march_5(serial)
+  _ = editor.press(type_serial(typed))
+  editor.expect_change(serial, typed)
+  editor.expect_change(typed, "2027030501")
 }
 
 test "a save that's put off overnight gets the new day's date" {
-  var trial = open_on_march_5("2024031502")
-  expect trial.press("{ctrl_end}www A 192.0.2.3{ctrl_s}{escape}").contains("│      2024031502 ;")
+  var editor = open_on_march_5("2024031502")
+  expect editor.press("{ctrl_end}www A 192.0.2.3{ctrl_s}{escape}").contains("│      2024031502 ;")
   expect on_disk() == zone_with("2024031502")
 
   set_clock("2027-03-06T00:00:00Z")
-  _ = trial.press("{ctrl_s}\r")
+  _ = editor.press("{ctrl_s}\r")
   expect on_disk() == zone_with("2027030601") + "www A 192.0.2.3"
 }
 
 test "a review that's open at midnight writes the serial that it showed" {
-  var trial = open_on_march_5("2024031502")
+  var editor = open_on_march_5("2024031502")
   set_clock("2027-03-05T23:59:00Z")
   change = "Records: 1 added. Serial 2024031502 → 2027030501."
-  expect trial.press("{ctrl_end}www A 192.0.2.3{ctrl_s}").contains(change)
+  expect editor.press("{ctrl_end}www A 192.0.2.3{ctrl_s}").contains(change)
 
   set_clock("2027-03-06T00:01:00Z")
-  expect trial.press(each("", down, ctrl_s)).contains(change)
-  expect trial.press(each("\r", "y")).contains("Saved. {change}")
+  expect editor.press(each("", down, ctrl_s)).contains(change)
+  expect editor.press(each("\r", "y")).contains("Saved. {change}")
   expect on_disk() == zone_with("2027030501") + "www A 192.0.2.3"
 }
 
@@ -488,10 +488,10 @@ test "mending an SOA dates its serial, unless the file plainly has one that isn'
   )
 
   set_clock("2027-03-05T12:00:00Z")
-  var trial = open(zone_with(serial).replace("2h", refresh))
-  shown = trial.press(type_serial("2024031502") + retype(5, "      2h 1h 2w 5m )") + ctrl_s)
+  var editor = open(zone_with(serial).replace("2h", refresh))
+  shown = editor.press(type_serial("2024031502") + retype(5, "      2h 1h 2w 5m )") + ctrl_s)
   expect shown.contains("Serial {next}.") and shown.contains("y save anyway") == takes_y
-  expect trial.press("y").contains("Saved.") and on_disk() == zone_with(next)
+  expect editor.press("y").contains("Saved.") and on_disk() == zone_with(next)
 }
 
 test "a mailbox is marked only if it seems to lack its final dot" {
@@ -501,8 +501,8 @@ test "a mailbox is marked only if it seems to lack its final dot" {
 }
 
 test "a lookup says when it takes a name with dots as relative" {
-  var trial = open("{small_zone}shop A 192.0.2.2")
-  shown = trial.press("{ctrl_t}acme.shop")
+  var editor = open("{small_zone}shop A 192.0.2.2")
+  shown = editor.press("{ctrl_t}acme.shop")
   expect shown.contains("acme.shop.example.com. doesn't exist.")
   expect shown.contains("The name was taken as relative. A final dot asks for it as typed.")
 
@@ -511,13 +511,13 @@ test "a lookup says when it takes a name with dots as relative" {
     ("shop", "Answered from this zone."),
     ("shop.example.com", "Answered from this zone."),
   ] {
-    answer = trial.press(ctrl_u + question)
+    answer = editor.press(ctrl_u + question)
     expect answer.contains(outcome) and not answer.contains("relative")
   }
 }
 
 // Returns what's on the screen below the question.
-fn Trial.look_up(edit self, question: Str) -> Text {
+fn TestEditor.look_up(edit self, question: Str) -> Text {
   shown = @press(ctrl_t + ctrl_u + question)
   panel = shown.cut_text("Trial lookup").1 else panic("the panel is open")
   panel.lines()[2..].join("\n")
@@ -525,11 +525,11 @@ fn Trial.look_up(edit self, question: Str) -> Text {
 
 test "a name with dots is answered as it would be with a final one, or else the answer says so" {
   set_time_limit(120s)
-  var trial = open("{small_zone}a.shop TXT t\na.loop CNAME a.loop\nsub NS ns1\n*.wild TXT t")
+  var editor = open("{small_zone}a.shop TXT t\na.loop CNAME a.loop\nsub NS ns1\n*.wild TXT t")
   name = "{each("a", "b.a")}.{each("SHOP", "loop", "sub", "wild", "net", "shop.example.com")}"
   kind = each("", "MX")
-  as_typed = trial.look_up("{name}. {kind}")
-  shown = trial.look_up("{name} {kind}")
+  as_typed = editor.look_up("{name}. {kind}")
+  shown = editor.look_up("{name} {kind}")
   expect not as_typed.contains("taken as relative")
   expect shown.contains("taken as relative") == (shown != as_typed)
 }
@@ -544,8 +544,8 @@ test "NS records that an $INCLUDE may supply aren't reported missing" {
 }
 
 test "a sender's verdict comes with its term and its line" {
-  var trial = open(mail_zone)
-  expect marks(trial.press("")).is_empty()
+  var editor = open(mail_zone)
+  expect marks(editor.press("")).is_empty()
   for (question, answer) in [
     ("@ from 192.0.2.2", "The verdict is pass, by mx on line 6."),
     ("@ from 192.0.2.9", "The verdict is fail, by -all on line 6."),
@@ -557,7 +557,7 @@ test "a sender's verdict comes with its term and its line" {
     ("@ from", "type NAME from ADDRESS"),
     ("@ from 192.0.2.2 x", "type NAME from ADDRESS"),
   ] {
-    shown = trial.look_up(question)
+    shown = editor.look_up(question)
     expect shown.contains(answer) and shown.contains("verdict") == answer.contains("verdict")
     expect not shown.contains("incomplete") and not shown.contains("relative")
   }
@@ -571,12 +571,12 @@ test "the panel's help shows how to try a sender, on one row of 80 columns" {
 test "a sender that's left open shows its includes, and follows an edit" {
   text = mail_zone.replace("mx -all", "include:spf.example.com ~all")
     + "spf CNAME x.pool.example.com.\n*.pool TXT \"v=spf1 -ip4:192.0.2.9 ip4:192.0.2.0/24 -all\"\n"
-  var trial = open(text, (80, 40))
-  before = trial.press("{ctrl_t}@ from 192.0.2.7\r")
+  var editor = open(text, (80, 40))
+  before = editor.press("{ctrl_t}@ from 192.0.2.7\r")
   expect marks(before).is_empty() and before.contains("pass, by ip4:192.0.2.0/24 on line 10.")
   expect before.contains("Through include:spf.example.com on line 6.")
 
-  after = trial.press(retype(10, `*.pool TXT "v=spf1 redirect=example.com"`))
+  after = editor.press(retype(10, `*.pool TXT "v=spf1 redirect=example.com"`))
   expect marks(after) == ["6 E", "10 E"] and after.contains("The verdict is error")
   expect after.contains("Through redirect=example.com on line 10.")
 }
@@ -604,10 +604,10 @@ test "a sender's answer has the same doubts as any lookup's" {
 
 test "a second SPF record takes a y to save, but a repeat doesn't" {
   second = `@ TXT "V=SPF1 ip4:192.0.2.9 ~all"`
-  var trial = open(mail_zone)
-  expect marks(trial.press(retype(9, second))) == ["6 E", "9 E"]
-  expect trial.press("{ctrl_s}\r").contains("2 errors") and on_disk() == mail_zone
-  _ = trial.press("y")
+  var editor = open(mail_zone)
+  expect marks(editor.press(retype(9, second))) == ["6 E", "9 E"]
+  expect editor.press("{ctrl_s}\r").contains("2 errors") and on_disk() == mail_zone
+  _ = editor.press("y")
   expect on_disk() == "{mail_zone.replace("100", "101")}{second}\n"
 
   repeat = mail_zone.lines()[5]
@@ -616,36 +616,36 @@ test "a second SPF record takes a y to save, but a repeat doesn't" {
 }
 
 test "a line that takes over an indented MX takes a y to save, just once" {
-  var trial = open(mail_zone)
-  shown = trial.press("{down.repeat(4)}www A 192.0.2.3\r{ctrl_s}\r")
+  var editor = open(mail_zone)
+  shown = editor.press("{down.repeat(4)}www A 192.0.2.3\r{ctrl_s}\r")
   expect shown.contains("example.com. loses its last MX.") and on_disk() == mail_zone
-  _ = trial.press("y")
+  _ = editor.press("y")
   expect on_disk() == mail_zone.replace("100", "101").replace("  MX", "www A 192.0.2.3\n  MX")
-  expect trial.press("; note\r{ctrl_s}\r").contains("Saved.")
+  expect editor.press("; note\r{ctrl_s}\r").contains("Saved.")
 }
 
 test "cutting the SPF record takes a y to save, even with a typed serial" {
-  var trial = open(mail_zone)
-  _ = trial.press(retype(3, mail_zone.lines()[2].replace("100", each("100", "101"))))
-  shown = trial.press("{down.repeat(2)}{ctrl_k}{ctrl_s}\r")
+  var editor = open(mail_zone)
+  _ = editor.press(retype(3, mail_zone.lines()[2].replace("100", each("100", "101"))))
+  shown = editor.press("{down.repeat(2)}{ctrl_k}{ctrl_s}\r")
   expect shown.contains("example.com. loses its SPF record.") and on_disk() == mail_zone
-  _ = trial.press("y")
+  _ = editor.press("y")
   expect on_disk() == mail_zone.replace("100", "101").replace("{mail_zone.lines()[5]}\n", "")
 }
 
 test "an MX whose server has only a wildcard's address gets a warning, and takes no y" {
-  var trial = open("{plain_zone}@ MX 10 mail\n* A 192.0.2.80\nwww CNAME web\nmail A 192.0.2.2\n")
-  expect marks(trial.press("")).is_empty()
-  shown = trial.press(down.repeat(10) + ctrl_k + ctrl_n)
+  var editor = open("{plain_zone}@ MX 10 mail\n* A 192.0.2.80\nwww CNAME web\nmail A 192.0.2.2\n")
+  expect marks(editor.press("")).is_empty()
+  shown = editor.press(down.repeat(10) + ctrl_k + ctrl_n)
   expect marks(shown) == ["8 W"] and shown.contains("Only a wildcard answers for mail.example.com.")
-  expect trial.look_up("@ MX").contains("mail.example.com. is at 192.0.2.80")
-  _ = trial.press(escape)
-  expect trial.press("{ctrl_s}\r").contains("Saved.")
+  expect editor.look_up("@ MX").contains("mail.example.com. is at 192.0.2.80")
+  _ = editor.press(escape)
+  expect editor.press("{ctrl_s}\r").contains("Saved.")
 
-  expect marks(trial.press("{ctrl_end}$INCLUDE extra.inc\r")) == ["8 W", "11 ?"]
-  expect marks(trial.press("mail AAAA 2001:db8::2\r")) == ["11 ?"]
-  expect marks(trial.press(retype(8, "@ MX 10 mial"))) == ["8 W", "11 ?"]
-  undotted = trial.press(retype(8, "@ MX 10 mail.example.net") + ctrl_n)
+  expect marks(editor.press("{ctrl_end}$INCLUDE extra.inc\r")) == ["8 W", "11 ?"]
+  expect marks(editor.press("mail AAAA 2001:db8::2\r")) == ["11 ?"]
+  expect marks(editor.press(retype(8, "@ MX 10 mial"))) == ["8 W", "11 ?"]
+  undotted = editor.press(retype(8, "@ MX 10 mail.example.net") + ctrl_n)
   expect undotted.contains(" 1 warning,") and undotted.contains("Is the final dot")
 }
 
@@ -655,9 +655,9 @@ test "Enter saves a move to another mail server" {
 }
 
 test "losses are from the file as it is now, and leave room for every other caution" {
-  var trial = open(mail_zone + "a CNAME gone\n")
+  var editor = open(mail_zone + "a CNAME gone\n")
   for number in 0..20 { Fs.files[path].extend("n{number} MX 1 mail\n") }
-  shown = trial.press(retype(1, "$ORIGIN exmaple.com.") + ctrl_s)
+  shown = editor.press(retype(1, "$ORIGIN exmaple.com.") + ctrl_s)
   expect shown.count(" loses ") == 3 and shown.contains("n0.example.com. loses its last MX.")
   for part in ["Someone else", "renames", "And 19 more losses.", "has 1 error", "y save anyway"] {
     expect shown.contains(part)
@@ -695,20 +695,20 @@ type Turns = List<Turn> where it.size <= 12
 
 test "saves among a colleague's changes match a simple model" (turns: Turns) {
   set_time_limit(120s)
-  var file = Version {}, draft = file, seen = file, trial = open(file.text())
+  var file = Version {}, draft = file, seen = file, editor = open(file.text())
   for number, turn in turns {
     match turn {
-      :mine(is_record) => _ = trial.press(draft.add(number, is_record))
+      :mine(is_record) => _ = editor.press(draft.add(number, is_record))
       :theirs(is_record) => file.change_on_disk(number, is_record)
-      _ if draft == seen and file == seen => expect trial.press(ctrl_s).contains("nothing new")
+      _ if draft == seen and file == seen => expect editor.press(ctrl_s).contains("nothing new")
       :theirs_during_review(is_record) => {
-        _ = trial.press(ctrl_s)
+        _ = editor.press(ctrl_s)
         file.change_on_disk(number, is_record)
-        expect trial.press("y").contains("Not saved: someone has just changed")
+        expect editor.press("y").contains("Not saved: someone has just changed")
       }
       :save(insists) => {
-        expect trial.press(ctrl_s).contains("Someone else has changed") == (file != seen)
-        _ = trial.press(if insists { "y" } else { "\r{escape}" })
+        expect editor.press(ctrl_s).contains("Someone else has changed") == (file != seen)
+        _ = editor.press(if insists { "y" } else { "\r{escape}" })
         if insists or file == seen {
           draft.serial = if draft.records == file.records { file.serial } else { file.serial + 1 }
           (file, seen) = (copy draft, draft)
@@ -716,7 +716,7 @@ test "saves among a colleague's changes match a simple model" (turns: Turns) {
       }
     }
 
-    expect on_disk() == file.text() and trial.screen.app.buffer.text == draft.text()
+    expect on_disk() == file.text() and editor.screen.app.buffer.text == draft.text()
   }
 }
 
@@ -727,11 +727,11 @@ test "whatever is pressed, the file is the text last saved" (
   usable: DrawnSize,
 ) {
   set_time_limit(120s)
-  var trial = open(sample, each((Int(columns), Int(rows)), usable.value()))
+  var editor = open(sample, each((Int(columns), Int(rows)), usable.value()))
   for stroke in strokes {
     before = on_disk()
-    _ = trial.press(stroke.keys)
-    expect on_disk() == trial.screen.app.saved_text
-    if on_disk() != before { expect on_disk() == trial.screen.app.buffer.text }
+    _ = editor.press(stroke.keys)
+    expect on_disk() == editor.screen.app.saved_text
+    if on_disk() != before { expect on_disk() == editor.screen.app.buffer.text }
   }
 }

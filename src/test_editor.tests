@@ -26,29 +26,29 @@ pub const plain_zone = """
 
   """
 
-pub data Trial { screen: Screen, session: ui.Session }
+pub data TestEditor { screen: Screen, session: ui.Session }
 
-pub fn Trial.frame(edit self) -> Frame {
+pub fn TestEditor.frame(edit self) -> Frame {
   @session.render((edit provider) => with ui.View = edit provider { view.show(edit @screen, path) })
 }
 
 // Types the keys, and returns what's then on the screen.
-pub fn Trial.press(edit self, keys: Str) -> Text {
+pub fn TestEditor.press(edit self, keys: Str) -> Text {
   @session.send_keys(keys)
   @frame().text()
 }
 
-pub fn Trial.resize(edit self, size: (Int, Int)) -> Text {
+pub fn TestEditor.resize(edit self, size: (Int, Int)) -> Text {
   @session.resize(size)
   @frame().text()
 }
 
-pub fn open(text: Str, size: (Int, Int) = (80, 24), origin: FirstOrigin = guessed) -> Trial {
+pub fn open(text: Str, size: (Int, Int) = (80, 24), origin: FirstOrigin = guessed) -> TestEditor {
   Fs.files[path] = copy text.bytes
   app = App.new(path, text, origin)
-  var trial = Trial { screen: Screen.new(app), session: ui.Session.new(size) }
-  _ = trial.press("")
-  trial
+  var editor = TestEditor { screen: Screen.new(app), session: ui.Session.new(size) }
+  _ = editor.press("")
+  editor
 }
 
 pub fn on_disk() -> Text { Fs.files[path].utf8_lossy() }
@@ -80,7 +80,7 @@ pub fn boxed_rows(shown: Str) -> List<Text> {
 }
 
 // Presses a key until the screen stays the same. Returns each screen, including the first.
-pub fn Trial.page_through(edit self, key: Str) -> List<Text> {
+pub fn TestEditor.page_through(edit self, key: Str) -> List<Text> {
   var pages: List<Text> = [@press("")]
   loop {
     shown = @press(key)
