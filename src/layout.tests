@@ -2,7 +2,8 @@
 import clock { FakeClock }
 import system { FakeDisk }
 import /test/key_codes { ctrl_end, ctrl_q, ctrl_s, ctrl_t, ctrl_u, ctrl_z, down, paste }
-import ./test_editor { DrawnSize, Stroke, TestEditor, on_disk, open, plain_zone }
+import ./test_editor { DrawnSize, Stroke, TestEditor, on_disk, open }
+import ./test_zones { plain_zone }
 
 with Clock = FakeClock.new(), Fs, Disk, FileInfo, FileControl = FakeDisk.new()
 
@@ -28,14 +29,14 @@ const dkim_record =
   "s._domainkey TXT \"v=DKIM1; k=rsa; p={"A".repeat(236)}\"" + " \"{"A".repeat(250)}\"".repeat(2)
 
 test "a lookup that's left open doesn't hide what's typed" {
-  var editor = open(plain_zone, (80, 11))
+  var editor = open(plain_zone(), (80, 11))
   shown = editor.press("{leave_lookup_open}{ctrl_end}zz")
   expect shown.contains("│zz") and shown.contains("Trial lookup")
   expect text_rows(shown) >= 2 and shows_cursor(edit editor)
 }
 
 test "a long DKIM key and a lookup leave the text a quarter of the screen" {
-  var editor = open(plain_zone + dkim_record, (80, 21))
+  var editor = open(plain_zone() + dkim_record, (80, 21))
   _ = editor.press(down.repeat(7) + leave_lookup_open)
   for (rows, least) in [(21, 5), (24, 6), (10, 2)] {
     shown = editor.resize((80, rows))
@@ -52,16 +53,16 @@ test "a screen that's too small takes no edit or save, and goes on where it was 
     (ctrl_s, "\r", "Saved."),
   )
 
-  var editor = open(plain_zone)
+  var editor = open(plain_zone())
   _ = editor.press("{ctrl_end}; a{before}")
   expect editor.resize(each((79, 24), (80, 9))).contains("too small")
   expect editor.press("x{ctrl_z}{paste("x")}{ctrl_s}\ry").contains("too small")
-  expect editor.screen.app.buffer.text == "{plain_zone}; a" and on_disk() == plain_zone
+  expect editor.screen.app.buffer.text == "{plain_zone()}; a" and on_disk() == plain_zone()
   expect not editor.resize((80, 24)).contains("too small") and editor.press(after).contains(outcome)
 }
 
 test "quitting from a screen that's too small still asks first" {
-  var editor = open(plain_zone)
+  var editor = open(plain_zone())
   _ = editor.press("x")
   _ = editor.resize((60, 8))
   expect editor.press(ctrl_q).contains("Quit without saving?") and not editor.session.has_quit()
@@ -87,7 +88,8 @@ test "on any screen, a key edits the text only while that's in view" (
   // Each of these lines takes many rows, in the margin or below the text.
   long_name = "{"n".repeat(60)}.".repeat(3)
   providers = " include:spf.example.net".repeat(11)
-  text = "{plain_zone}{dkim_record}\n{long_name}a MX 1 {long_name}b\n@ TXT \"v=spf1{providers}\"\n"
+  text =
+    "{plain_zone()}{dkim_record}\n{long_name}a MX 1 {long_name}b\n@ TXT \"v=spf1{providers}\"\n"
   var editor = open(text, first_size.value())
   _ = editor.press(down.repeat(10 - line % 11))
   for action in actions {

@@ -2,13 +2,14 @@
 import clock { FakeClock }
 import system { FakeDisk }
 import /test/key_codes { ctrl_s, ctrl_t, page_down, page_up, paste }
-import ./test_editor { DrawnSize, boxed_rows, open, plain_zone }
+import ./test_editor { DrawnSize, boxed_rows, open }
+import ./test_zones { plain_zone }
 
 with Clock = FakeClock.new(), Fs, Disk, FileInfo, FileControl = FakeDisk.new()
 
 test "on a short screen a verdict comes with its warning, also when it's left open" {
   added = "$INCLUDE extra.inc\n@ MX 10 mail\n@ TXT \"v=spf1 mx -all\"\n"
-  var editor = open(plain_zone + added, (80, each(10, 11, 12)))
+  var editor = open(plain_zone() + added, (80, each(10, 11, 12)))
   for keys in ["{ctrl_t}@ from 192.0.2.2", "\r"] {
     shown = editor.press(keys)
     expect shown.contains("The verdict is fail") and shown.contains("This may be incomplete")
@@ -16,7 +17,7 @@ test "on a short screen a verdict comes with its warning, also when it's left op
 }
 
 test "on a short screen a mail record and its missing server can be reached" {
-  var editor = open("{plain_zone}@ MX 10 nope\n", (80, each(10, 11, 12)))
+  var editor = open("{plain_zone()}@ MX 10 nope\n", (80, each(10, 11, 12)))
   _ = editor.press("{ctrl_t}@ MX")
   pages = editor.page_through(page_down).join("")
   expect pages.contains("example.com. 1h MX 10 nope.example.com.")
@@ -68,7 +69,7 @@ test "paging reaches all of an answer, whose first line never shows without its 
   set_time_limit(120s)
   var name = "n"
   for label in 0..long_labels % 4 { name.add(".{"{label}x".repeat(30)}") }
-  var text = plain_zone + if is_complete { "" } else { "$INCLUDE extra.inc\n" }
+  var text = plain_zone() + if is_complete { "" } else { "$INCLUDE extra.inc\n" }
   text.add("{name} MX 1 ns1\n MX 2 a.{name}\n MX 3 b\n TXT \"v=spf1 {name}\"\nwww CNAME {name}\n")
   text.add("@ TXT \"v=spf1 include:www.example.com -all\"\n")
 

@@ -1,19 +1,19 @@
-import ./mail_zones { marks_in, messages_in, zone_with }
+import ./test_zones { marks_in, messages_in, mail_zone_with }
 
-fn marks(added: Str) -> Text { marks_in(zone_with(added)) }
+fn marks(added: Str) -> Text { marks_in(mail_zone_with(added)) }
 
-fn messages(added: Str) -> Text { messages_in(zone_with(added)) }
+fn messages(added: Str) -> Text { messages_in(mail_zone_with(added)) }
 
 expect marks("") == ""
 
 test "two SPF records at one name are both marked" {
-  expect marks(`@ TXT "V=SPF1 ip4:192.0.2.9 ~all"`) == "6 E, 9 E"
-  expect marks(each(`@ TXT "v=spf1 MX -all"`, `@ TXT "v=spf1 mx" " -all"`)) == "6 E, 9 E"
+  expect marks(`@ TXT "V=SPF1 ip4:192.0.2.9 ~all"`) == "8 E, 11 E"
+  expect marks(each(`@ TXT "v=spf1 MX -all"`, `@ TXT "v=spf1 mx" " -all"`)) == "8 E, 11 E"
   expect messages("@ TXT v=spf1\n@ TXT \"v=spf1 mx -all\"").lines() == [
-    "E A name can have only one SPF record, and there's another on line 9.",
-    "E A name can have only one SPF record, and there's another on line 6. "
+    "E A name can have only one SPF record, and there's another on line 11.",
+    "E A name can have only one SPF record, and there's another on line 8. "
       + "Are its straight quotes missing?",
-    "E A name can have only one SPF record, and there's another on line 9.",
+    "E A name can have only one SPF record, and there's another on line 11.",
   ]
 }
 
@@ -25,7 +25,7 @@ test "a repeat, or a record of another kind, isn't a second SPF record" {
 test "a name may have one DMARC record, and any number of DKIM records" {
   dmarc = "_dmarc TXT \"v=DMARC1; p=none\"\n"
   expect marks(dmarc + dmarc) == ""
-  expect marks(dmarc + dmarc.replace("none", "reject")) == "9 E, 10 E"
+  expect marks(dmarc + dmarc.replace("none", "reject")) == "11 E, 12 E"
   expect marks("s TXT \"v=DKIM1; p=\"\n TXT \"v=DKIM1; p=QUJD\"") == ""
 }
 
@@ -38,7 +38,7 @@ test "text that receivers would pass over is an error" {
       + "Are its straight quotes missing?"
   expect messages("news TXT \"{each("“", "”", "‘", "’", "„")}V=DMARC1; p=none\"")
     == "E The text begins with a curly quote, so receivers ignore it."
-  expect marks(each(`@ TXT " v=spf1 -all"`, `@ TXT "v=spf1\009-all"`)) == "9 E"
+  expect marks(each(`@ TXT " v=spf1 -all"`, `@ TXT "v=spf1\009-all"`)) == "11 E"
   expect marks(each("news TXT “hello”", "news TXT “", `news TXT ""`)) == ""
 }
 
@@ -52,21 +52,21 @@ test "a record that's cut off at an unquoted semicolon asks about quotes" {
 test marks {
   `_dmarc TXT "v=DMARC1; p=reject"`                  => ""
   `_dmarc.a TXT "v=dmarc1;pct=5; P = Quarantine ;"`  => ""
-  `_dmarc TXT "v=DMARC1; sp=reject"`                 => "9 E"
-  `_dmarc TXT "v=DMARC1 p=reject"`                   => "9 E"
-  `_dmarc TXT "v=DMARC1; p="`                        => "9 E"
+  `_dmarc TXT "v=DMARC1; sp=reject"`                 => "11 E"
+  `_dmarc TXT "v=DMARC1 p=reject"`                   => "11 E"
+  `_dmarc TXT "v=DMARC1; p="`                        => "11 E"
   `acme.net._report._dmarc TXT "v=DMARC1"`           => ""
   `*._report._dmarc.a TXT "v=DMARC1"`                => ""
-  `_report._dmarc TXT "v=DMARC1"`                    => "9 E"
-  `a.x_report._dmarc TXT "v=DMARC1"`                 => "9 E"
+  `_report._dmarc TXT "v=DMARC1"`                    => "11 E"
+  `a.x_report._dmarc TXT "v=DMARC1"`                 => "11 E"
   `s1._domainkey TXT "v=DKIM1; p=QU" "JD"`           => ""
   `s1._domainkey TXT "v=DKIM1; p="`                  => ""
   `s1._domainkey TXT "v=DKIM1; p = Q+/D QQ= =; t=y"` => ""
-  `s1._domainkey TXT "v=DKIM1; p=QUJDR"`             => "9 E"
-  `s1._domainkey TXT "v=DKIM1; p=QUI"`               => "9 E"
-  `s1._domainkey TXT "v=DKIM1; p=Q==="`              => "9 E"
-  `s1._domainkey TXT "v=DKIM1; p=QQ==QUJD"`          => "9 E"
-  `s1._domainkey TXT "v=DKIM1; p=QU-_"`              => "9 E"
+  `s1._domainkey TXT "v=DKIM1; p=QUJDR"`             => "11 E"
+  `s1._domainkey TXT "v=DKIM1; p=QUI"`               => "11 E"
+  `s1._domainkey TXT "v=DKIM1; p=Q==="`              => "11 E"
+  `s1._domainkey TXT "v=DKIM1; p=QQ==QUJD"`          => "11 E"
+  `s1._domainkey TXT "v=DKIM1; p=QU-_"`              => "11 E"
 }
 
 expect messages(`_dmarc TXT "v=DMARC1; p=rejected"`).ends_with(`but has "p=rejected".`)
@@ -75,8 +75,8 @@ expect messages("s TXT \"v=DKIM1; p={"A".repeat(201)}\"").contains("\"p={"A".rep
 
 test "a DMARC record needs a _dmarc label, or an alias that leads to it" {
   policy = `TXT "v=DMARC1; p=none"`
-  expect marks("{each("@", "dmarc", "x_dmarc", `a\._dmarc`, "*")} {policy}") == "9 W"
+  expect marks("{each("@", "dmarc", "x_dmarc", `a\._dmarc`, "*")} {policy}") == "11 W"
   aliases = "_dmarc CNAME b\nb CNAME a.pool.example.com."
   expect marks("{each("a.pool", "*.pool")} {policy}\n{aliases}") == ""
-  expect marks("a {policy}\n_dmarc CNAME mail\nb PTR a") == "9 W"
+  expect marks("a {policy}\n_dmarc CNAME mail\nb PTR a") == "11 W"
 }

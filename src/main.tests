@@ -4,20 +4,13 @@ import server/scenarios {
   HostProcess, becomes_true, power_loss, read_file, run_command, start_command, wait, write_file,
 }
 import /test/key_codes { ctrl_end, ctrl_q, ctrl_s }
+import ./test_zones { path, plain_zone }
 
-const path = "example.com.zone"
-
-const original = """
-  $TTL 1h ; an hour
-  @    SOA ns hostmaster ( 41 ; serial
-           1d 2h 4w 1h )
-       NS  ns
-  ns   A   192.0.2.1
-
-  """
+// With no $ORIGIN, the zone's name has to come from the command line.
+fn unnamed_zone(serial: Int) -> Text { plain_zone(serial).replace("$ORIGIN", "; This is") }
 
 fn with_machine(scene: fn()) {
-  scenarios.run(main, autostart: false, files: [(path, original)], scene)
+  scenarios.run(main, autostart: false, files: [(path, unnamed_zone(41))], scene)
 }
 
 fn screen(editor: HostProcess) -> Text {
@@ -49,8 +42,8 @@ test "it shows the file until Ctrl-Q" with scenarios {
 
 test "the origin comes from the file's name, or from --origin" with scenarios {
   with_machine(() => {
-    press(start_editor(), "", "ns.example.com.")
-    press(start_editor("{path} --origin other.net"), "", "ns.other.net.")
+    press(start_editor(), "", "ns1.example.com.")
+    press(start_editor("{path} --origin other.net"), "", "ns1.other.net.")
     expect run_command("{path} --origin a..b").exit_code == 2
   })
 }
@@ -69,9 +62,6 @@ test "it says why it can't start" with scenarios {
   })
 }
 
-// What the file holds once this line has been added and saved.
-fn with_line(line: Str, serial: Int) -> Text { original.replace("41", "{serial}") + line }
-
 // Starts an editor, adds a line and stops at the review.
 fn about_to_save(line: Str) -> HostProcess {
   editor = start_editor()
@@ -83,7 +73,7 @@ test "a save that's reported survives a power cut" with scenarios {
   with_machine(() => {
     press(about_to_save("a TXT a"), "\r", "Saved.")
     power_loss()
-    expect read_file(path) == with_line("a TXT a", 42)
+    expect read_file(path) == unnamed_zone(42) + "a TXT a"
   })
 }
 
@@ -97,8 +87,8 @@ test "whatever fails, the file is the old one or the new one" with scenarios {
 
     is_reported = screen(editor).contains("Saved.")
     power_loss()
-    expect read_file(path) == with_line("a TXT a", 42)
-      or (read_file(path) == original and not is_reported)
+    expect read_file(path) == unnamed_zone(42) + "a TXT a"
+      or (read_file(path) == unnamed_zone(41) and not is_reported)
   })
 }
 
@@ -114,30 +104,30 @@ test "of two people who save at once, one wins and the other is told" with scena
     has_ann_won = screen(ann).contains("Saved.")
     (loser, won, lost) = if has_ann_won { (bob, "a", "b") } else { (ann, "b", "a") }
     expect screen(loser).contains("Not saved: someone has just changed the file.")
-    expect read_file(path) == with_line("{won} TXT {won}", 42)
+    expect read_file(path) == unnamed_zone(42) + "{won} TXT {won}"
 
     // Trying again shows what would be thrown away, and goes on from the winner's serial.
     press(loser, "{ctrl_s}\r", "Someone else has changed the file")
     expect screen(loser).contains("- {won}.example.com. 1h TXT")
     press(loser, "y", "Saved. Records: 1 added, 1 removed. Serial 42 → 43.")
-    expect read_file(path) == with_line("{lost} TXT {lost}", 43)
+    expect read_file(path) == unnamed_zone(43) + "{lost} TXT {lost}"
   })
 }
 
 test "two people who are shown the day's first serial don't both write it" with scenarios {
   with_machine(() => {
     // The simulated clock starts on 1 March 2027.
-    write_file(path, with_line("", 2024031502))
+    write_file(path, unnamed_zone(2024031502))
     (ann, bob) = (start_editor(), start_editor())
     press(ann, "{ctrl_end}a TXT a{ctrl_s}", "Serial 2024031502 → 2027030101.")
     press(bob, "{ctrl_end}b TXT b{ctrl_s}", "Serial 2024031502 → 2027030101.")
     press(ann, "\r", "Saved.")
     press(bob, "\r", "Not saved")
-    expect read_file(path) == with_line("a TXT a", 2027030101)
+    expect read_file(path) == unnamed_zone(2027030101) + "a TXT a"
 
     press(bob, ctrl_s, "Serial 2027030101 → 2027030102.")
     press(bob, "y", "Saved.")
-    expect read_file(path) == with_line("b TXT b", 2027030102)
+    expect read_file(path) == unnamed_zone(2027030102) + "b TXT b"
   })
 }
 
@@ -146,6 +136,6 @@ test "a signal never saves half-finished edits" with scenarios {
     editor = about_to_save("a TXT a")
     editor.signal(:term)
     expect editor.wait_for_exit(10s) is some(code) and code != 0
-    expect read_file(path) == original
+    expect read_file(path) == unnamed_zone(41)
   })
 }

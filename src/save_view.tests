@@ -4,22 +4,21 @@ import system { FakeDisk }
 import /test/key_codes {
   ctrl_k, ctrl_q, ctrl_s, down, end, escape, page_down, page_up, paste_over, retype,
 }
-import ./test_editor {
-  DrawnSize, TestEditor, boxed_rows, on_disk, open, path, plain_zone, set_clock,
-}
+import ./test_editor { DrawnSize, TestEditor, boxed_rows, on_disk, open, set_clock }
+import ./test_zones { path, plain_zone }
 
 with Clock = FakeClock.new(), Fs, Disk, FileInfo, FileControl = FakeDisk.new()
 
 // Replaces the added lines with a broken alias, while a colleague adds a record.
 fn clash(added: Str, rows: Int) -> TestEditor {
   set_clock("2027-03-05T12:00:00Z")
-  var editor = open(plain_zone + added, (80, rows))
+  var editor = open(plain_zone() + added, (80, rows))
   _ = editor.press("{down.repeat(7)}{ctrl_k.repeat(added.count("\n"))}www CNAME nope")
   Fs.files[path].extend("shop A 192.0.2.9\n")
   editor
 }
 
-const saved_zone = plain_zone.replace("2024031502", "2027030501") + "www CNAME nope"
+const saved_zone = plain_zone(2027030501) + "www CNAME nope"
 
 test "on a short screen the dialog opens at its first line, and all of it can be reached" {
   var editor = clash("@ MX 10 ns1\n@ TXT \"v=spf1 mx -all\"\n", each(10, 11, 12))
@@ -72,7 +71,7 @@ data Reasons {
 // There's always an error too.
 fn Reasons.edit_zone(self) -> TestEditor {
   name = "{"n".repeat(60)}.".repeat(@long_labels % 4) + "example.com."
-  zone = plain_zone.replace("example.com.", name)
+  zone = plain_zone().replace("example.com.", name)
   var file = if @has_serial { copy zone } else { zone.replace("2024031502", "x") }
   for number in 0..@losses % 6 { file.add("m{number} MX 10 ns1\n") }
   draft =

@@ -1,8 +1,8 @@
 import ./drawn_mail { Host, World }
 import ./mail_checks
-import ./mail_zones { marks_in, messages_in, zone_with }
+import ./test_zones { marks_in, messages_in, mail_zone_with }
 
-fn messages(terms: Str, added: Str = "") -> Text { messages_in(zone_with(added, terms)) }
+fn messages(terms: Str, added: Str = "") -> Text { messages_in(mail_zone_with(added, terms)) }
 
 test "a term that breaks the syntax is an error, which quotes it" {
   (strings, message) = each(
@@ -15,14 +15,14 @@ test "a term that breaks the syntax is an error, which quotes it" {
     (`v=spf1\ mx -all`, `"mx-all" isn't one that SPF has. Are its straight quotes missing?`),
   )
 
-  zone = zone_with("news TXT {strings}")
-  expect marks_in(zone) == "9 E" and messages_in(zone) == "E The SPF term {message}"
+  zone = mail_zone_with("news TXT {strings}")
+  expect marks_in(zone) == "11 E" and messages_in(zone) == "E The SPF term {message}"
 }
 
-expect marks_in(zone_with(`news TXT "v=spf1 ip4:192.0" ".2.8/31"`)) == ""
+expect marks_in(mail_zone_with(`news TXT "v=spf1 ip4:192.0" ".2.8/31"`)) == ""
 
 test "a term that all cuts off gets only a warning" {
-  expect marks_in(zone_with(`news TXT "v=spf1 -all include:mail.example.com"`)) == "9 W"
+  expect marks_in(mail_zone_with(`news TXT "v=spf1 -all include:mail.example.com"`)) == "11 W"
   term = each("include:example.com", "include:example.net", "ptr", "+all")
   expect messages("-all {term}") == "W \"{term}\" is never used, since it comes after \"all\"."
   expect messages("redirect=example.com -all")
@@ -30,13 +30,14 @@ test "a term that all cuts off gets only a warning" {
 }
 
 test "an include or a redirect needs an SPF record, unless an $INCLUDE may supply it" {
-  expect marks_in(zone_with(`news TXT "v=spf1 include:mail.example.com -all"`)) == "9 E"
+  expect marks_in(mail_zone_with(`news TXT "v=spf1 include:mail.example.com -all"`)) == "11 E"
 
   name = "{each("mail", "nope", "alias")}.example.com"
   term = "{each("include:", "Redirect=")}{name}{each("", ".")}"
   expect messages(term, "alias CNAME mail")
     == "E \"{term}\" needs an SPF record, and {name}. has none."
-  expect marks_in(zone_with(each("$INCLUDE more", "$GENERATE 1-2 a$ TXT t"), term)) == "6 ?, 9 ?"
+  expect marks_in(mail_zone_with(each("$INCLUDE more", "$GENERATE 1-2 a$ TXT t"), term))
+    == "8 ?, 11 ?"
 }
 
 test "an unchecked name, ptr and a macro each get a ?" {
@@ -46,12 +47,12 @@ test "an unchecked name, ptr and a macro each get a ?" {
   added = "sub NS ns1\nold DNAME mail\nalias CNAME example.net."
   name = each("example.net", "sub.example.com", "a.old.example.com", "alias.example.com", `%{d}`)
   term = each("include:", "redirect=", "a:", "mx:", "exists:") + name
-  expect marks_in(zone_with(added, term)) == "6 ?, 11 ?"
+  expect marks_in(mail_zone_with(added, term)) == "8 ?, 13 ?"
 }
 
-expect marks_in(zone_with("", each("ptr", "ptr:example.com"))) == "6 ?"
+expect marks_in(mail_zone_with("", each("ptr", "ptr:example.com"))) == "8 ?"
 expect messages(each("exp=example.net", `exp=%{i}.a.b`, "exp=no.example.com", `x=%{i}`)) == ""
-expect marks_in(zone_with("@ MX 5 mx.example.net.")) == "9 ?"
+expect marks_in(mail_zone_with("@ MX 5 mx.example.net.")) == "11 ?"
 expect messages("a:nope.example.com exists:example.com") == ""
 
 test "a loop is marked on each record that leads into it, through aliases and wildcards" {
@@ -60,8 +61,8 @@ test "a loop is marked on each record that leads into it, through aliases and wi
   expect messages(terms, "{alias}\n{sound}") == ""
 
   back = `TXT "v=spf1 redirect=example.com"`
-  zone = zone_with("{alias}\n*.pool {back}\nnews {back}", terms)
-  expect marks_in(zone) == "6 E, 10 E, 11 E"
+  zone = mail_zone_with("{alias}\n*.pool {back}\nnews {back}", terms)
+  expect marks_in(zone) == "8 E, 12 E, 13 E"
   expect messages_in(zone).starts_with(`E "include:spf.example.com" leads into a loop of SPF`)
 }
 
@@ -71,8 +72,8 @@ expect messages("include:a.example.com", "a CNAME a")
 test "lookups count each time that they're reached" {
   (twice, added) = ("include:b.example.com ".repeat(2), "b TXT \"v=spf1 a a a a\"\nb A 192.0.2.3")
   expect messages("{twice}ip4:192.0.2.9 exp=example.com -all", added) == ""
-  expect marks_in(zone_with(added, "{twice}-all mx")) == "6 W"
-  expect marks_in(zone_with(added, each("{twice}mx -all", "mx {twice}-all"))) == "6 E"
+  expect marks_in(mail_zone_with(added, "{twice}-all mx")) == "8 W"
+  expect marks_in(mail_zone_with(added, each("{twice}mx -all", "mx {twice}-all"))) == "8 E"
   expect messages("{twice}mx a -all", added)
     == `E This needs more than ten lookups, which is SPF's limit. "mx" takes it over.`
 }
@@ -89,11 +90,11 @@ test "a count that doubles with each record doesn't overflow" {
     added.add("n{number} TXT \"v=spf1{" include:n{number - 1}.example.com".repeat(2)}\"\n")
   }
 
-  expect marks_in(zone_with(added)).count("E") == 98
+  expect marks_in(mail_zone_with(added)).count("E") == 98
 }
 
 test "loops and counts are those found by following every path" (world: World) {
-  zone = zone_with(world.text())
+  zone = mail_zone_with(world.text())
   found = mail_checks.check(zone)
   for host in Host.all {
     site = world.sites[Int(host)]

@@ -4,27 +4,13 @@ import system { FakeDisk }
 import time
 import extra/term_ui as ui
 import extra/tui { Frame }
-import /test/key_codes
+import /test/key_codes { backspace, delete, down, end, escape, page_down, page_up, paste, up }
 import ./app { App }
 import ./records { FirstOrigin }
+import ./test_zones { guessed, path }
 import ./view { Screen }
 
 with Clock = FakeClock.new(), Fs, Disk, FileInfo, FileControl = FakeDisk.new()
-
-pub const path = "example.com.zone"
-pub const guessed = records.guess_origin(path)
-
-// A zone of seven lines, with no marks.
-pub const plain_zone = """
-  $ORIGIN example.com.
-  $TTL 1h
-  @ SOA ns1 hostmaster (
-        2024031502
-        2h 1h 2w 5m )
-    NS ns1
-  ns1 A 192.0.2.1
-
-  """
 
 pub data TestEditor { screen: Screen, session: ui.Session }
 

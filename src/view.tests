@@ -3,15 +3,13 @@ import clock { FakeClock }
 import system { FakeDisk }
 import /test/key_codes {
   backspace, ctrl_c, ctrl_end, ctrl_k, ctrl_n, ctrl_q, ctrl_s, ctrl_t, ctrl_u, ctrl_z, down, end,
-  escape, page_down, page_up, paste, paste_over, retype,
+  escape, go_to, page_down, page_up, paste, paste_over, retype,
 }
 import ./drawn_zones { DrawnZone }
-import ./mail_zones { mail_zone }
 import ./names
 import ./records
-import ./test_editor {
-  DrawnSize, Stroke, TestEditor, guessed, marks, on_disk, open, path, plain_zone, set_clock,
-}
+import ./test_editor { DrawnSize, Stroke, TestEditor, marks, on_disk, open, set_clock }
+import ./test_zones { guessed, mail_zone, path, plain_zone }
 
 with Clock = FakeClock.new(), Fs, Disk, FileInfo, FileControl = FakeDisk.new()
 
@@ -368,7 +366,7 @@ test "a period, or half of a split serial, doesn't pass for the file's serial" {
 }
 
 fn one_line_soa(numbers: Str) -> Text {
-  plain_zone.replace("(\n      2024031502\n      2h 1h 2w 5m )", numbers)
+  plain_zone().replace("(\n      2024031502\n      2h 1h 2w 5m )", numbers)
 }
 
 test "mending an SOA takes a y if it had too few or too many fields" {
@@ -544,12 +542,12 @@ test "NS records that an $INCLUDE may supply aren't reported missing" {
 }
 
 test "a sender's verdict comes with its term and its line" {
-  var editor = open(mail_zone)
+  var editor = open(mail_zone())
   expect marks(editor.press("")).is_empty()
   for (question, answer) in [
-    ("@ from 192.0.2.2", "The verdict is pass, by mx on line 6."),
-    ("@ from 192.0.2.9", "The verdict is fail, by -all on line 6."),
-    ("Example.com FROM 2001:db8::1", "The verdict is fail, by -all on line 6."),
+    ("@ from 192.0.2.2", "The verdict is pass, by mx on line 8."),
+    ("@ from 192.0.2.9", "The verdict is fail, by -all on line 8."),
+    ("Example.com FROM 2001:db8::1", "The verdict is fail, by -all on line 8."),
     ("mail from 192.0.2.2", "The verdict is none: mail.example.com. has no SPF record."),
     ("from from 192.0.2.2", "The verdict is none: from.example.com. has no SPF record."),
     ("example.net. from 192.0.2.2", "Unchecked: example.net. is outside the zone."),
@@ -564,21 +562,21 @@ test "a sender's verdict comes with its term and its line" {
 }
 
 test "the panel's help shows how to try a sender, on one row of 80 columns" {
-  expect open(mail_zone).press(down.repeat(5) + ctrl_t).lines().last()
+  expect open(mail_zone()).press(down.repeat(5) + ctrl_t).lines().last()
     == "Enter keep open  ^U clear  PgDn more  Esc close  NAME from ADDRESS try sender"
 }
 
 test "a sender that's left open shows its includes, and follows an edit" {
-  text = mail_zone.replace("mx -all", "include:spf.example.com ~all")
+  text = mail_zone().replace("mx -all", "include:spf.example.com ~all")
     + "spf CNAME x.pool.example.com.\n*.pool TXT \"v=spf1 -ip4:192.0.2.9 ip4:192.0.2.0/24 -all\"\n"
   var editor = open(text, (80, 40))
   before = editor.press("{ctrl_t}@ from 192.0.2.7\r")
-  expect marks(before).is_empty() and before.contains("pass, by ip4:192.0.2.0/24 on line 10.")
-  expect before.contains("Through include:spf.example.com on line 6.")
+  expect marks(before).is_empty() and before.contains("pass, by ip4:192.0.2.0/24 on line 12.")
+  expect before.contains("Through include:spf.example.com on line 8.")
 
-  after = editor.press(retype(10, `*.pool TXT "v=spf1 redirect=example.com"`))
-  expect marks(after) == ["6 E", "10 E"] and after.contains("The verdict is error")
-  expect after.contains("Through redirect=example.com on line 10.")
+  after = editor.press(retype(12, `*.pool TXT "v=spf1 redirect=example.com"`))
+  expect marks(after) == ["8 E", "12 E"] and after.contains("The verdict is error")
+  expect after.contains("Through redirect=example.com on line 12.")
 }
 
 test "a trial that no term decides says why" {
@@ -588,53 +586,53 @@ test "a trial that no term decides says why" {
     (`exists:%{i}`, "Unchecked: this editor doesn't expand a macro.", true),
     ("redirect=mail.example.com", "error: mail.example.com. has no SPF record.", true),
     ("a:x.example.com", "error: x.example.com. leads into an alias loop.", true),
-    ("oops", `error: the record on line 6 can't be used. The SPF term "oops"`, false),
-    ("a\"\n TXT \"v=spf1", "error: one name has two SPF records, on lines 6 and 7.", false),
-    ("a", "neutral: no term on line 6 matches.", false),
+    ("oops", `error: the record on line 8 can't be used. The SPF term "oops"`, false),
+    ("a\"\n TXT \"v=spf1", "error: one name has two SPF records, on lines 8 and 9.", false),
+    ("a", "neutral: no term on line 8 matches.", false),
   )
 
-  shown = open(mail_zone.replace("mx -all", terms) + "x CNAME x").look_up("@ from ::1")
-  expect shown.contains(reason) and shown.contains("Stopped at {terms} on line 6.") == row
+  shown = open(mail_zone().replace("mx -all", terms) + "x CNAME x").look_up("@ from ::1")
+  expect shown.contains(reason) and shown.contains("Stopped at {terms} on line 8.") == row
 }
 
 test "a sender's answer has the same doubts as any lookup's" {
-  shown = open(mail_zone + each("$INCLUDE more", "a A x")).look_up("a.mail from ::1")
-  expect shown.contains("may be incomplete, since line 9") and shown.contains("taken as relative")
+  shown = open(mail_zone() + each("$INCLUDE more", "a A x")).look_up("a.mail from ::1")
+  expect shown.contains("may be incomplete, since line 11") and shown.contains("taken as relative")
 }
 
 test "a second SPF record takes a y to save, but a repeat doesn't" {
   second = `@ TXT "V=SPF1 ip4:192.0.2.9 ~all"`
-  var editor = open(mail_zone)
-  expect marks(editor.press(retype(9, second))) == ["6 E", "9 E"]
-  expect editor.press("{ctrl_s}\r").contains("2 errors") and on_disk() == mail_zone
+  var editor = open(mail_zone(100))
+  expect marks(editor.press(retype(11, second))) == ["8 E", "11 E"]
+  expect editor.press("{ctrl_s}\r").contains("2 errors") and on_disk() == mail_zone(100)
   _ = editor.press("y")
-  expect on_disk() == "{mail_zone.replace("100", "101")}{second}\n"
+  expect on_disk() == "{mail_zone(101)}{second}\n"
 
-  repeat = mail_zone.lines()[5]
-  expect marks(open(mail_zone).press("{retype(9, repeat)}{ctrl_s}\r")).is_empty()
-  expect on_disk() == "{mail_zone}{repeat}\n"
+  repeat = mail_zone().lines()[7]
+  expect marks(open(mail_zone(100)).press("{retype(11, repeat)}{ctrl_s}\r")).is_empty()
+  expect on_disk() == "{mail_zone(100)}{repeat}\n"
 }
 
 test "a line that takes over an indented MX takes a y to save, just once" {
-  var editor = open(mail_zone)
-  shown = editor.press("{down.repeat(4)}www A 192.0.2.3\r{ctrl_s}\r")
-  expect shown.contains("example.com. loses its last MX.") and on_disk() == mail_zone
+  var editor = open(mail_zone(100))
+  shown = editor.press("{go_to(9)}www A 192.0.2.3\r{ctrl_s}\r")
+  expect shown.contains("example.com. loses its last MX.") and on_disk() == mail_zone(100)
   _ = editor.press("y")
-  expect on_disk() == mail_zone.replace("100", "101").replace("  MX", "www A 192.0.2.3\n  MX")
+  expect on_disk() == mail_zone(101).replace("  MX", "www A 192.0.2.3\n  MX")
   expect editor.press("; note\r{ctrl_s}\r").contains("Saved.")
 }
 
 test "cutting the SPF record takes a y to save, even with a typed serial" {
-  var editor = open(mail_zone)
-  _ = editor.press(retype(3, mail_zone.lines()[2].replace("100", each("100", "101"))))
-  shown = editor.press("{down.repeat(2)}{ctrl_k}{ctrl_s}\r")
-  expect shown.contains("example.com. loses its SPF record.") and on_disk() == mail_zone
+  var editor = open(mail_zone(100))
+  _ = editor.press(retype(4, "      {each(100, 101)}"))
+  shown = editor.press("{go_to(8)}{ctrl_k}{ctrl_s}\r")
+  expect shown.contains("example.com. loses its SPF record.") and on_disk() == mail_zone(100)
   _ = editor.press("y")
-  expect on_disk() == mail_zone.replace("100", "101").replace("{mail_zone.lines()[5]}\n", "")
+  expect on_disk() == mail_zone(101).replace("{mail_zone().lines()[7]}\n", "")
 }
 
 test "an MX whose server has only a wildcard's address gets a warning, and takes no y" {
-  var editor = open("{plain_zone}@ MX 10 mail\n* A 192.0.2.80\nwww CNAME web\nmail A 192.0.2.2\n")
+  var editor = open("{plain_zone()}@ MX 10 mail\n* A 192.0.2.80\nwww CNAME web\nmail A 192.0.2.2\n")
   expect marks(editor.press("")).is_empty()
   shown = editor.press(down.repeat(10) + ctrl_k + ctrl_n)
   expect marks(shown) == ["8 W"] and shown.contains("Only a wildcard answers for mail.example.com.")
@@ -650,12 +648,12 @@ test "an MX whose server has only a wildcard's address gets a warning, and takes
 }
 
 test "Enter saves a move to another mail server" {
-  _ = open(mail_zone).press("{retype(5, "  MX 10 mx.example.net.")}{ctrl_s}\r")
-  expect on_disk() == mail_zone.replace("100", "101").replace("10 mail", "10 mx.example.net.")
+  _ = open(mail_zone(100)).press("{retype(9, "  MX 10 mx.example.net.")}{ctrl_s}\r")
+  expect on_disk() == mail_zone(101).replace("10 mail", "10 mx.example.net.")
 }
 
 test "losses are from the file as it is now, and leave room for every other caution" {
-  var editor = open(mail_zone + "a CNAME gone\n")
+  var editor = open(mail_zone(100) + "a CNAME gone\n")
   for number in 0..20 { Fs.files[path].extend("n{number} MX 1 mail\n") }
   shown = editor.press(retype(1, "$ORIGIN exmaple.com.") + ctrl_s)
   expect shown.count(" loses ") == 3 and shown.contains("n0.example.com. loses its last MX.")
