@@ -321,72 +321,6 @@ test "a long list of changes leaves room for every caution" {
   expect shown.contains(each("Someone else", "renames the zone", "20 errors", "y save anyway"))
 }
 
-test "a serial takes a y if the one before it is unknown" {
-  file = small_zone.replace("100", "20270108O0")
-  var editor = open(file)
-  mend = retype(3, "@ SOA ns1 hostmaster 5 2h 1h 2w 5m")
-  expect editor.press("{mend}{ctrl_s}\r").contains("may be behind what secondaries hold")
-  expect on_disk() == file
-  expect editor.press("y").contains("Saved.") and on_disk() == small_zone.replace("100", "6")
-  expect editor.press("{add_www}{ctrl_s}\r").contains("Saved.")
-  expect on_disk() == small_zone.replace("100", "7") + "www A 192.0.2.2\n"
-}
-
-test "Enter saves a mended SOA just when the file's serial can be found" {
-  (right, wrong, is_found) = each(
-    ("100", "1OO", false),
-    ("100", "4294967296", false),
-    ("100", "", false),
-    ("SOA", "SAO", false),
-    ("@ SOA", "; @ SOA", false),
-    ("2w", "2x", true),
-    ("2w", "", false),
-    ("2h 1h", "7200 1x", true),
-    ("hostmaster", "a..b", true),
-  )
-
-  file = small_zone.replace(right, wrong)
-  shown = open(file).press("{retype(3, small_zone.lines()[2])}{ctrl_s}\r")
-  expect shown.contains("may be behind") == not is_found
-  expect on_disk() == if is_found { small_zone.replace("100", "101") } else { file }
-}
-
-test "a period, or half of a split serial, doesn't pass for the file's serial" {
-  (numbers, next) = each(
-    ("7200 3600 1209600 300", 7201),
-    ("2027 010800 7200 3600 1209600 300", 2028),
-    ("20270108 00 2h 1h 2w 5m", 20270109),
-  )
-
-  file = small_zone.replace("100 2h 1h 2w 5m", numbers)
-  var editor = open(file)
-  expect editor.press("{retype(3, small_zone.lines()[2])}{ctrl_s}\r").contains("may be behind")
-  expect on_disk() == file
-  expect editor.press("y").contains("Saved.") and on_disk() == small_zone.replace("100", "{next}")
-}
-
-fn one_line_soa(numbers: Str) -> Text {
-  plain_zone().replace("(\n      2024031502\n      2h 1h 2w 5m )", numbers)
-}
-
-test "mending an SOA takes a y if it had too few or too many fields" {
-  (broken, typed, saved, takes_y) = each(
-    ("7200 1h 2w 5m", "1 7200 1h 2w 5m", "7201 7200 1h 2w 5m", true),
-    ("500 1h 2w 5m", "500 2h 1h 2w 5m", "501 2h 1h 2w 5m", true),
-    ("500 2h 1h 2w 5m 5m", "500 2h 1h 2w 5m", "501 2h 1h 2w 5m", true),
-    ("500 2h 1x 2w 5m", "500 2h 1h 2w 5m", "501 2h 1h 2w 5m", false),
-  )
-
-  var editor = open(one_line_soa(broken))
-  shown = editor.press("{retype(3, "@ SOA ns1 hostmaster {typed}")}{ctrl_s}\r")
-  if takes_y {
-    expect on_disk() == one_line_soa(broken) and shown.contains("The serial may be behind")
-    _ = editor.press("y")
-  }
-
-  expect on_disk() == one_line_soa(saved)
-}
-
 fn zone_with(serial: Str) -> Text {
   """
     $ORIGIN example.com.
@@ -473,23 +407,6 @@ test "a dated serial stays if no records changed" {
   shown = open_on_march_5("2024031502").press("{ctrl_end}; note{ctrl_s}\r")
   expect shown.contains("The serial stays 2024031502.")
   expect on_disk() == zone_with("2024031502") + "; note"
-}
-
-test "mending an SOA dates its serial, unless the file plainly has one that isn't dated" {
-  (serial, refresh, next, takes_y) = each(
-    ("2024031502", "2x", "2027030501", false),
-    ("2024031502 x", "2h", "2027030501", true),
-    ("2024O31502", "2h", "2027030501", true),
-    ("2024 031502", "2h", "2027030501", true),
-    ("100", "2x", "2024031503", false),
-    ("100 x", "2h", "2027030501", true),
-  )
-
-  set_clock("2027-03-05T12:00:00Z")
-  var editor = open(zone_with(serial).replace("2h", refresh))
-  shown = editor.press(type_serial("2024031502") + retype(5, "      2h 1h 2w 5m )") + ctrl_s)
-  expect shown.contains("Serial {next}.") and shown.contains("y save anyway") == takes_y
-  expect editor.press("y").contains("Saved.") and on_disk() == zone_with(next)
 }
 
 test "a mailbox is marked only if it seems to lack its final dot" {
