@@ -1,11 +1,76 @@
-// The lookup panel, on screens that may be too short for its answer.
+// The lookup panel: its answers, the doubts that it admits, and paging on a short screen.
 import clock { FakeClock }
 import system { FakeDisk }
-import /test/key_codes { ctrl_s, ctrl_t, page_down, page_up, paste }
+import /test/key_codes { ctrl_s, ctrl_t, ctrl_u, end, escape, go_to, page_down, page_up, paste }
 import ./test_editor { DrawnSize, boxed_rows, open }
-import ./test_zones { plain_zone }
+import ./test_zones { mail_zone, plain_zone }
 
 with Clock = FakeClock.new(), Fs, Disk, FileInfo, FileControl = FakeDisk.new()
+
+const with_alias = mail_zone() + "www CNAME mail\n"  // The alias is on line 11.
+
+test "a lookup starts from the cursor's record, and follows a mail server to its address" {
+  shown = open(mail_zone()).press(go_to(9) + ctrl_t)
+  expect shown.contains("example.com. 1h MX 10 mail.example.com.  (line 9)")
+  expect shown.contains("→ mail.example.com. is at 192.0.2.2")
+}
+
+test "a lookup that's left open answers from the unsaved text" {
+  var editor = open(with_alias)
+  expect editor.press("{ctrl_t}www a\r").contains("mail.example.com. 5m A 192.0.2.2  (line 10)")
+  expect editor.press("{go_to(11)}{end}x").contains("mailx.example.com. doesn't exist.")
+  expect editor.press(".net.").contains("Unchecked: mailx.net. is outside the zone.")
+  expect editor.press("{ctrl_t}{ctrl_u}ns1 mx").contains("ns1.example.com. has no MX record.")
+  expect not editor.press(escape).contains("Trial lookup")
+  expect editor.press(" ; back").contains("mailx.net. ; back")
+}
+
+test "a lookup through an alias that hides a mail record says so" {
+  expect open("{with_alias} MX 1 mail").press("{ctrl_t}www mx").contains("has MX on line 12.")
+}
+
+test "a lookup says when it takes a name with dots as relative" {
+  var editor = open("{plain_zone()}shop A 192.0.2.2")
+  shown = editor.press("{ctrl_t}acme.shop")
+  expect shown.contains("acme.shop.example.com. doesn't exist.")
+  expect shown.contains("The name was taken as relative. A final dot asks for it as typed.")
+
+  for (question, outcome) in [
+    ("acme.shop.", "Unchecked: acme.shop. is outside the zone."),
+    ("shop", "Answered from this zone."),
+    ("shop.example.com", "Answered from this zone."),
+  ] {
+    answer = editor.press(ctrl_u + question)
+    expect answer.contains(outcome) and not answer.contains("relative")
+  }
+}
+
+test "a name with dots is answered as it would be with a final one, or else the answer says so" {
+  set_time_limit(120s)
+  var editor = open("{plain_zone()}a.shop TXT t\na.loop CNAME a.loop\nsub NS ns1\n*.wild TXT t")
+  name = "{each("a", "b.a")}.{each("SHOP", "loop", "sub", "wild", "net", "shop.example.com")}"
+  kind = each("", "MX")
+  as_typed = editor.look_up("{name}. {kind}")
+  shown = editor.look_up("{name} {kind}")
+  expect not as_typed.contains("taken as relative")
+  expect shown.contains("taken as relative") == (shown != as_typed)
+}
+
+test "the panel's help shows how to try a sender, on one row of 80 columns" {
+  expect open(mail_zone()).press(go_to(8) + ctrl_t).lines().last()
+    == "Enter keep open  ^U clear  PgDn more  Esc close  NAME from ADDRESS try sender"
+}
+
+test "a lookup admits to lines that it couldn't use" {
+  expect open("{plain_zone()}$INCLUDE more")
+    .press("{ctrl_t}ftp")
+    .contains("line 8 isn't understood")
+}
+
+test "a sender's answer has the same doubts as any lookup's" {
+  shown = open(mail_zone() + each("$INCLUDE more", "a A x")).look_up("a.mail from ::1")
+  expect shown.contains("may be incomplete, since line 11") and shown.contains("taken as relative")
+}
 
 test "on a short screen a verdict comes with its warning, also when it's left open" {
   added = "$INCLUDE extra.inc\n@ MX 10 mail\n@ TXT \"v=spf1 mx -all\"\n"

@@ -65,6 +65,13 @@ pub fn boxed_rows(shown: Str) -> List<Text> {
   found
 }
 
+// Asks a question, and returns what's on the screen below it.
+pub fn TestEditor.look_up(edit self, question: Str) -> Text {
+  shown = @press(key_codes.ctrl_t + key_codes.ctrl_u + question)
+  panel = shown.cut_text("Trial lookup").1 else panic("the panel is open")
+  panel.lines()[2..].join("\n")
+}
+
 // Presses a key until the screen stays the same. Returns each screen, including the first.
 pub fn TestEditor.page_through(edit self, key: Str) -> List<Text> {
   var pages: List<Text> = [@press("")]

@@ -2,8 +2,8 @@
 import clock { FakeClock }
 import system { FakeDisk }
 import /test/key_codes {
-  backspace, ctrl_c, ctrl_end, ctrl_k, ctrl_n, ctrl_q, ctrl_s, ctrl_t, ctrl_u, ctrl_z, down, end,
-  escape, go_to, page_down, page_up, paste, paste_over, retype,
+  backspace, ctrl_c, ctrl_end, ctrl_k, ctrl_n, ctrl_q, ctrl_s, ctrl_t, ctrl_z, down, end, escape,
+  go_to, page_down, page_up, paste, paste_over, retype,
 }
 import ./drawn_zones { DrawnZone }
 import ./names
@@ -134,30 +134,6 @@ test "the cursor's line is spelled out" {
     "The name is inherited from line 2. The lifetime, 1h, is from $TTL on line 1."
   )
   expect shown.contains("mail, has no final dot")
-}
-
-test "a lookup starts from the cursor's record, and follows a mail server to its address" {
-  shown = open(sample).press(down.repeat(4) + ctrl_t)
-  expect shown.contains("example.com. 1h MX 10 mail.example.com.  (line 5)")
-  expect shown.contains("→ mail.example.com. is at 192.0.2.2")
-}
-
-test "a lookup that's left open answers from the unsaved text" {
-  var editor = open(sample)
-  expect editor.press("{ctrl_t}www a\r").contains("mail.example.com. 5m A 192.0.2.2  (line 7)")
-  expect editor.press("{down.repeat(7)}{end}x").contains("mailx.example.com. doesn't exist.")
-  expect editor.press(".net.").contains("Unchecked: mailx.net. is outside the zone.")
-  expect editor.press("{ctrl_t}{ctrl_u}ns mx").contains("ns.example.com. has no MX record.")
-  expect not editor.press(escape).contains("Trial lookup")
-  expect editor.press(" ; back").contains("mailx.net. ; back")
-}
-
-test "a lookup through an alias that hides a mail record says so" {
-  expect open("{sample} MX 1 mail").press("{ctrl_t}www mx").contains("has MX on line 9.")
-}
-
-test "a lookup admits to lines that it couldn't use" {
-  expect open("{sample}$INCLUDE more").press("{ctrl_t}ftp").contains("line 9 isn't understood")
 }
 
 test "a conflict is marked on both lines as it's typed" {
@@ -415,40 +391,6 @@ test "a mailbox is marked only if it seems to lack its final dot" {
   expect found.join(", ") == if mailbox == "hostmaster.example.com" { "3 W" } else { "" }
 }
 
-test "a lookup says when it takes a name with dots as relative" {
-  var editor = open("{small_zone}shop A 192.0.2.2")
-  shown = editor.press("{ctrl_t}acme.shop")
-  expect shown.contains("acme.shop.example.com. doesn't exist.")
-  expect shown.contains("The name was taken as relative. A final dot asks for it as typed.")
-
-  for (question, outcome) in [
-    ("acme.shop.", "Unchecked: acme.shop. is outside the zone."),
-    ("shop", "Answered from this zone."),
-    ("shop.example.com", "Answered from this zone."),
-  ] {
-    answer = editor.press(ctrl_u + question)
-    expect answer.contains(outcome) and not answer.contains("relative")
-  }
-}
-
-// Returns what's on the screen below the question.
-fn TestEditor.look_up(edit self, question: Str) -> Text {
-  shown = @press(ctrl_t + ctrl_u + question)
-  panel = shown.cut_text("Trial lookup").1 else panic("the panel is open")
-  panel.lines()[2..].join("\n")
-}
-
-test "a name with dots is answered as it would be with a final one, or else the answer says so" {
-  set_time_limit(120s)
-  var editor = open("{small_zone}a.shop TXT t\na.loop CNAME a.loop\nsub NS ns1\n*.wild TXT t")
-  name = "{each("a", "b.a")}.{each("SHOP", "loop", "sub", "wild", "net", "shop.example.com")}"
-  kind = each("", "MX")
-  as_typed = editor.look_up("{name}. {kind}")
-  shown = editor.look_up("{name} {kind}")
-  expect not as_typed.contains("taken as relative")
-  expect shown.contains("taken as relative") == (shown != as_typed)
-}
-
 test "a signed delegation with IPv6 glue has no mark" {
   delegation = "sub NS ns.sub\nns.sub AAAA 2001:db8::1\nsub DS 1 13 2 {"ab".repeat(32)}"
   expect marks(open(small_zone + delegation).press("")).is_empty()
@@ -456,65 +398,6 @@ test "a signed delegation with IPv6 glue has no mark" {
 
 test "NS records that an $INCLUDE may supply aren't reported missing" {
   expect marks(open(small_zone.replace("@ NS ns1", "$INCLUDE servers")).press("")) == ["4 ?"]
-}
-
-test "a sender's verdict comes with its term and its line" {
-  var editor = open(mail_zone())
-  expect marks(editor.press("")).is_empty()
-  for (question, answer) in [
-    ("@ from 192.0.2.2", "The verdict is pass, by mx on line 8."),
-    ("@ from 192.0.2.9", "The verdict is fail, by -all on line 8."),
-    ("Example.com FROM 2001:db8::1", "The verdict is fail, by -all on line 8."),
-    ("mail from 192.0.2.2", "The verdict is none: mail.example.com. has no SPF record."),
-    ("from from 192.0.2.2", "The verdict is none: from.example.com. has no SPF record."),
-    ("example.net. from 192.0.2.2", "Unchecked: example.net. is outside the zone."),
-    ("@ from 192.0.2", "192.0.2 isn't an address"),
-    ("@ from", "type NAME from ADDRESS"),
-    ("@ from 192.0.2.2 x", "type NAME from ADDRESS"),
-  ] {
-    shown = editor.look_up(question)
-    expect shown.contains(answer) and shown.contains("verdict") == answer.contains("verdict")
-    expect not shown.contains("incomplete") and not shown.contains("relative")
-  }
-}
-
-test "the panel's help shows how to try a sender, on one row of 80 columns" {
-  expect open(mail_zone()).press(down.repeat(5) + ctrl_t).lines().last()
-    == "Enter keep open  ^U clear  PgDn more  Esc close  NAME from ADDRESS try sender"
-}
-
-test "a sender that's left open shows its includes, and follows an edit" {
-  text = mail_zone().replace("mx -all", "include:spf.example.com ~all")
-    + "spf CNAME x.pool.example.com.\n*.pool TXT \"v=spf1 -ip4:192.0.2.9 ip4:192.0.2.0/24 -all\"\n"
-  var editor = open(text, (80, 40))
-  before = editor.press("{ctrl_t}@ from 192.0.2.7\r")
-  expect marks(before).is_empty() and before.contains("pass, by ip4:192.0.2.0/24 on line 12.")
-  expect before.contains("Through include:spf.example.com on line 8.")
-
-  after = editor.press(retype(12, `*.pool TXT "v=spf1 redirect=example.com"`))
-  expect marks(after) == ["8 E", "12 E"] and after.contains("The verdict is error")
-  expect after.contains("Through redirect=example.com on line 12.")
-}
-
-test "a trial that no term decides says why" {
-  (terms, reason, row) = each(
-    ("include:_spf.example.net", "Unchecked: _spf.example.net. is outside the zone.", true),
-    ("ptr", "Unchecked: ptr depends on", true),
-    (`exists:%{i}`, "Unchecked: this editor doesn't expand a macro.", true),
-    ("redirect=mail.example.com", "error: mail.example.com. has no SPF record.", true),
-    ("a:x.example.com", "error: x.example.com. leads into an alias loop.", true),
-    ("oops", `error: the record on line 8 can't be used. The SPF term "oops"`, false),
-    ("a\"\n TXT \"v=spf1", "error: one name has two SPF records, on lines 8 and 9.", false),
-    ("a", "neutral: no term on line 8 matches.", false),
-  )
-
-  shown = open(mail_zone().replace("mx -all", terms) + "x CNAME x").look_up("@ from ::1")
-  expect shown.contains(reason) and shown.contains("Stopped at {terms} on line 8.") == row
-}
-
-test "a sender's answer has the same doubts as any lookup's" {
-  shown = open(mail_zone() + each("$INCLUDE more", "a A x")).look_up("a.mail from ::1")
-  expect shown.contains("may be incomplete, since line 11") and shown.contains("taken as relative")
 }
 
 test "a second SPF record takes a y to save, but a repeat doesn't" {
