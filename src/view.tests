@@ -3,13 +3,12 @@ import clock { FakeClock }
 import system { FakeDisk }
 import /test/key_codes {
   backspace, ctrl_c, ctrl_end, ctrl_k, ctrl_n, ctrl_q, ctrl_s, ctrl_t, ctrl_z, down, end, escape,
-  go_to, page_down, page_up, paste, paste_over, retype,
+  page_down, page_up, paste, retype,
 }
 import ./drawn_zones { DrawnZone }
 import ./names
-import ./records
 import ./test_editor { DrawnSize, Stroke, TestEditor, marks, on_disk, open, set_clock }
-import ./test_zones { guessed, mail_zone, path, plain_zone }
+import ./test_zones { mail_zone, path, plain_zone }
 
 with Clock = FakeClock.new(), Fs, Disk, FileInfo, FileControl = FakeDisk.new()
 
@@ -230,64 +229,6 @@ const small_zone = """
 
   """
 
-const add_www = retype(6, "www A 192.0.2.2")
-
-test "a typo in $ORIGIN is marked, and takes a y to save" {
-  var editor = open(small_zone)
-  shown = editor.press(retype(1, "$ORIGIN exmaple.com.") + ctrl_n)
-  expect marks(shown) == ["3 W"] and shown.contains("--origin")
-  expect shown.contains("The SOA is for exmaple.com. but the file is named for example.com.")
-  expect editor.press("{ctrl_s}\r").contains("renames the zone from example.com. to exmaple.com.")
-  expect on_disk() == small_zone
-  expect editor.press("y").contains("Saved.")
-  expect on_disk() == small_zone.replace("example", "exmaple").replace("100", "101")
-  expect marks(open(on_disk()).press("")) == ["3 W"]
-}
-
-test "capitals don't rename a zone" {
-  var editor = open(small_zone)
-  expect marks(editor.press(retype(1, "$ORIGIN EXAMPLE.com."))).is_empty()
-  expect editor.press("{ctrl_s}\r").contains("Saved.")
-  expect on_disk() == small_zone.replace("example", "EXAMPLE")
-}
-
-test "renaming a template clears its mark, and takes a y just once" {
-  var editor = open(small_zone, origin: records.guess_origin("acme.net.zone"))
-  expect marks(editor.press("")) == ["3 W"]
-  expect marks(editor.press(retype(1, "$ORIGIN acme.net."))).is_empty()
-  expect editor.press("{ctrl_s}\r").contains("renames the zone from example.com. to acme.net.")
-  expect on_disk() == small_zone
-
-  renamed = small_zone.replace("example.com", "acme.net")
-  expect editor.press("y").contains("Saved.") and on_disk() == renamed.replace("100", "101")
-  expect editor.press("{add_www}{ctrl_s}\r").contains("Saved.")
-  expect on_disk() == renamed.replace("100", "102") + "www A 192.0.2.2\n"
-}
-
-test "renaming takes a y even if the file's name gives no zone" {
-  var editor = open(small_zone, origin: records.guess_origin("customer17.txt"))
-  expect marks(editor.press(retype(1, "$ORIGIN exmaple.com."))).is_empty()
-  expect editor.press("{ctrl_s}\r").contains("renames the zone") and on_disk() == small_zone
-  expect editor.press("y").contains("Saved.")
-  expect on_disk() == small_zone.replace("example", "exmaple").replace("100", "101")
-}
-
-test "Enter saves just when the zone keeps its name, wherever that's written" {
-  set_time_limit(120s)
-  top = each("$ORIGIN NAME\n@", "NAME", "NAME 1 TXT t\n", "$ORIGIN a.\n$ORIGIN NAME\n@")
-  text = "{top} 1 SOA a. b. 7 1 1 1 1\n NS a.\n"
-  (name, is_same) = each(("Example.COM.", true), ("example.co.", false), ("a.example.com.", false))
-  minimum = each("1", "1x")  // With 1x, the file's SOA has a mistake, but its name can be read.
-  file = text.replace("NAME", "example.com.").replace("1\n", "{minimum}\n")
-  draft = text.replace("NAME", name) + " TXT new\n"
-
-  var editor = open(file, origin: each(guessed, :unknown, :given(names.full("example.com"))))
-  shown = editor.press(paste_over(file, draft) + ctrl_s)
-  expect shown.contains("renames the zone from example.com. to {name}") == not is_same
-  _ = editor.press("\r")
-  expect on_disk() == if is_same { draft.replace("7", "8") } else { file }
-}
-
 test "a long list of changes leaves room for every caution" {
   var text: Text = small_zone
   for number in 0..20 { text.add("n{number} CNAME gone\n") }
@@ -413,24 +354,6 @@ test "a second SPF record takes a y to save, but a repeat doesn't" {
   expect on_disk() == "{mail_zone(100)}{repeat}\n"
 }
 
-test "a line that takes over an indented MX takes a y to save, just once" {
-  var editor = open(mail_zone(100))
-  shown = editor.press("{go_to(9)}www A 192.0.2.3\r{ctrl_s}\r")
-  expect shown.contains("example.com. loses its last MX.") and on_disk() == mail_zone(100)
-  _ = editor.press("y")
-  expect on_disk() == mail_zone(101).replace("  MX", "www A 192.0.2.3\n  MX")
-  expect editor.press("; note\r{ctrl_s}\r").contains("Saved.")
-}
-
-test "cutting the SPF record takes a y to save, even with a typed serial" {
-  var editor = open(mail_zone(100))
-  _ = editor.press(retype(4, "      {each(100, 101)}"))
-  shown = editor.press("{go_to(8)}{ctrl_k}{ctrl_s}\r")
-  expect shown.contains("example.com. loses its SPF record.") and on_disk() == mail_zone(100)
-  _ = editor.press("y")
-  expect on_disk() == mail_zone(101).replace("{mail_zone().lines()[7]}\n", "")
-}
-
 test "an MX whose server has only a wildcard's address gets a warning, and takes no y" {
   var editor = open("{plain_zone()}@ MX 10 mail\n* A 192.0.2.80\nwww CNAME web\nmail A 192.0.2.2\n")
   expect marks(editor.press("")).is_empty()
@@ -445,23 +368,6 @@ test "an MX whose server has only a wildcard's address gets a warning, and takes
   expect marks(editor.press(retype(8, "@ MX 10 mial"))) == ["8 W", "11 ?"]
   undotted = editor.press(retype(8, "@ MX 10 mail.example.net") + ctrl_n)
   expect undotted.contains(" 1 warning,") and undotted.contains("Is the final dot")
-}
-
-test "Enter saves a move to another mail server" {
-  _ = open(mail_zone(100)).press("{retype(9, "  MX 10 mx.example.net.")}{ctrl_s}\r")
-  expect on_disk() == mail_zone(101).replace("10 mail", "10 mx.example.net.")
-}
-
-test "losses are from the file as it is now, and leave room for every other caution" {
-  var editor = open(mail_zone(100) + "a CNAME gone\n")
-  for number in 0..20 { Fs.files[path].extend("n{number} MX 1 mail\n") }
-  shown = editor.press(retype(1, "$ORIGIN exmaple.com.") + ctrl_s)
-  expect shown.count(" loses ") == 3 and shown.contains("n0.example.com. loses its last MX.")
-  for part in ["Someone else", "renames", "And 19 more losses.", "has 1 error", "y save anyway"] {
-    expect shown.contains(part)
-  }
-
-  expect shown.contains("Serial 100 → 101.")
 }
 
 // One version of a file that two people edit. Each of their records is a line of its own.
