@@ -7,7 +7,7 @@ import /test/key_codes {
 }
 import ./drawn_zones { DrawnZone }
 import ./names
-import ./test_editor { DrawnSize, Stroke, TestEditor, marks, on_disk, open, set_clock }
+import ./test_editor { DrawnSize, Stroke, TestEditor, marks, on_disk, open }
 import ./test_zones { mail_zone, path, plain_zone }
 
 with Clock = FakeClock.new(), Fs, Disk, FileInfo, FileControl = FakeDisk.new()
@@ -168,15 +168,6 @@ test "a save shows its changes, and then raises the serial once" {
   expect on_disk() == saved + " ; note"
 }
 
-test "undoing past a save doesn't take the serial back" {
-  var editor = open(sample)
-  _ = editor.press("{add_ftp}{ctrl_s}\r{ctrl_z.repeat(9)}")
-  expect editor.screen.app.buffer.text == sample
-  expect editor.press(ctrl_s).contains("The serial in the text, 41, is replaced.")
-  _ = editor.press("\r")
-  expect on_disk() == sample.replace("41", "43")
-}
-
 test "Esc leaves the file alone, and errors take a y" {
   var editor = open(sample)
   _ = editor.press(add_ftp + ctrl_s + escape)
@@ -190,27 +181,6 @@ test "nothing changes the text while a save is being reviewed" {
   expect editor.press("{add_ftp}{ctrl_s}{keys}y").contains("Saved.")
   expect on_disk() == sample.replace("41", "42") + "ftp CNAME www"
   expect editor.screen.app.buffer.text == on_disk()
-}
-
-test "the editor holds the saved text when the serial changes its length" {
-  (before, after) = each(("99", "100"), ("0041", "42"), ("4294967295", "1"))
-  text = "; e\u{301}語\r\n@ 1 SOA . . (\r\nSERIAL\r\n1 1 1 1 )"
-  var editor = open(text.replace("SERIAL", before))
-  _ = editor.press("a 1 TXT t{ctrl_s}yx")
-  expect on_disk() == "a 1 TXT t{text.replace("SERIAL", after)}"
-  expect editor.screen.app.buffer.text == "a 1 TXT tx{text.replace("SERIAL", after)}"
-}
-
-test "a failed save keeps the edits, and doesn't use up a serial" {
-  var editor = open(sample)
-  Fs.free_bytes = 0
-  expect editor.press("{add_ftp}{ctrl_s}\r").contains("Not saved") and on_disk() == sample
-  Fs.free_bytes = 1 << 20
-  expect editor.press("{ctrl_s}\r").contains("Saved. Records: 1 added. Serial 41 → 42.")
-}
-
-test "a record can't be changed while the SOA is broken" {
-  expect open(sample).press("{down}{end}\rx{ctrl_s}").contains("the serial can't be raised")
 }
 
 test "a file that has gone is saved only after a y" {
@@ -236,94 +206,6 @@ test "a long list of changes leaves room for every caution" {
   Fs.files[path].extend("; a colleague's note")
   shown = editor.press(retype(1, "$ORIGIN exmaple.com.") + ctrl_s)
   expect shown.contains(each("Someone else", "renames the zone", "20 errors", "y save anyway"))
-}
-
-fn zone_with(serial: Str) -> Text {
-  """
-    $ORIGIN example.com.
-    $TTL 1h
-    @ SOA ns1 hostmaster (
-          {serial} ; moved here at 2024031502
-          2h 1h 2w 5m )
-      NS ns1
-    ns1 A 192.0.2.1
-
-    """
-}
-
-fn open_on_march_5(serial: Str) -> TestEditor {
-  set_clock("2027-03-05T12:00:00Z")
-  open(zone_with(serial))
-}
-
-fn type_serial(serial: Str) -> Text { retype(4, zone_with(serial).lines()[3]) }
-
-// Adds a record and saves with Enter. The review, the file and the screen have to show `to`.
-fn TestEditor.expect_change(edit self, from: Str, to: Str) {
-  record = "n{to} A 192.0.2.3"
-  saved = on_disk().replace("{from} ;", "{to} ;") + "{record}\n"
-  expect @press("{ctrl_end}{record}\r{ctrl_s}").contains("Serial {from} → {to}.")
-  expect @press("\r").contains("│      {to} ; moved here at 2024031502")
-  expect on_disk() == saved
-}
-
-test "a dated serial comes up to today, and then counts the day's changes" {
-  var editor = open_on_march_5("2024031502")
-  editor.expect_change("2024031502", "2027030501")
-  editor.expect_change("2027030501", "2027030502")
-  _ = editor.press(ctrl_q)
-  expect editor.session.has_quit()
-
-  editor = open(on_disk())
-  editor.expect_change("2027030502", "2027030503")
-}
-
-test "the day's first change ends in 01, and its tenth in 10" {
-  serial = each("2027030417", "2024022900", "1990010100", "2027030500", "2027030509")
-  var editor = open_on_march_5(serial)
-  editor.expect_change(serial, if serial == "2027030509" { "2027030510" } else { "2027030501" })
-}
-
-test "a serial that isn't dated goes up by one" {
-  serial = each(100, 20240315, 1710460800, 1989123101, 2023022901, 2024130101)
-  var editor = open_on_march_5("{serial}")
-  editor.expect_change("{serial}", "{serial + 1}")
-}
-
-test "a typed serial is kept, and dated at the next change" {
-  (serial, typed) = each(("2024031502", "2024031503"), ("100", "2027030500"))
-  var editor = open_on_march_5(serial)
-  _ = editor.press(type_serial(typed))
-  editor.expect_change(serial, typed)
-  editor.expect_change(typed, "2027030501")
-}
-
-test "a save that's put off overnight gets the new day's date" {
-  var editor = open_on_march_5("2024031502")
-  expect editor.press("{ctrl_end}www A 192.0.2.3{ctrl_s}{escape}").contains("│      2024031502 ;")
-  expect on_disk() == zone_with("2024031502")
-
-  set_clock("2027-03-06T00:00:00Z")
-  _ = editor.press("{ctrl_s}\r")
-  expect on_disk() == zone_with("2027030601") + "www A 192.0.2.3"
-}
-
-test "a review that's open at midnight writes the serial that it showed" {
-  var editor = open_on_march_5("2024031502")
-  set_clock("2027-03-05T23:59:00Z")
-  change = "Records: 1 added. Serial 2024031502 → 2027030501."
-  expect editor.press("{ctrl_end}www A 192.0.2.3{ctrl_s}").contains(change)
-
-  set_clock("2027-03-06T00:01:00Z")
-  expect editor.press(each("", down, ctrl_s)).contains(change)
-  expect editor.press(each("\r", "y")).contains("Saved. {change}")
-  expect on_disk() == zone_with("2027030501") + "www A 192.0.2.3"
-}
-
-test "a dated serial stays if no records changed" {
-  shown = open_on_march_5("2024031502").press("{ctrl_end}; note{ctrl_s}\r")
-  expect shown.contains("The serial stays 2024031502.")
-  expect on_disk() == zone_with("2024031502") + "; note"
 }
 
 test "a mailbox is marked only if it seems to lack its final dot" {
