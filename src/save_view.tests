@@ -1,13 +1,58 @@
-// The save dialog, on screens that may be too short for it.
+// The save dialog: what it lists, its keys, and paging on a short screen. The other save_*.tests
+// each try one rule of saving through this dialog.
 import clock { FakeClock }
 import system { FakeDisk }
 import /test/key_codes {
-  ctrl_k, ctrl_q, ctrl_s, down, end, escape, page_down, page_up, paste_over, retype,
+  backspace, ctrl_end, ctrl_k, ctrl_q, ctrl_s, ctrl_t, ctrl_z, down, end, escape, page_down,
+  page_up, paste, paste_over, retype,
 }
 import ./test_editor { DrawnSize, TestEditor, boxed_rows, on_disk, open, set_clock }
 import ./test_zones { path, plain_zone }
 
 with Clock = FakeClock.new(), Fs, Disk, FileInfo, FileControl = FakeDisk.new()
+
+const add_ftp = "{ctrl_end}ftp CNAME ns1"
+
+test "a save shows its changes, and then raises the serial once" {
+  var editor = open(plain_zone(41))
+  shown = editor.press(add_ftp + ctrl_s)
+  expect shown.contains("Records: 1 added. Serial 41 → 42.")
+  expect shown.contains("+ ftp.example.com. 1h CNAME ns1.example.com.")
+    and on_disk() == plain_zone(41)
+
+  saved = plain_zone(42) + "ftp CNAME ns1"
+  expect editor.press("\r").contains("Saved. Records: 1 added. Serial 41 → 42.")
+  expect on_disk() == saved and not editor.screen.app.has_unsaved_edits()
+  expect editor.press(ctrl_s).contains("nothing new to save")
+  expect editor.press(" ; note{ctrl_s}\r")
+    .contains("Saved. No records changed. The serial stays 42.")
+  expect on_disk() == saved + " ; note"
+}
+
+test "Esc leaves the file alone, and errors take a y" {
+  var editor = open(plain_zone(41))
+  _ = editor.press(add_ftp + ctrl_s + escape)
+  expect editor.press("x{ctrl_s}\r").contains("The zone has 1 error.")
+    and on_disk() == plain_zone(41)
+  expect editor.press("y").contains("Saved.") and on_disk().ends_with("ns1x")
+}
+
+test "nothing changes the text while a save is being reviewed" {
+  var editor = open(plain_zone(41))
+  keys = each("x", "\t", "\tx", backspace, ctrl_k, ctrl_z, "{ctrl_t}x", "{ctrl_q}nx", paste("x"))
+  expect editor.press("{add_ftp}{ctrl_s}{keys}y").contains("Saved.")
+  expect on_disk() == plain_zone(42) + "ftp CNAME ns1"
+  expect editor.screen.app.buffer.text == on_disk()
+}
+
+test "a long list of changes leaves room for every reason for y" {
+  var text = plain_zone(100)
+  for number in 0..20 { text.add("n{number} CNAME gone\n") }
+  var editor = open(text)
+  Fs.files[path].extend("; a colleague's note")
+  shown = editor.press(retype(1, "$ORIGIN exmaple.com.") + ctrl_s)
+  expect shown.contains(each("Someone else", "renames the zone", "20 errors", "y save anyway"))
+}
 
 // Replaces the added lines with a broken alias, while a colleague adds a record.
 fn clash(added: Str, rows: Int) -> TestEditor {

@@ -2,8 +2,8 @@
 import clock { FakeClock }
 import system { FakeDisk }
 import /test/key_codes {
-  backspace, ctrl_c, ctrl_end, ctrl_k, ctrl_n, ctrl_q, ctrl_s, ctrl_t, ctrl_z, down, end, escape,
-  page_down, page_up, paste, retype,
+  ctrl_c, ctrl_end, ctrl_k, ctrl_n, ctrl_q, ctrl_s, ctrl_z, down, end, escape, page_down, page_up,
+  retype,
 }
 import ./drawn_zones { DrawnZone }
 import ./names
@@ -151,45 +151,6 @@ test "Ctrl-N goes round the problems" {
   expect editor.press(ctrl_n).contains("Alias loop")
 }
 
-const add_ftp = "{down.repeat(8)}ftp CNAME www"
-
-test "a save shows its changes, and then raises the serial once" {
-  var editor = open(sample)
-  shown = editor.press(add_ftp + ctrl_s)
-  expect shown.contains("Records: 1 added. Serial 41 → 42.")
-  expect shown.contains("+ ftp.example.com. 1h CNAME www.example.com.") and on_disk() == sample
-
-  saved = sample.replace("41", "42") + "ftp CNAME www"
-  expect editor.press("\r").contains("Saved. Records: 1 added. Serial 41 → 42.")
-  expect on_disk() == saved and not editor.screen.app.has_unsaved_edits()
-  expect editor.press(ctrl_s).contains("nothing new to save")
-  expect editor.press(" ; note{ctrl_s}\r")
-    .contains("Saved. No records changed. The serial stays 42.")
-  expect on_disk() == saved + " ; note"
-}
-
-test "Esc leaves the file alone, and errors take a y" {
-  var editor = open(sample)
-  _ = editor.press(add_ftp + ctrl_s + escape)
-  expect editor.press("x{ctrl_s}\r").contains("The zone has 1 error.") and on_disk() == sample
-  expect editor.press("y").contains("Saved.") and on_disk().ends_with("wwwx")
-}
-
-test "nothing changes the text while a save is being reviewed" {
-  var editor = open(sample)
-  keys = each("x", "\t", "\tx", backspace, ctrl_k, ctrl_z, "{ctrl_t}x", "{ctrl_q}nx", paste("x"))
-  expect editor.press("{add_ftp}{ctrl_s}{keys}y").contains("Saved.")
-  expect on_disk() == sample.replace("41", "42") + "ftp CNAME www"
-  expect editor.screen.app.buffer.text == on_disk()
-}
-
-test "a file that has gone is saved only after a y" {
-  var editor = open(sample)
-  _ = Fs.files.swap_remove(path)
-  expect editor.press("{ctrl_s}\r").contains("has been removed") and not Fs.files.has(path)
-  expect editor.press("y").contains("The serial stays 41.") and on_disk() == sample
-}
-
 const small_zone = """
   $ORIGIN example.com.
   $TTL 1h
@@ -198,15 +159,6 @@ const small_zone = """
   ns1 A 192.0.2.1
 
   """
-
-test "a long list of changes leaves room for every caution" {
-  var text: Text = small_zone
-  for number in 0..20 { text.add("n{number} CNAME gone\n") }
-  var editor = open(text)
-  Fs.files[path].extend("; a colleague's note")
-  shown = editor.press(retype(1, "$ORIGIN exmaple.com.") + ctrl_s)
-  expect shown.contains(each("Someone else", "renames the zone", "20 errors", "y save anyway"))
-}
 
 test "a mailbox is marked only if it seems to lack its final dot" {
   mailbox = each("hostmaster.example.com", "hostmaster", `john\.smith`, "hostmaster.example.net.")
@@ -250,60 +202,6 @@ test "an MX whose server has only a wildcard's address gets a warning, and takes
   expect marks(editor.press(retype(8, "@ MX 10 mial"))) == ["8 W", "11 ?"]
   undotted = editor.press(retype(8, "@ MX 10 mail.example.net") + ctrl_n)
   expect undotted.contains(" 1 warning,") and undotted.contains("Is the final dot")
-}
-
-// One version of a file that two people edit. Each of their records is a line of its own.
-data Version { serial: Int = 98, lines: Text = "", records: List<Int> = [] }
-
-fn Version.text(self) -> Text { "{@lines}@ 1 SOA a. b. {@serial} 1 1 1 1\n NS a.\n" }
-
-// Adds a line above the SOA, and returns it.
-fn Version.add(edit self, number: Int, is_record: Bool) -> Text {
-  line = if is_record { "n{number} 1 TXT t\n" } else { "; note {number}\n" }
-  @lines.add(line)
-  if is_record { @records.push(number) }
-  line
-}
-
-fn Version.change_on_disk(edit self, number: Int, is_record: Bool) {
-  _ = @add(number, is_record)
-  if is_record { @serial += 1 }
-  Fs.files[path] = @text().into_bytes()
-}
-
-type Turn =
-  | mine(is_record: Bool)
-  | theirs(is_record: Bool)
-  | save(insists: Bool)
-  | theirs_during_review(is_record: Bool)
-
-type Turns = List<Turn> where it.size <= 12
-
-test "saves among a colleague's changes match a simple model" (turns: Turns) {
-  set_time_limit(120s)
-  var file = Version {}, draft = file, seen = file, editor = open(file.text())
-  for number, turn in turns {
-    match turn {
-      :mine(is_record) => _ = editor.press(draft.add(number, is_record))
-      :theirs(is_record) => file.change_on_disk(number, is_record)
-      _ if draft == seen and file == seen => expect editor.press(ctrl_s).contains("nothing new")
-      :theirs_during_review(is_record) => {
-        _ = editor.press(ctrl_s)
-        file.change_on_disk(number, is_record)
-        expect editor.press("y").contains("Not saved: someone has just changed")
-      }
-      :save(insists) => {
-        expect editor.press(ctrl_s).contains("Someone else has changed") == (file != seen)
-        _ = editor.press(if insists { "y" } else { "\r{escape}" })
-        if insists or file == seen {
-          draft.serial = if draft.records == file.records { file.serial } else { file.serial + 1 }
-          (file, seen) = (copy draft, draft)
-        }
-      }
-    }
-
-    expect on_disk() == file.text() and editor.screen.app.buffer.text == draft.text()
-  }
 }
 
 test "whatever is pressed, the file is the text last saved" (
