@@ -1,4 +1,11 @@
+import clock { FakeClock }
+import system { FakeDisk }
+import /test/key_codes { ctrl_end }
 import ./lookups { Question }
+import ./test_editor { open }
+import ./test_zones { plain_zone }
+
+with Clock = FakeClock.new(), Fs, Disk, FileInfo, FileControl = FakeDisk.new()
 
 fn zone_of(lines: Str) -> Zone { Zone.new(lines, :given(names.full("x"))) }
 
@@ -15,6 +22,15 @@ test "an alias conflicts with an address or mail record, however its name is wri
 }
 
 expect conflict_lines("a 1 CNAME b\n NSEC b CNAME\nb MX 1 c\n A 192.0.2.1").is_empty()
+
+test "a conflict is marked on both lines as it's typed" {
+  var editor = open("{plain_zone()}www CNAME ns1\n")
+  expect editor.press("").contains("0 errors")
+  shown = editor.press("{ctrl_end} MX 1 ns1")
+  expect shown.contains("8 E www.example.com.") and shown.contains("9 E www.example.com.")
+  expect shown.contains("www.example.com. is an alias on line 8, so it can't have MX too.")
+  expect shown.contains("2 errors")
+}
 
 expect loop_messages("a 1 CNAME b\nb CNAME c\nc CNAME b\nd CNAME e") == [
   "Alias loop: a.x. → b.x. → c.x. → b.x.",

@@ -1,4 +1,10 @@
-import ./test_zones { marks_in, messages_in, mail_zone_with }
+import clock { FakeClock }
+import system { FakeDisk }
+import /test/key_codes { ctrl_s, retype }
+import ./test_editor { on_disk, open }
+import ./test_zones { mail_zone, mail_zone_with, marks_in, messages_in }
+
+with Clock = FakeClock.new(), Fs, Disk, FileInfo, FileControl = FakeDisk.new()
 
 fn marks(added: Str) -> Text { marks_in(mail_zone_with(added)) }
 
@@ -20,6 +26,19 @@ test "two SPF records at one name are both marked" {
 test "a repeat, or a record of another kind, isn't a second SPF record" {
   expect marks(each(`@ TXT "v=spf1 mx -all"`, `@ TXT v=spf1\ mx\032-all`)) == ""
   expect marks(each(`@ SPF "v=spf1 -all"`, `@ TXT "see v=spf1"`, `@ TXT "v=DKIM1; p="`)) == ""
+}
+
+test "a second SPF record takes a y to save, but a repeat doesn't" {
+  second = `@ TXT "V=SPF1 ip4:192.0.2.9 ~all"`
+  var editor = open(mail_zone(100))
+  expect test_editor.marks(editor.press(retype(11, second))) == ["8 E", "11 E"]
+  expect editor.press("{ctrl_s}\r").contains("2 errors") and on_disk() == mail_zone(100)
+  _ = editor.press("y")
+  expect on_disk() == "{mail_zone(101)}{second}\n"
+
+  repeat = mail_zone().lines()[7]
+  expect test_editor.marks(open(mail_zone(100)).press("{retype(11, repeat)}{ctrl_s}\r")).is_empty()
+  expect on_disk() == "{mail_zone(100)}{repeat}\n"
 }
 
 test "a name may have one DMARC record, and any number of DKIM records" {

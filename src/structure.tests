@@ -1,4 +1,10 @@
+import clock { FakeClock }
+import system { FakeDisk }
 import ./drawn_zones { DrawnZone }
+import ./test_editor { marks, open }
+import ./test_zones { plain_zone }
+
+with Clock = FakeClock.new(), Fs, Disk, FileInfo, FileControl = FakeDisk.new()
 
 const top = "@ 1 SOA . . 1 1 1 1 1\n NS ns.net.\n"
 
@@ -75,9 +81,18 @@ test "a delegation hides all but its own records and its servers' addresses" {
     == if belongs { "" } else { "4 W This is hidden by the NS at sub.x.com." }
 }
 
+test "a signed delegation with IPv6 glue has no mark" {
+  delegation = "sub NS ns.sub\nns.sub AAAA 2001:db8::1\nsub DS 1 13 2 {"ab".repeat(32)}"
+  expect marks(open(plain_zone() + delegation).press("")).is_empty()
+}
+
 test "only a line that stands for other records excuses a missing NS" {
   soa = top.lines()[0]
   expect findings("{soa}\n{each("$INCLUDE servers", "$GENERATE 1-2 @ NS ns$")}").is_empty()
   expect findings("{soa}\n{each("$INCLUD servers", "; $INCLUDE servers", "sub NS ns.net.")}")
     == ["1 E The zone has no NS record at its own name."]
+}
+
+test "NS records that an $INCLUDE may supply aren't reported missing" {
+  expect marks(open(plain_zone().replace("  NS ns1", "$INCLUDE servers")).press("")) == ["6 ?"]
 }

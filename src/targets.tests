@@ -1,4 +1,11 @@
+import clock { FakeClock }
+import system { FakeDisk }
+import /test/key_codes { ctrl_end, ctrl_k, ctrl_n, ctrl_s, down, escape, retype }
 import ./drawn_zones { Labels }
+import ./test_editor { marks, open }
+import ./test_zones { plain_zone }
+
+with Clock = FakeClock.new(), Fs, Disk, FileInfo, FileControl = FakeDisk.new()
 
 fn findings(lines: Str) -> List<Text> {
   zone = Zone.new("$TTL 1\nweb A 192.0.2.1\n{lines}", :given(names.full("x.com")))
@@ -36,6 +43,22 @@ test "a mail server that a wildcard answers for gets just one mark" {
 expect findings("@ MX 1 a.b.x.com.\n*.b A 192.0.2.2") == [by_wildcard("a.b")]
 expect findings("@ MX 1 a\n* TXT t") == ["E a.x.com. has no address."]
 expect findings("@ {each("NS a", "SRV 0 0 1 a", "MX 1 web", "MX 0 .")}\n* A 192.0.2.2").is_empty()
+
+test "an MX whose server has only a wildcard's address gets a warning, and takes no y" {
+  var editor = open("{plain_zone()}@ MX 10 mail\n* A 192.0.2.80\nwww CNAME web\nmail A 192.0.2.2\n")
+  expect marks(editor.press("")).is_empty()
+  shown = editor.press(down.repeat(10) + ctrl_k + ctrl_n)
+  expect marks(shown) == ["8 W"] and shown.contains("Only a wildcard answers for mail.example.com.")
+  expect editor.look_up("@ MX").contains("mail.example.com. is at 192.0.2.80")
+  _ = editor.press(escape)
+  expect editor.press("{ctrl_s}\r").contains("Saved.")
+
+  expect marks(editor.press("{ctrl_end}$INCLUDE extra.inc\r")) == ["8 W", "11 ?"]
+  expect marks(editor.press("mail AAAA 2001:db8::2\r")) == ["11 ?"]
+  expect marks(editor.press(retype(8, "@ MX 10 mial"))) == ["8 W", "11 ?"]
+  undotted = editor.press(retype(8, "@ MX 10 mail.example.net") + ctrl_n)
+  expect undotted.contains(" 1 warning,") and undotted.contains("Is the final dot")
+}
 
 test "a missing final dot is caught" {
   expect findings("@ MX 1 web.x.com")
@@ -114,6 +137,12 @@ test "a target that has what its type needs gets no mark" {
 test "a missing final dot is caught in the SOA's mailbox" {
   expect findings("@ SOA web hostmaster.x.com 1 1 1 1 1")
     == ["W The mailbox is hostmaster.x.com.x.com. Is the final dot missing from hostmaster.x.com?"]
+}
+
+test "a mailbox is marked only if it seems to lack its final dot" {
+  mailbox = each("hostmaster.example.com", "hostmaster", `john\.smith`, "hostmaster.example.net.")
+  found = marks(open(plain_zone().replace("hostmaster", mailbox)).press(""))
+  expect found.join(", ") == if mailbox == "hostmaster.example.com" { "3 W" } else { "" }
 }
 
 type MailboxLabels = List<Labels> where 1 <= it.size <= 4
