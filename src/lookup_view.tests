@@ -9,10 +9,35 @@ with Clock = FakeClock.new(), Fs, Disk, FileInfo, FileControl = FakeDisk.new()
 
 const with_alias = mail_zone() + "www CNAME mail\n"  // The alias is on line 11.
 
+// Returns the panel's rows below the question.
+fn answer_rows(shown: Str) -> List<Text> {
+  boxed_rows(shown)[1..].filter(row => not row.is_empty())
+}
+
 test "a lookup starts from the cursor's record, and follows a mail server to its address" {
   shown = open(mail_zone()).press(go_to(9) + ctrl_t)
   expect shown.contains("example.com. 1h MX 10 mail.example.com.  (line 9)")
   expect shown.contains("→ mail.example.com. is at 192.0.2.2")
+}
+
+test "a wildcard's records are shown as such, each with its server's addresses" {
+  added = "* MX 10 ns1\nns1 AAAA 2001:db8::1\n* MX 20 txt\ntxt TXT \"t\"\n"
+  expect answer_rows(open(plain_zone() + added).press("{ctrl_t}shop MX")) == [
+    "Answered from this zone.",
+    "shop.example.com. 1h MX 10 ns1.example.com.  (line 8, by wildcard)",
+    "→ ns1.example.com. is at 192.0.2.1, 2001:db8::1",
+    "shop.example.com. 1h MX 20 txt.example.com.  (line 10, by wildcard)",
+    "→ txt.example.com. has no address.",
+  ]
+}
+
+test "a question that can't be read gets only help" {
+  var editor = open("{plain_zone()}* MX 10 ns1\n")
+  expect answer_rows(editor.press("{ctrl_t}shop BOGUS")) == ["There's no type BOGUS."]
+  expect answer_rows(editor.press("{ctrl_u}shop MX from 192.0.2.1")) == [
+    "Type a name, and a type if you like, as in: www A",
+    "To try a sender, type NAME from ADDRESS, as in: @ from 192.0.2.1",
+  ]
 }
 
 test "a lookup that's left open answers from the unsaved text" {
@@ -117,11 +142,6 @@ fn covers(rows: [Text], whole: [Text]) -> Bool {
   }
 
   not was_shown.has(false)
-}
-
-// Returns the panel's rows below the question.
-fn answer_rows(shown: Str) -> List<Text> {
-  boxed_rows(shown)[1..].filter(row => not row.is_empty())
 }
 
 test "paging reaches all of an answer, whose first line never shows without its warning" (

@@ -2,7 +2,7 @@ import clock { FakeClock }
 import system { FakeDisk }
 import /test/key_codes { ctrl_s, retype }
 import ./test_editor { on_disk, open }
-import ./test_zones { mail_zone, mail_zone_with, marks_in, messages_in }
+import ./test_zones { guessed, mail_zone, mail_zone_with, marks_in, messages_in, plain_zone }
 
 with Clock = FakeClock.new(), Fs, Disk, FileInfo, FileControl = FakeDisk.new()
 
@@ -66,6 +66,19 @@ test "a record that's cut off at an unquoted semicolon asks about quotes" {
     == "E A DMARC record needs a p= of none, quarantine or reject. Are its straight quotes missing?"
   expect messages("s1._domainkey TXT v=DKIM1; p=QUJD")
     == "E A DKIM record needs a p= with its key. Are its straight quotes missing?"
+}
+
+test "only an error asks about quotes" {
+  record = `@ TXT v=spf1 " include:nope.example.com -all mx"`
+  lack = `"include:nope.example.com" needs an SPF record, and nope.example.com. has none.`
+  unused = `W "mx" is never used, since it comes after "all".`
+  expect messages_in(Zone.new(plain_zone() + record, guessed))
+    == "E {lack} Are its straight quotes missing?\n{unused}"
+
+  partial = "{plain_zone()}{record}\n$INCLUDE extra.inc"
+  expect test_editor.marks(open(partial).press("")) == ["8 W", "9 ?"]
+  expect messages_in(Zone.new(partial, guessed))
+    .starts_with("{unused}\n? Unchecked: as far as this editor reads, {lack}\n")
 }
 
 test marks {

@@ -1,8 +1,8 @@
 // Saving a file that someone else has changed or removed.
 import clock { FakeClock }
 import system { FakeDisk }
-import /test/key_codes { ctrl_s, escape }
-import ./test_editor { on_disk, open }
+import /test/key_codes { ctrl_end, ctrl_s, escape }
+import ./test_editor { boxed_text, noon_on_march_5, on_disk, open, set_clock }
 import ./test_zones { path, plain_zone }
 
 with Clock = FakeClock.new(), Fs, Disk, FileInfo, FileControl = FakeDisk.new()
@@ -12,6 +12,20 @@ test "a file that has gone is saved only after a y" {
   _ = Fs.files.swap_remove(path)
   expect editor.press("{ctrl_s}\r").contains("has been removed") and not Fs.files.has(path)
   expect editor.press("y").contains("The serial stays 41.") and on_disk() == plain_zone(41)
+}
+
+test "an SOA that a colleague breaks takes a y for their change, and not for its serial" {
+  set_clock(noon_on_march_5)
+  var editor = open(plain_zone())
+  _ = editor.press("{ctrl_end}www A 192.0.2.3")
+  theirs = plain_zone().replace("2h ", "")
+  Fs.files[path] = copy theirs.bytes
+
+  said = boxed_text(editor.press("{ctrl_s}\r"))
+  expect said.contains("Someone else has changed the file") and not said.contains("may be behind")
+  expect on_disk() == theirs
+  expect editor.press("y").contains("Saved.")
+  expect on_disk() == plain_zone(2027030501) + "www A 192.0.2.3"
 }
 
 // One version of a file that two people edit. Each of their records is a line of its own.

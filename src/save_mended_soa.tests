@@ -2,7 +2,7 @@
 import clock { FakeClock }
 import system { FakeDisk }
 import /test/key_codes { ctrl_end, ctrl_s, paste_over, retype }
-import ./test_editor { on_disk, open, set_clock }
+import ./test_editor { boxed_text, noon_on_march_5, on_disk, open, set_clock }
 import ./test_zones { plain_zone }
 
 with Clock = FakeClock.new(), Fs, Disk, FileInfo, FileControl = FakeDisk.new()
@@ -14,7 +14,7 @@ fn with_soa(soa: Str) -> Text {
 
 // Opens `file`, puts `mended` in its place and saves. That has SERIAL where its serial goes.
 fn expect_mend(file: Str, mended: Str, typed: Int, written: Int, takes_y: Bool) {
-  set_clock("2027-03-05T12:00:00Z")
+  set_clock(noon_on_march_5)
   var editor = open(file)
   shown = editor.press(paste_over(file, mended.replace("SERIAL", "{typed}")) + ctrl_s)
   expect shown.contains("Serial {written}.") and shown.contains("y save anyway") == takes_y
@@ -79,4 +79,19 @@ test "an unknown serial takes a y just once" {
   expect editor.press("y").contains("Saved.") and on_disk() == plain_zone(6)
   expect editor.press("{ctrl_end}www A 192.0.2.2{ctrl_s}\r").contains("Saved.")
   expect on_disk() == plain_zone(7) + "www A 192.0.2.2"
+}
+
+test "mending an SOA while renaming its zone gives both reasons for y" {
+  set_clock(noon_on_march_5)
+  file = plain_zone().replace("2h ", "")
+  var editor = open(file)
+  _ = editor.press(retype(5, plain_zone().lines()[4]) + retype(1, "$ORIGIN example.net."))
+  expect boxed_text(editor.press("{ctrl_s}\r")).starts_with(
+    "Saving renames the zone from example.com. to example.net. "
+      + "The serial may be behind what secondaries hold, since none can be found in the file. "
+      + "Records: 3 added, 3 removed. Serial 2027030501."
+  )
+
+  expect on_disk() == file and editor.press("y").contains("Saved.")
+  expect on_disk() == plain_zone(2027030501).replace(".com.", ".net.")
 }

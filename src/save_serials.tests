@@ -2,7 +2,9 @@
 import clock { FakeClock }
 import system { FakeDisk }
 import /test/key_codes { ctrl_end, ctrl_q, ctrl_s, ctrl_z, down, end, escape, go_to, retype }
-import ./test_editor { TestEditor, on_disk, open, set_clock }
+import ./test_editor {
+  TestEditor, boxed_rows, boxed_text, noon_on_march_5, on_disk, open, set_clock,
+}
 import ./test_zones { plain_zone }
 
 with Clock = FakeClock.new(), Fs, Disk, FileInfo, FileControl = FakeDisk.new()
@@ -40,13 +42,27 @@ test "a record can't be changed while the SOA is broken" {
     .contains("the serial can't be raised")
 }
 
+test "a file with no SOA can have its comments saved, but not its records" {
+  file = "$TTL 1h\nwww A 192.0.2.3\n"
+  var editor = open(file)
+  expect boxed_text(editor.press("{ctrl_end}; note{ctrl_s}"))
+    .starts_with("The zone has 1 error. No records changed. There's no serial.")
+  expect boxed_rows(editor.press("n")).is_empty() and on_disk() == file
+  expect editor.screen.app.buffer.text == "{file}; note"
+  expect editor.press("{ctrl_s}y").contains("Saved.") and on_disk() == "{file}; note"
+
+  refusal = "Not saved: the serial can't be raised, because the zone has no SOA that can be read."
+  expect editor.press("\rftp A 192.0.2.4{ctrl_s}").replace("\n", " ").contains(refusal)
+  expect on_disk() == "{file}; note"
+}
+
 // The plain zone, with a number beside its serial that a save has to leave alone.
 fn with_decoy(serial: Int) -> Text {
   plain_zone(serial).replace("{serial}\n", "{serial} ; moved here at 2024031502\n")
 }
 
 fn open_on_march_5(serial: Int) -> TestEditor {
-  set_clock("2027-03-05T12:00:00Z")
+  set_clock(noon_on_march_5)
   open(with_decoy(serial))
 }
 

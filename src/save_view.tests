@@ -6,7 +6,9 @@ import /test/key_codes {
   backspace, ctrl_end, ctrl_k, ctrl_q, ctrl_s, ctrl_t, ctrl_z, down, end, escape, page_down,
   page_up, paste, paste_over, retype,
 }
-import ./test_editor { DrawnSize, TestEditor, boxed_rows, on_disk, open, set_clock }
+import ./test_editor {
+  DrawnSize, TestEditor, boxed_rows, noon_on_march_5, on_disk, open, set_clock,
+}
 import ./test_zones { path, plain_zone }
 
 with Clock = FakeClock.new(), Fs, Disk, FileInfo, FileControl = FakeDisk.new()
@@ -56,7 +58,7 @@ test "a long list of changes leaves room for every reason for y" {
 
 // Replaces the added lines with a broken alias, while a colleague adds a record.
 fn clash(added: Str, rows: Int) -> TestEditor {
-  set_clock("2027-03-05T12:00:00Z")
+  set_clock(noon_on_march_5)
   var editor = open(plain_zone() + added, (80, rows))
   _ = editor.press("{down.repeat(7)}{ctrl_k.repeat(added.count("\n"))}www CNAME nope")
   Fs.files[path].extend("shop A 192.0.2.9\n")
@@ -172,7 +174,7 @@ test "y saves just when all of every reason has been on the screen" (
   moves: Moves,
 ) {
   set_time_limit(120s)
-  set_clock("2027-03-05T12:00:00Z")
+  set_clock(noon_on_march_5)
 
   // The first screen has room for all of the dialog.
   var editor = reasons.edit_zone()

@@ -39,6 +39,8 @@ pub fn open(text: Str, size: (Int, Int) = (80, 24), origin: FirstOrigin = guesse
 
 pub fn on_disk() -> Text { Fs.files[path].utf8_lossy() }
 
+pub const noon_on_march_5 = "2027-03-05T12:00:00Z"
+
 pub fn set_clock(moment: Str) {
   Clock.ms = (time.parse(moment) else panic("it's a time")).ms()
 }
@@ -64,6 +66,9 @@ pub fn boxed_rows(shown: Str) -> List<Text> {
 
   found
 }
+
+// Returns what the first dialog or panel says, as if no line of it had wrapped.
+pub fn boxed_text(shown: Str) -> Text { boxed_rows(shown).join(" ").words().list().join(" ") }
 
 // Asks a question, and returns what's on the screen below it.
 pub fn TestEditor.look_up(edit self, question: Str) -> Text {

@@ -1,8 +1,10 @@
 // The editor's main keys, and the rows that spell out the cursor's line.
 import clock { FakeClock }
 import system { FakeDisk }
-import /test/key_codes { ctrl_c, ctrl_n, ctrl_q, ctrl_z, down, end, escape, go_to }
-import ./test_editor { DrawnSize, Stroke, on_disk, open }
+import /test/key_codes {
+  ctrl_c, ctrl_k, ctrl_n, ctrl_q, ctrl_u, ctrl_y, ctrl_z, down, end, escape, go_to,
+}
+import ./test_editor { DrawnSize, Stroke, marks, on_disk, open }
 import ./test_zones { mail_zone, plain_zone }
 
 with Clock = FakeClock.new(), Fs, Disk, FileInfo, FileControl = FakeDisk.new()
@@ -12,6 +14,16 @@ test "typing changes the text, and undo takes it back" {
   expect editor.press("www\tA\r").contains("[unsaved]")
   expect editor.screen.app.buffer.text == "www\tA\n; end\n"
   expect not editor.press(ctrl_z.repeat(4)).contains("[unsaved]")
+}
+
+test "the marks and the title follow a cut, an undo, a redo and a paste" {
+  var editor = open(plain_zone())
+  _ = editor.press(go_to(7))
+  for (key, is_cut) in [(ctrl_k, true), (ctrl_z, false), (ctrl_y, true), (ctrl_u, false)] {
+    shown = editor.press(key)
+    expect marks(shown).join(", ") == if is_cut { "3 W, 6 E" } else { "" }
+    expect shown.contains("[unsaved]") == is_cut
+  }
 }
 
 test "quitting asks first if there are unsaved edits" {
@@ -30,6 +42,15 @@ test "the cursor's line is spelled out" {
     "The name is inherited from line 8. The lifetime, 1h, is from $TTL on line 2."
   )
   expect shown.contains("mail, has no final dot")
+}
+
+test "an $ORIGIN is explained, and so is a lifetime that comes from the SOA" {
+  var editor = open(plain_zone().replace("$TTL 1h\n", ""))
+  expect editor.press("")
+    .contains("From here on, a name with no final dot is relative to example.com.")
+  shown = editor.press(go_to(6)).replace("\n", " ")
+  expect shown.contains("ns1.example.com. 300 IN A 192.0.2.1")
+  expect shown.contains("The lifetime, 5m, is the SOA's minimum on line 2.")
 }
 
 test "Ctrl-N goes round the problems" {

@@ -18,6 +18,7 @@ pub const ctrl_q = "\x11"
 pub const ctrl_s = "\x13"
 pub const ctrl_t = "\x14"
 pub const ctrl_u = "\x15"
+pub const ctrl_y = "\x19"
 pub const ctrl_z = "\x1a"
 
 pub fn paste(text: Str) -> Text { "\x1b[200~{text}\x1b[201~" }
