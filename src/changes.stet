@@ -104,7 +104,8 @@ pub fn compare(before: Listing, after: Listing) -> Changes {
 pub fn matches_in_order(one: Listing, other: Listing) -> Bool {
   claim if result { says_the_same(one, other) }
 
-  if one.unread != other.unread or one.records.size != other.records.size { return false }
+  if one.unread != other.unread or one.broken_soas != other.broken_soas { return false }
+  if one.records.size != other.records.size { return false }
   for at, record in one.records {
     twin = other.records[at]
     if record.owner != twin.owner or record.lifetime != twin.lifetime { return false }

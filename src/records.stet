@@ -35,10 +35,13 @@ pub data Unread {
   // These two are for telling whether it has changed.
   words: Text,
   inherits: Text,
-  // If it was meant as an SOA, its name and the number that's in the serial's place.
-  zone_name: Name?,
-  serial: u32?,
-  is_serial_in_doubt: Bool,
+}
+
+// What can still be made out of an SOA that has a mistake in it.
+pub data BrokenSoa {
+  name: Name?,
+  field_count: Size,
+  third_field: u32?,  // This is the serial's place. It's none unless there's a number there.
 }
 
 // All that a file says, in the order of its lines.
@@ -46,6 +49,7 @@ pub data Listing {
   records: List<Record> = [],
   directives: List<Directive> = [],
   unread: List<Unread> = [],
+  broken_soas: List<BrokenSoa> = [],  // Each of these is among the unread entries too.
 }
 
 // A lifetime that's handed down. Only one that's `absent` lets another stand in for it.
@@ -234,17 +238,18 @@ fn soa_data(entry: Entry) -> [Word]? {
 }
 
 // Call this once the entry has handed down its name.
-fn Context.apparent_zone_name(self, entry: Entry) -> Name? {
-  if soa_data(entry) is not none and @owner is some((name, _)) { name } else { none }
+fn Context.salvage_soa(self, entry: Entry) -> BrokenSoa? {
+  fields = try soa_data(entry)
+  BrokenSoa {
+    name: if @owner is some((name, _)) { name } else { none },
+    field_count: fields.size,
+    third_field: if fields.get(2)?.text.parse_digits(10) is some(number) {
+      u32.of(number)
+    } else {
+      none
+    },
+  }
 }
-
-fn apparent_serial(entry: Entry) -> u32? {
-  [_, _, word, ..] = (try soa_data(entry)) else return none
-  u32.of(try word.text.parse_digits(10))
-}
-
-// If an SOA hasn't its seven fields, nobody can tell which of them is the serial.
-fn is_serial_in_doubt(entry: Entry) -> Bool { soa_data(entry) is some(words) and words.size != 7 }
 
 fn Listing.add(edit self, entry: Entry, edit context: Context) {
   if entry.fault is some(fault) {
@@ -294,9 +299,6 @@ fn Listing.add_unread(edit self, entry: Entry, context: Context, take mistake: T
     mistake,
     words: entries.join(entry.words) + fault,
     inherits: context.describe_inherited(entry),
-    zone_name: context.apparent_zone_name(entry),
-    serial: apparent_serial(entry),
-    is_serial_in_doubt: is_serial_in_doubt(entry),
   })
 }
 
@@ -316,9 +318,11 @@ pub fn read(text: Str, first_origin: FirstOrigin) -> Listing {
   for entry in entries.split(text) {
     listing.add(entry, edit context) catch e {
       listing.add_unread(entry, context, e.message)
+      soa = context.salvage_soa(entry) else continue
+      listing.broken_soas.push(soa)
 
       // This SOA's minimum would have been the default.
-      if context.inherited_lifetime() is :absent and soa_data(entry) is not none {
+      if context.inherited_lifetime() is :absent {
         context.default_lifetime = :unreadable(entry.line)
       }
     }

@@ -62,16 +62,16 @@ fn choose_serial(
   // The file's SOA is broken, so what looks like its serial may be another field, and the one
   // that's typed may be what secondaries hold. Going past both is safe.
   known = seen else typed.number
-  broken = before.unread.first_where(entry => entry.serial is not none)
-  is_found = broken is some(entry) and not entry.is_serial_in_doubt
-  apparent = broken?.serial else known
+  broken = before.broken_soas.first_where(soa => soa.third_field is not none)
+  is_found = broken?.field_count == 7
+  apparent = broken?.third_field else known
   next = serials.raise(apparent, known, typed.number, today, is_in_doubt: not is_found)
   SerialChange { saved: none, typed, next, may_be_behind: not is_found and seen is none }
 }
 
 // A mistake elsewhere in the file's SOA doesn't hide its name.
 fn find_renaming(before: Listing, after: Listing) -> Renaming? {
-  apparent = before.unread.first_where(entry => entry.zone_name is not none)?.zone_name
+  apparent = before.broken_soas.first_where(soa => soa.name is not none)?.name
   (from, to) = (try (before.soa()?.owner else apparent), try after.soa()?.owner)
   if from == to { none } else { Renaming { from, to } }
 }
@@ -99,8 +99,8 @@ pub spec fn keeps_zone(before: Listing, after: Listing) -> Bool {
 // An SOA has a number that's plainly its serial, whether or not the rest of it can be read.
 pub spec fn shows_serial(listing: Listing) -> Bool {
   (any record in listing.records { record.content.serial is not none })
-    or (listing.unread.first_where(entry => entry.serial is not none) is some(broken)
-      and not broken.is_serial_in_doubt)
+    or (listing.broken_soas.first_where(soa => soa.third_field is not none) is some(broken)
+      and broken.field_count == 7)
 }
 
 fn with_serial(draft: Str, serial: SerialChange) -> Text {
