@@ -19,14 +19,14 @@ pub type App {
   analysis: Frozen<Analysis>,
   // What the file held when it was last opened or saved, and the serial in that.
   pub readonly saved_text: Text,
-  pub readonly saved_serial: u32?,
+  pub readonly remembered_serial: u32?,
 }
   // Nothing that's shown comes from an older text.
   claim @analysis.text == @buffer.text
   claim identical(@analysis.zone, Zone.new(@buffer.text, @first_origin))
   claim @analysis.problems == checks.check(@analysis.zone)
   claim problems.is_in_order(@analysis.problems)
-  claim @saved_serial == saving.serial_field(records.read(@saved_text, @first_origin))?.number
+  claim @remembered_serial == saving.serial_field(records.read(@saved_text, @first_origin))?.number
 
 fn analyze(text: Str, first_origin: FirstOrigin) -> Frozen<Analysis> {
   zone = Zone.new(text, first_origin)
@@ -40,8 +40,8 @@ pub fn App.new(file_name: Str, text: Str, first_origin: FirstOrigin) -> App {
 
   buffer = Buffer.new(text)
   analysis = analyze(buffer.text, first_origin)
-  saved_serial = saving.serial_field(analysis.zone.listing)?.number
-  App { file_name, first_origin, buffer, analysis, saved_text: text, saved_serial }
+  remembered_serial = saving.serial_field(analysis.zone.listing)?.number
+  App { file_name, first_origin, buffer, analysis, saved_text: text, remembered_serial }
 }
 
 pub fn App.zone(self) -> read Zone {
@@ -84,7 +84,7 @@ pub type Review {
   // What the plan was made from.
   draft: Text,
   origin: FirstOrigin,
-  seen: u32?,
+  remembered_serial: u32?,
 }
   claim saving.writes_draft(@plan, @draft)
   claim @plan.serial?.next == saving.serial_field(records.read(@plan.text, @origin))?.number
@@ -94,8 +94,10 @@ pub type Review {
   claim if @on_disk is some(text) and @plan.losses.is_empty() {
     losses.keeps_mail(records.read(text, @origin), records.read(@plan.text, @origin))
   }
-  claim if @on_disk is some(text) and @plan.serial is some(serial) and not serial.may_be_behind {
-    saving.shows_serial(records.read(text, @origin)) or @seen is not none
+  claim if @on_disk is some(text) and @plan.serial is some(serial) {
+    serial.earlier.is_unknown()
+      or saving.shows_serial(records.read(text, @origin))
+      or @remembered_serial is not none
   }
 
 pub fn App.review(self, take on_disk: Text?, today: Date) -> Review {
@@ -106,18 +108,28 @@ pub fn App.review(self, take on_disk: Text?, today: Date) -> Review {
         result.on_disk else @saved_text,
         @buffer.text,
         @first_origin,
-        @saved_serial,
+        @remembered_serial,
         today,
       )
   }
 
-  plan = saving.plan(on_disk else @saved_text, @buffer.text, @first_origin, @saved_serial, today)
+  plan =
+    saving.plan(on_disk else @saved_text, @buffer.text, @first_origin, @remembered_serial, today)
   rows = plan.changes.rows()
-  Review { on_disk, plan, rows, draft: @buffer.text, origin: @first_origin, seen: @saved_serial }
+  Review {
+    on_disk,
+    plan,
+    rows,
+    draft: @buffer.text,
+    origin: @first_origin,
+    remembered_serial: @remembered_serial,
+  }
 }
 
 pub fn App.is_reviewed_by(self, review: Review) -> Bool {
-  review.draft == @buffer.text and review.origin == @first_origin and review.seen == @saved_serial
+  review.draft == @buffer.text
+    and review.origin == @first_origin
+    and review.remembered_serial == @remembered_serial
 }
 
 // Call this only once the plan's text is on the disk, so that a failed save doesn't use up a
@@ -135,5 +147,5 @@ pub fn App.mark_saved(edit self, review: Review) {
 
   // The buffer rounds a place to whole graphemes, which no proof here follows.
   if @buffer.text != plan.text { panic("the editor holds the text that was saved") }
-  (@saved_text, @saved_serial) = (plan.text, plan.serial?.next)
+  (@saved_text, @remembered_serial) = (plan.text, plan.serial?.next)
 }

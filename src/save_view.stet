@@ -46,8 +46,12 @@ pub fn start(app: App, path: Path) -> Step {
 
 fn describe_serial(plan: Plan) -> Text {
   serial = plan.serial else return "There's no serial."
-  saved = serial.saved else return "Serial {serial.next}."
-  if saved == serial.next { "The serial stays {saved}." } else { "Serial {saved} → {serial.next}." }
+  :readable(in_file) = serial.earlier.in_file else return "Serial {serial.next}."
+  if in_file == serial.next {
+    "The serial stays {in_file}."
+  } else {
+    "Serial {in_file} → {serial.next}."
+  }
 }
 
 fn summary(review: Review) -> Text {
@@ -105,7 +109,7 @@ fn cautions(app: App, review: Review) -> List<Text> {
     found.push("Saving renames the zone from {renaming.from.text} to {renaming.to.text}")
   }
 
-  if review.plan.serial is some(serial) and serial.may_be_behind {
+  if review.plan.serial is some(serial) and serial.earlier.is_unknown() {
     found.push(
       "The serial may be behind what secondaries hold, since none can be found in the file."
     )
@@ -137,7 +141,7 @@ fn summary_rows(app: App, review: Review, columns: Size) -> List<List<Run>> {
   var rows = wrap(summary(review), styles.strong, columns)
   if review.plan.serial is some(serial)
       and serial.typed.number != serial.next
-      and serial.typed.number != app.saved_serial {
+      and serial.typed.number != app.remembered_serial {
     message = "The serial in the text, {serial.typed.number}, is replaced."
     rows.append(wrap(message, styles.warning, columns))
   }

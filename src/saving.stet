@@ -5,11 +5,10 @@ import ./losses { Loss }
 import ./names { Name }
 import ./record_data { SerialField }
 import ./records { FirstOrigin, Listing }
-import ./serials { follows_dated, is_dated, is_later, is_one_past }
+import ./serials { Earlier, InFile, follows_dated, is_dated, is_later, is_one_past }
 
-// The serial as it is in the file, as it's typed in the editor, and as it will be saved. It may
-// be behind what secondaries hold if the one before it is unknown.
-pub data SerialChange { saved: u32?, typed: SerialField, next: u32, may_be_behind: Bool = false }
+// The serial as it was before the save, as it's typed in the editor, and as it will be saved.
+pub data SerialChange { earlier: Earlier, typed: SerialField, next: u32 }
 
 pub data Renaming { from: Name, to: Name }
 
@@ -36,11 +35,22 @@ fn soa_count(listing: Listing) -> Int {
   listing.records.count(record => record.content.serial is not none)
 }
 
+const soa_field_count = 7
+
+fn serial_in(listing: Listing) -> InFile {
+  if serial_field(listing) is some(serial) { return :readable(serial.number) }
+
+  soa = listing.broken_soas.first_where(broken => broken.third_field is not none)
+  number = soa?.third_field else return :missing
+
+  // With too few or too many fields, nobody can tell which of them is the serial.
+  if soa?.field_count == soa_field_count { :salvaged(number) } else { :doubtful(number) }
+}
+
 fn choose_serial(
-  before: Listing,
+  earlier: Earlier,
   after: Listing,
   has_changed: Bool,
-  seen: u32?,
   today: Date,
 ) -> SerialChange? {
   if has_changed and soa_count(after) > 1 { fail Refusal.several_soas }
@@ -49,24 +59,13 @@ fn choose_serial(
     return none
   }
 
-  if serial_field(before)?.number is some(saved) {
-    next = if has_changed {
-      serials.raise(saved, seen else saved, typed.number, today)
-    } else {
-      saved
-    }
-
-    return SerialChange { saved, typed, next }
+  next = if not has_changed and earlier.in_file is :readable(serial) {
+    serial
+  } else {
+    serials.raise(earlier, typed.number, today)
   }
 
-  // The file's SOA is broken, so what looks like its serial may be another field, and the one
-  // that's typed may be what secondaries hold. Going past both is safe.
-  known = seen else typed.number
-  broken = before.broken_soas.first_where(soa => soa.third_field is not none)
-  is_found = broken?.field_count == 7
-  apparent = broken?.third_field else known
-  next = serials.raise(apparent, known, typed.number, today, is_in_doubt: not is_found)
-  SerialChange { saved: none, typed, next, may_be_behind: not is_found and seen is none }
+  SerialChange { earlier, typed, next }
 }
 
 // A mistake elsewhere in the file's SOA doesn't hide its name.
@@ -110,9 +109,30 @@ fn with_serial(draft: Str, serial: SerialChange) -> Text {
   "{draft[..serial.typed.start]}{serial.next}{draft[serial.typed.end..]}"
 }
 
-// Plans to replace `on_disk` with `draft`. `seen` is the serial that this editor last read or
-// wrote.
-pub fn plan(on_disk: Str, draft: Str, origin: FirstOrigin, seen: u32?, today: Date) -> Plan {
+// Returns the text to write, and what that says. `listing` is what the draft says.
+fn renumber(
+  draft: Str,
+  take listing: Listing,
+  serial: SerialChange?,
+  origin: FirstOrigin,
+) -> (Text, Listing) {
+  if serial is some(change) and change.next != change.typed.number {
+    text = with_serial(draft, change)
+    written = records.read(text, origin)
+    if not changes.matches_in_order(listing, written)
+        or serial_field(written)?.number != change.next {
+      panic("a new serial changes nothing else")
+    }
+
+    return (text, written)
+  }
+
+  (draft, listing)
+}
+
+// Plans to replace `on_disk` with `draft`. `remembered` is the serial that was last opened or
+// saved.
+pub fn plan(on_disk: Str, draft: Str, origin: FirstOrigin, remembered: u32?, today: Date) -> Plan {
   spec was = records.read(on_disk, origin)
   spec now = records.read(draft, origin)
 
@@ -130,38 +150,38 @@ pub fn plan(on_disk: Str, draft: Str, origin: FirstOrigin, seen: u32?, today: Da
 
   // The serial goes up if the records changed, and otherwise stays as it is in the file.
   claim if succeeds and not says_the_same(was, now) { result.serial is not none }
-  claim if succeeds and serial_field(was) is some(saved) and result.serial is some(serial) {
+  claim if succeeds and serial_field(was) is some(in_file) and result.serial is some(serial) {
     if says_the_same(was, now) {
-      serial.next == saved.number
+      serial.next == in_file.number
     } else {
-      is_later(serial.next, saved.number)
+      is_later(serial.next, in_file.number)
     }
   }
 
   // It takes just one step, unless it was typed over or a colleague has changed it.
-  claim if succeeds and serial_field(was) is some(saved) and result.serial is some(serial) {
+  claim if succeeds and serial_field(was) is some(in_file) and result.serial is some(serial) {
     if not says_the_same(was, now)
-        and seen == saved.number
-        and serial.typed.number == saved.number {
-      if is_dated(saved.number) {
-        follows_dated(serial.next, saved.number, today)
+        and remembered == in_file.number
+        and serial.typed.number == in_file.number {
+      if is_dated(in_file.number) {
+        follows_dated(serial.next, in_file.number, today)
       } else {
-        is_one_past(serial.next, saved.number)
+        is_one_past(serial.next, in_file.number)
       }
     }
   }
 
   // A serial that isn't dated never jumps to today's date, unless that's typed.
-  claim if succeeds and serial_field(was) is some(saved) and result.serial is some(serial) {
-    if not is_dated(saved.number) and serial.next != saved.number {
+  claim if succeeds and serial_field(was) is some(in_file) and result.serial is some(serial) {
+    if not is_dated(in_file.number) and serial.next != in_file.number {
       serial.next == serial.typed.number
-        or is_one_past(serial.next, saved.number)
-        or (seen is some(last) and is_one_past(serial.next, last))
+        or is_one_past(serial.next, in_file.number)
+        or (remembered is some(last) and is_one_past(serial.next, last))
     }
   }
 
   claim if succeeds and result.serial is some(serial) {
-    serial.may_be_behind == (not shows_serial(was) and seen is none)
+    serial.earlier.is_unknown() == (not shows_serial(was) and remembered is none)
   }
 
   // The zone is still in the file unless the plan says that it's renamed.
@@ -179,24 +199,9 @@ pub fn plan(on_disk: Str, draft: Str, origin: FirstOrigin, seen: u32?, today: Da
 
   (before, after) = (records.read(on_disk, origin), records.read(draft, origin))
   difference = changes.compare(before, after)
-  serial = choose_serial(before, after, not difference.is_empty(), seen, today)
+  earlier = Earlier { in_file: serial_in(before), remembered }
+  serial = choose_serial(earlier, after, not difference.is_empty(), today)
   renaming = find_renaming(before, after)
-  if serial is some(change) and change.next != change.typed.number {
-    text = with_serial(draft, change)
-    written = records.read(text, origin)
-    if not changes.matches_in_order(after, written)
-        or serial_field(written)?.number != change.next {
-      panic("a new serial changes nothing else")
-    }
-
-    return Plan {
-      text,
-      changes: difference,
-      serial,
-      renaming,
-      losses: losses.find(before, written),
-    }
-  }
-
-  Plan { text: draft, changes: difference, serial, renaming, losses: losses.find(before, after) }
+  (text, written) = renumber(draft, after, serial, origin)
+  Plan { text, changes: difference, serial, renaming, losses: losses.find(before, written) }
 }

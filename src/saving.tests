@@ -59,22 +59,22 @@ test "whatever else is wrong with the file's SOA, a save goes past its serial" (
   )
 
   (in_file, typed) = (lowest +% u32(offsets.0), lowest +% u32(offsets.1))
-  seen = offsets.2.map(offset => lowest +% u32(offset))
+  remembered = offsets.2.map(offset => lowest +% u32(offset))
   on_disk = numbered(zone.replace(right, wrong), "{in_file}")
   expect serial_of(on_disk) is none
 
-  written = serial_of(plan(on_disk, numbered(zone, "{typed}"), origin, seen, march_5).text)
-  for held in [in_file, seen else typed] {
+  written = serial_of(plan(on_disk, numbered(zone, "{typed}"), origin, remembered, march_5).text)
+  for held in [in_file, remembered else typed] {
     expect written is some(serial) and 0 < serial -% held < 1 << 31
   }
 }
 
-test "a serial that's lost from the file goes on from the last one seen, or else may be behind" {
+test "a serial that's lost from the file goes on from the remembered one, or else may be behind" {
   (broken, draft) = (numbered(zone, "O99"), numbered(zone, "5"))
-  expect plan(broken, draft, origin, 99, march_5).serial
-    is some(SerialChange { next: 100, may_be_behind: false, .. })
-  expect plan(broken, draft, origin, none, march_5).serial
-    is some(SerialChange { next: 6, may_be_behind: true, .. })
+  known = plan(broken, draft, origin, 99, march_5).serial
+  expect known?.next == 100 and known?.earlier.is_unknown() == false
+  unknown = plan(broken, draft, origin, none, march_5).serial
+  expect unknown?.next == 6 and unknown?.earlier.is_unknown() == true
   expect plan(broken, "{broken} more", origin, none, march_5).serial is none
 }
 
@@ -183,5 +183,5 @@ test "a serial is known just when the SOA has all seven fields, and the third is
   on_disk = each("@ 1h SOA {fields}", "@ 1h SOA ( {fields.replace(" ", " ; 1\n")} )")
   words = fields.words().list()
   is_known = words.size == 7 and words[2].bytes.all(byte => byte.is_digit())
-  expect plan(on_disk, zone, origin, none, march_5).serial?.may_be_behind == not is_known
+  expect plan(on_disk, zone, origin, none, march_5).serial?.earlier.is_unknown() == not is_known
 }

@@ -52,6 +52,8 @@ fn dated(day: Date, count: Int) -> u32? {
 
 // Returns none if the serial isn't dated, or is the last one that is.
 fn next_dated(serial: u32, today: Date) -> u32? {
+  claim if result is some(following) { follows_dated(following, serial, today) }
+
   day = try date_of(serial)
   if day < today and dated(today, 1) is some(first) { return first }
 
@@ -62,26 +64,81 @@ fn next_dated(serial: u32, today: Date) -> u32? {
   dated(try day.plus_days(1), 0)
 }
 
-// Chooses the serial for a save that changes the records. `saved` is in the file now, and `typed`
-// is in the editor. `seen` was in the file when this editor last read or wrote it. That's ahead of
-// `saved` if someone has since put back an older copy, and secondaries may still hold it.
-// `is_in_doubt` says that `saved` may be no serial at all. It's then only a number to go past.
-pub fn raise(saved: u32, seen: u32, typed: u32, today: Date, is_in_doubt: Bool = false) -> u32 {
-  claim is_later(result, saved)
-  claim if 0 < distance(seen, saved) < 1 << 30 { is_later(result, seen) }
-  claim if seen == saved and is_later(typed, saved) { result == typed }
-  claim if seen == saved and not is_later(typed, saved) {
-    if is_dated(saved) { follows_dated(result, saved, today) } else { is_one_past(result, saved) }
+// What the file on the disk says of its serial.
+pub type InFile =
+  | readable(u32)
+  | salvaged(u32)  // Its SOA has a mistake, but this is plainly the serial.
+  | doubtful(u32)  // This may be a period or half of a serial, so it's only a number to go past.
+  | missing
+
+fn InFile.number(self) -> u32? {
+  match self {
+    :readable(number) | :salvaged(number) | :doubtful(number) => number
+    :missing => none
+  }
+}
+
+fn InFile.sure_serial(self) -> u32? {
+  match self {
+    :readable(serial) | :salvaged(serial) => serial
+    :doubtful(_) | :missing => none
+  }
+}
+
+// Serials wrap around, so one that's past a later serial may still not be past the file's.
+fn InFile.is_passed_by(self, serial: u32) -> Bool {
+  number = @number() else return true
+  is_ahead(serial, number)
+}
+
+// All that's known of the serial before a save. `remembered` was in the file when this editor last
+// opened or saved it. That's ahead of the file's if someone has since put back an older copy, and
+// secondaries may still hold it.
+pub data Earlier { in_file: InFile, remembered: u32? }
+
+// If this is true, any new serial may be behind what secondaries hold.
+pub fn Earlier.is_unknown(self) -> Bool { @in_file.sure_serial() is none and @remembered is none }
+
+// Returns the latest serial that secondaries may hold.
+fn Earlier.latest(self, typed: u32) -> u32 {
+  if @remembered is none and @in_file is :readable(serial) { return serial }
+
+  // If no SOA has been read, the serial that's typed may be the one that they hold.
+  other = @remembered else typed
+  number = @in_file.number() else return other
+  if is_ahead(other, number) and is_ahead(next(other), number) { other } else { number }
+}
+
+// The serials that secondaries may hold: first the file's number, and then the one that this editor
+// has. If there's only one, it's given twice.
+spec fn candidates(earlier: Earlier, typed: u32) -> (u32, u32) {
+  match earlier.in_file {
+    :readable(serial) => (serial, earlier.remembered else serial)
+    :salvaged(number) | :doubtful(number) => (number, earlier.remembered else typed)
+    :missing => (earlier.remembered else typed, earlier.remembered else typed)
+  }
+}
+
+// Chooses the serial for a save that changes the records. `typed` is the one in the editor.
+pub fn raise(earlier: Earlier, typed: u32, today: Date) -> u32 {
+  spec first = candidates(earlier, typed).0
+  spec second = candidates(earlier, typed).1
+
+  claim is_later(result, first)
+  claim if 0 < distance(second, first) < 1 << 30 { is_later(result, second) }
+  claim if second == first and is_later(typed, first) { result == typed }
+  claim if second == first and not is_later(typed, first) {
+    if is_dated(first) { follows_dated(result, first, today) } else { is_one_past(result, first) }
   }
 
   // A serial that isn't dated never jumps to today's date, unless that's typed.
-  claim if not is_dated(saved) and not is_in_doubt {
-    result == typed or is_one_past(result, saved) or is_one_past(result, seen)
+  claim if not is_dated(first) and earlier.in_file is not :doubtful(_) {
+    result == typed or is_one_past(result, first) or is_one_past(result, second)
   }
 
-  latest = if is_ahead(seen, saved) and is_ahead(next(seen), saved) { seen } else { saved }
-  if is_ahead(typed, latest) and is_ahead(typed, saved) { return typed }
-  if date_of(saved) is none and not is_in_doubt { return next(latest) }
-  if next_dated(latest, today) is some(serial) and is_ahead(serial, saved) { return serial }
+  (in_file, latest) = (earlier.in_file, earlier.latest(typed))
+  if is_ahead(typed, latest) and in_file.is_passed_by(typed) { return typed }
+  if in_file.sure_serial() is some(serial) and date_of(serial) is none { return next(latest) }
+  if next_dated(latest, today) is some(serial) and in_file.is_passed_by(serial) { return serial }
   next(latest)
 }
