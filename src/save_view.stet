@@ -13,7 +13,7 @@ import ./seen { Seen }
 import ./styles
 import ./zone_file
 
-// What a step of saving leaves on the screen. `Seen` is for the review's cautions.
+// What a step of saving leaves on the screen. `Seen` has how much of the reasons for y was in view.
 pub type Step = editing | reviewing(Frozen<Review>, Seen) | finished(Run)
 
 // Each side of the dialog has a border and a blank, and its list has a scrollbar.
@@ -93,8 +93,8 @@ fn finish(edit app: App, review: Review, path: Path) -> Step {
   :finished(Run { text: "Saved. {summary(review)}", style: styles.good })
 }
 
-// Returns the reasons to think twice.
-fn cautions(app: App, review: Review) -> List<Text> {
+// A habit of pressing Enter mustn't carry anyone past any of these.
+fn reasons_for_y(app: App, review: Review) -> List<Text> {
   var found = List<Text>()
   if review.on_disk is none {
     found.push("The file has been removed since you opened it. Saving brings it back.")
@@ -133,26 +133,88 @@ fn row_style(kind: changes.Kind) -> Style {
   }
 }
 
-fn wrap(text: Str, style: Style, columns: Size) -> List<List<Run>> {
-  tui.wrap([Run { text, style }], columns)
+fn wrap(text: Str, style: Style, list_columns: Size) -> List<List<Run>> {
+  tui.wrap([Run { text, style }], list_columns)
 }
 
-fn summary_rows(app: App, review: Review, columns: Size) -> List<List<Run>> {
-  var rows = wrap(summary(review), styles.strong, columns)
+fn summary_rows(app: App, review: Review, list_columns: Size) -> List<List<Run>> {
+  var rows = wrap(summary(review), styles.strong, list_columns)
   if review.plan.serial is some(serial)
       and serial.typed.number != serial.next
       and serial.typed.number != app.remembered_serial {
     message = "The serial in the text, {serial.typed.number}, is replaced."
-    rows.append(wrap(message, styles.warning, columns))
+    rows.append(wrap(message, styles.warning, list_columns))
   }
 
   rows
 }
 
-fn show_keys(is_safe: Bool, is_warned: Bool, has_more: Bool) {
-  save = if is_safe { ("Enter", "save") } else { ("y", "save anyway") }
+// The list's rows above the changes: the reasons for y, and then the summary.
+data Heading { rows: List<List<Run>>, reasons_end: Size, summary_start: Size, summary_end: Size }
+
+fn Heading.new(app: App, review: Review, reasons: [Text], list_columns: Size) -> Heading {
+  var rows = reasons.flat_map(reason => wrap(reason, styles.error, list_columns))
+  reasons_end = rows.size
+  if not rows.is_empty() { rows.push([]) }
+
+  summary_start = rows.size
+  rows.append(summary_rows(app, review, list_columns))
+  summary_end = rows.size
+  if not review.rows.is_empty() { rows.push([]) }
+
+  Heading { rows, reasons_end, summary_start, summary_end }
+}
+
+fn Heading.reason_rows(self) -> [List<Run>] { @rows[..@reasons_end] }
+
+// The list's rows from `first` up to `end` are on the screen. `has_more` says that others aren't.
+data InView { first: Size, end: Size, has_more: Bool }
+
+// Draws the heading and the changes as one paged list.
+fn show_review(review: Review, heading: Heading, screen_rows: Size) -> InView {
+  // Each row of the heading is an item, since the list can tell only which items are in view.
+  changes_start = heading.rows.size
+  count = changes_start + review.rows.size
+  height = min(screen_rows - rows_outside_list, changes_start + rows_for_changes)
+  ui.scroll_list("review", count, height: :at_most(height), at => {
+    if at < changes_start {
+      ui.canvas(height: :fixed(1), (edit frame) => frame.put_row(0, 0, heading.rows[at]))
+    } else {
+      row = review.rows[at - changes_start]
+      ui.text("{row.kind.sign} {row.text}", style: row_style(row.kind))
+    }
+  })
+
+  // Just after a resize, `items_end` is still that of the old layout, so it can't say what's seen.
+  (first, items_end) = ui.visible_items("review")
+  InView { first, end: first + height, has_more: first > 0 or items_end < count }
+}
+
+// Whichever page a save is made from, its serial is on the screen.
+fn repeat_serial(plan: Plan, heading: Heading, in_view: InView) {
+  shows_summary = in_view.first <= heading.summary_start and heading.summary_end <= in_view.end
+  ui.label(if shows_summary { "" } else { describe_serial(plan) }, style: styles.strong)
+}
+
+// Which keys may save.
+type SaveKeys = enter_or_y | only_y | none_yet
+
+fn save_keys(reasons: [Text], has_seen_reasons: Bool) -> SaveKeys {
+  if reasons.is_empty() { :enter_or_y } else if has_seen_reasons { :only_y } else { :none_yet }
+}
+
+fn SaveKeys.is_pressed(self) -> Bool {
+  match self {
+    :enter_or_y => ui.is_pressed(:char('y')) or ui.is_pressed(:enter)
+    :only_y => ui.is_pressed(:char('y'))
+    :none_yet => false
+  }
+}
+
+fn show_help(keys: SaveKeys, has_more: Bool) {
+  save = if keys is :enter_or_y { ("Enter", "save") } else { ("y", "save anyway") }
   back = ("Esc", "back")
-  if not is_warned {
+  if keys is :none_yet {
     key_help.show([("PgDn/PgUp", "see every warning, then"), save, back])
   } else if has_more {
     key_help.show([save, back, ("PgDn/PgUp", "more")])
@@ -161,61 +223,20 @@ fn show_keys(is_safe: Bool, is_warned: Bool, has_more: Bool) {
   }
 }
 
-// Shows the cautions, the summary and the changes in one list, with the keys below it. Returns true
-// once all of every caution has been in view.
-fn show_review(
-  app: App,
-  review: Review,
-  warnings: [Text],
-  edit seen: Seen,
-  dialog_width: Size,
-  screen_rows: Size,
-) -> Bool {
-  // Each row above the changes is an item, since the list can tell only which items are in view.
-  columns = dialog_width - columns_beside_list
-  caution_rows = warnings.flat_map(warning => wrap(warning, styles.error, columns))
-  var heading = copy caution_rows
-  if not heading.is_empty() { heading.push([]) }
-  summary_start = heading.size
-  heading.append(summary_rows(app, review, columns))
-  summary_end = heading.size
-  if not review.rows.is_empty() { heading.push([]) }
-
-  count = heading.size + review.rows.size
-  height = min(screen_rows - rows_outside_list, heading.size + rows_for_changes)
-  ui.scroll_list("review", count, height: :at_most(height), at => {
-    if at < heading.size {
-      ui.canvas(height: :fixed(1), (edit frame) => frame.put_row(0, 0, heading[at]))
-    } else {
-      row = review.rows[at - heading.size]
-      ui.text("{row.kind.sign} {row.text}", style: row_style(row.kind))
-    }
-  })
-
-  // Just after a resize, `items_end` is still that of the old layout, so it can't say what's seen.
-  (first, items_end) = ui.visible_items("review")
-  end = first + height
-  seen.add(caution_rows, first, end)
-
-  // Whichever page a save is made from, its serial is on the screen.
-  shows_summary = first <= summary_start and summary_end <= end
-  ui.label(if shows_summary { "" } else { describe_serial(review.plan) }, style: styles.strong)
-  is_warned = seen.has_all(caution_rows)
-  show_keys(warnings.is_empty(), is_warned, has_more: first > 0 or items_end < count)
-  is_warned
-}
-
-// Returns the next step once the user has decided. `columns` and `rows` are the screen's.
+// Returns the next step once the user has decided.
 pub fn show(
   edit app: App,
   review: Review,
-  edit seen: Seen,
+  edit seen_reasons: Seen,
   path: Path,
-  columns: Size,
-  rows: Size,
+  screen_columns: Size,
+  screen_rows: Size,
 ) -> Step? {
-  // What's saved is the review that was shown, with all of its cautions.
-  claim before finish(_, confirmed, _) { show_review(review: confirmed) returned true }
+  // What's saved is the review that was shown, with all of any reasons for y.
+  claim before finish(saver, confirmed, _) {
+    show_review(review: confirmed) returned _
+      and (Seen.has_all returned true or reasons_for_y(saver, confirmed).is_empty())
+  }
 
   // It takes a y to save over someone else's changes, or to save errors.
   claim before finish(saver, confirmed, _) {
@@ -256,17 +277,18 @@ pub fn show(
   }
 
   var next: Step? = none
-  width = columns * 9 / 10
-  ui.dialog("save", "Save {app.file_name}?", width: :fixed(width), () => {
-    warnings = cautions(app, review)
-    is_warned = show_review(app, review, warnings, edit seen, width, rows)
+  dialog_columns = screen_columns * 9 / 10
+  ui.dialog("save", "Save {app.file_name}?", width: :fixed(dialog_columns), () => {
+    reasons = reasons_for_y(app, review)
+    heading = Heading.new(app, review, reasons, dialog_columns - columns_beside_list)
+    in_view = show_review(review, heading, screen_rows)
+    repeat_serial(review.plan, heading, in_view)
 
-    // A habit of pressing Enter mustn't carry anyone past a caution.
-    is_safe = warnings.is_empty()
-    if is_warned and (ui.is_pressed(:char('y')) or (is_safe and ui.is_pressed(:enter))) {
-      next = finish(edit app, review, path)
-    }
+    seen_reasons.add(heading.reason_rows(), in_view.first, in_view.end)
+    keys = save_keys(reasons, seen_reasons.has_all(heading.reason_rows()))
+    show_help(keys, in_view.has_more)
 
+    if keys.is_pressed() { next = finish(edit app, review, path) }
     if ui.is_pressed(:escape) or ui.is_pressed(:char('n')) { next = :editing }
   })
 

@@ -164,10 +164,10 @@ fn show_quit_dialog(edit screen: Screen) {
 fn show_saving(edit screen: Screen, path: Path, columns: Size, rows: Size) {
   if ui.is_pressed(:char('s'), mods: :ctrl) { screen.saving = save_view.start(screen.app, path) }
 
-  // A caution mustn't count as seen while another dialog covers it.
+  // A reason for y mustn't count as seen while another dialog covers it.
   if screen.is_quitting { return }
-  if edit screen.saving is :reviewing(review, seen)
-      and save_view.show(edit screen.app, review.value, edit seen, path, columns, rows)
+  if edit screen.saving is :reviewing(review, seen_reasons)
+      and save_view.show(edit screen.app, review.value, edit seen_reasons, path, columns, rows)
         is some(next) {
     screen.saving = next
   }
