@@ -1,4 +1,5 @@
 // What's marked in the margin.
+import ./zones { Zone }
 
 // From the most serious to the least. An error stops the zone from loading, or a record from
 // working. `unchecked` isn't a fault, but says what this file can't vouch for.
@@ -20,6 +21,13 @@ pub fn warning(line: Size, take message: Text) -> Problem {
 
 pub fn unchecked(line: Size, take message: Text) -> Problem {
   Problem { line, severity: :unchecked, message }
+}
+
+// Returns the mark for something that the zone lacks. That's `fault`, unless an $INCLUDE or a
+// $GENERATE may supply what's missing, which leaves it only unchecked.
+pub fn lacking(zone: Zone, take fault: Problem) -> Problem {
+  if not zone.is_partial { return fault }
+  unchecked(fault.line, "Unchecked: as far as this editor reads, {fault.message}")
 }
 
 pub spec fn has_error_on(problems: [Problem], line: Size) -> Bool {

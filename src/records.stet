@@ -346,9 +346,6 @@ pub fn Record.host(self) -> Name? {
 // Returns the first SOA that can be read, which is the one that names the zone.
 pub fn Listing.soa(self) -> read Record? { @records.first_where(record => record.kind == "SOA") }
 
-// Returns true if an $INCLUDE or a $GENERATE adds records that aren't in the listing.
-pub fn Listing.is_partial(self) -> Bool { @unread.any(entry => entry.mistake is none) }
-
 // Returns the record that this line is part of.
 pub fn Listing.record_at(self, line: Size) -> read Record? {
   record = try @records.get(@records.partition_point(earlier => earlier.last_line < line))

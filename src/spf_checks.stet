@@ -89,7 +89,7 @@ fn check_needs(zone: Zone, links: [List<Link>]) -> List<Problem> {
   found
 }
 
-fn check_link(link: Link, line: Size, is_partial: Bool) -> Problem? {
+fn check_link(zone: Zone, link: Link, line: Size) -> Problem? {
   match link.lead {
     :nowhere | :record(_) => none
     :alias_loop => problems.error(line, "\"{link.written}\" leads into an alias loop.")
@@ -97,8 +97,7 @@ fn check_link(link: Link, line: Size, is_partial: Bool) -> Problem? {
       problems.unchecked(line, "{explain.unknown(unknown)} The term is \"{link.written}\".")
     :no_record(name) => {
       message = "\"{link.written}\" needs an SPF record, and {name.text} has none."
-      if not is_partial { return problems.error(line, message) }
-      problems.unchecked(line, "Unchecked: as far as this editor reads, {message}")
+      problems.lacking(zone, problems.error(line, message))
     }
   }
 }
@@ -107,7 +106,7 @@ fn check_link(link: Link, line: Size, is_partial: Bool) -> Problem? {
 pub fn check(zone: Zone, indexes: [Size]) -> List<Problem> {
   if indexes.is_empty() { return [] }
 
-  (records, is_partial) = (zone.listing.records[..], zone.listing.is_partial())
+  records = zone.listing.records
   holdings = mail_records.by_owner(records, indexes)
   var finder = Finder.new(zone), found = List<Problem>()
   var links = List.filled(records.size, List<Link>())
@@ -122,7 +121,7 @@ pub fn check(zone: Zone, indexes: [Size]) -> List<Problem> {
     for term in policy.terms {
       lead = follow(term, zone, holdings, edit finder) else continue
       link = Link { written: term.written, lead }
-      if check_link(link, line, is_partial) is some(problem) { found.push(problem) }
+      if check_link(zone, link, line) is some(problem) { found.push(problem) }
       links[at].push(link)
     }
   }

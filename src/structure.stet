@@ -30,7 +30,7 @@ fn check_top(zone: Zone, edit found: List<Problem>) {
     found.push(problems.warning(soa.line, message))
   }
 
-  if zone.listing.is_partial() { return }
+  if zone.is_partial { return }
   if not records.any(record => record.kind == "NS" and record.owner == zone.apex) {
     found.push(problems.error(soa.line, "The zone has no NS record at its own name."))
   }

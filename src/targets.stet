@@ -8,8 +8,6 @@ import ./record_data { Target }
 import ./records { Record }
 import ./zones { Unchecked, Zone }
 
-type Finding = (Severity, Text)
-
 // For these types a lone dot isn't a name, but says that there's no other target.
 pub spec fn points_at_nothing(record: Record, target: Target) -> Bool {
   kind = record.kind
@@ -72,80 +70,80 @@ fn dot_hint(target: Target) -> Text {
   if may_lack_dot(target) { " Is the final dot missing from {target.written}?" } else { "" }
 }
 
-// Reports that the zone lacks something, unless it may be among the records that aren't read.
-fn lacking(record: Record, message: Str, is_partial: Bool) -> Finding {
-  if is_partial {
-    return (:unchecked, "Unchecked: as far as this editor reads, {message}")
-  }
-
-  (if record.kind == "CNAME" or record.host() is not none { :error } else { :warning }, message)
+// A CNAME, an MX, an NS or an SRV is no use without its target, so for those it's an error.
+fn lacking_target(zone: Zone, record: Record, take message: Text) -> Problem {
+  is_needed = record.kind == "CNAME" or record.host() is not none
+  severity: Severity = if is_needed { :error } else { :warning }
+  problems.lacking(zone, Problem { line: record.line, severity, message })
 }
 
-fn check_missing(record: Record, target: Target, is_partial: Bool) -> Finding {
+fn check_missing(zone: Zone, record: Record, target: Target) -> Problem {
   message = "{target.name.text} doesn't exist.{dot_hint(target)}"
-  if is_partial and may_lack_dot(target) {
-    return (:warning, "As far as this editor reads, {message}")
+
+  // A lost dot is likelier than such a name in an included file, so Ctrl-N still has to stop here.
+  if zone.is_partial and may_lack_dot(target) {
+    return problems.warning(record.line, "As far as this editor reads, {message}")
   }
 
-  lacking(record, message, is_partial)
+  lacking_target(zone, record, message)
 }
 
-fn check_elsewhere(
-  zone: Zone,
-  record: Record,
-  name: Name,
-  reason: Unchecked,
-  is_partial: Bool,
-) -> Finding? {
+fn check_elsewhere(zone: Zone, record: Record, name: Name, reason: Unchecked) -> Problem? {
   // A name server inside the zone that it serves can be found only by an address here: its glue.
   if record.kind == "NS" and reason == :delegated(record.owner) {
     if zone.node(name)?.has_address == true { return none }
-    return lacking(record, "{name.text} needs an address here, or nobody can find it.", is_partial)
+    message = "{name.text} needs an address here, or nobody can find it."
+    return lacking_target(zone, record, message)
   }
 
-  (:unchecked, explain.unchecked(name, reason))
+  problems.unchecked(record.line, explain.unchecked(name, reason))
 }
 
-fn check_found(
-  zone: Zone,
-  record: Record,
-  target: Target,
-  owner: Name,
-  is_partial: Bool,
-) -> Finding? {
-  (name, node) = (target.name.text, zone.found_node(owner))
-  if owner != target.name and may_lack_dot(target) {
-    return (:warning, "Only a wildcard answers for {name}{dot_hint(target)}")
-  }
-
+// Checks that `owner`, which answers for the target, has what the record needs of it.
+fn check_found(zone: Zone, record: Record, target: Target, owner: Name) -> Problem? {
   // A DNAME leads only to the names below its target.
   if record.kind == "DNAME" { return none }
-  if node.records.is_empty() { return lacking(record, "{name} has no records.", is_partial) }
+
+  (name, node) = (target.name.text, zone.found_node(owner))
+  if node.records.is_empty() {
+    return lacking_target(zone, record, "{name} has no records.")
+  }
+
   if record.host() is none { return none }
   if node.alias is not none {
-    return (:warning, "{name} is an alias, which the target of {record.kind} mustn't be.")
+    message = "{name} is an alias, which the target of {record.kind} mustn't be."
+    return problems.warning(record.line, message)
   }
 
-  if not node.has_address { return lacking(record, "{name} has no address.", is_partial) }
-  if record.kind == "MX" and owner != target.name {
-    return (:warning, "Only a wildcard answers for {name} Mail goes to the wildcard's address.")
-  }
-
-  none
+  if node.has_address { none } else { lacking_target(zone, record, "{name} has no address.") }
 }
 
-fn check_target(zone: Zone, record: Record, is_partial: Bool) -> Finding? {
+// A target gets only one mark. A lost dot comes first, since then the wildcard wasn't meant at all.
+// The warning about mail comes last, since it's true only of a wildcard that has an address.
+fn check_wildcard(zone: Zone, record: Record, target: Target, wildcard: Name) -> Problem? {
+  if may_lack_dot(target) { return wildcard_warning(record, target, dot_hint(target)) }
+  if check_found(zone, record, target, wildcard) is some(problem) { return problem }
+  if record.kind != "MX" { return none }
+  wildcard_warning(record, target, " Mail goes to the wildcard's address.")
+}
+
+fn wildcard_warning(record: Record, target: Target, detail: Str) -> Problem {
+  problems.warning(record.line, "Only a wildcard answers for {target.name.text}{detail}")
+}
+
+fn check_target(zone: Zone, record: Record) -> Problem? {
+  claim if result is some(problem) { problem.line == record.line }
   claim if points_outside(zone, record) {
-    result is some((severity, _))
+    result?.severity is some(severity)
       and if has_address_for_name(record) { severity is :error } else { severity is :unchecked }
   }
 
   claim if lacks_mail_server(zone, record) { result is not none }
-  claim if borrows_mail_address(zone, record) { result is some((:error | :warning, _)) }
-  claim if seems_to_lack_dot(zone, record) { result is some((:error | :warning, _)) }
+  claim if borrows_mail_address(zone, record) { result?.severity is some(:error | :warning) }
+  claim if seems_to_lack_dot(zone, record) { result?.severity is some(:error | :warning) }
 
   // Whatever the zone seems to lack may be among the records that aren't read.
-  claim if is_partial and result is some((:error, _)) { has_address_for_name(record) }
+  claim if zone.is_partial and result?.severity == :error { has_address_for_name(record) }
 
   target = try record.content.target
   if target.name.is_root() and record.kind[..] is "MX" | "SRV" | "NAPTR" | "HTTPS" | "SVCB" {
@@ -153,13 +151,15 @@ fn check_target(zone: Zone, record: Record, is_partial: Bool) -> Finding? {
   }
 
   if has_address_for_name(record) {
-    return (:error, "{record.kind} takes a name, but {target.written} is an address.")
+    message = "{record.kind} takes a name, but {target.written} is an address."
+    return problems.error(record.line, message)
   }
 
   match zone.locate(target.name) {
-    :unchecked(reason) => check_elsewhere(zone, record, target.name, reason, is_partial)
-    :missing => check_missing(record, target, is_partial)
-    :found(owner) => check_found(zone, record, target, owner, is_partial)
+    :unchecked(reason) => check_elsewhere(zone, record, target.name, reason)
+    :missing => check_missing(zone, record, target)
+    :found(owner) if owner == target.name => check_found(zone, record, target, owner)
+    :found(wildcard) => check_wildcard(zone, record, target, wildcard)
   }
 }
 
@@ -195,7 +195,6 @@ pub fn check(zone: Zone) -> List<Problem> {
     if borrows_mail_address(zone, record) { has_fault_on(result, record.line) }
   }
 
-  is_partial = zone.listing.is_partial()
   var found = List<Problem>()
   for record in zone.listing.records {
     if repeats_zone(zone, record.owner) {
@@ -203,10 +202,7 @@ pub fn check(zone: Zone) -> List<Problem> {
       found.push(problems.warning(record.line, message))
     }
 
-    if check_target(zone, record, is_partial) is some((severity, message)) {
-      found.push(Problem { line: record.line, severity, message })
-    }
-
+    if check_target(zone, record) is some(problem) { found.push(problem) }
     if check_mailbox(record) is some(problem) { found.push(problem) }
   }
 

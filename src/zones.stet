@@ -18,6 +18,8 @@ pub type Zone {
   pub readonly first_origin: FirstOrigin,
   // The zone's own name. It's none only if no record can be read and no origin was given.
   pub readonly apex: Name?,
+  // An $INCLUDE or a $GENERATE adds records that aren't in the listing.
+  pub readonly is_partial: Bool,
   // Only the names inside the zone are here.
   nodes: Map<Name, Node>,
 }
@@ -142,7 +144,8 @@ pub fn Zone.new(text: Str, first_origin: FirstOrigin) -> Zone {
   listing = records.read(text, first_origin)
   apex = find_apex(listing, first_origin)
   nodes = if apex is some(name) { find_nodes(listing, name) } else { Map<Name, Node>() }
-  Zone { listing, first_origin, apex, nodes }
+  is_partial = listing.unread.any(entry => entry.mistake is none)
+  Zone { listing, first_origin, apex, is_partial, nodes }
 }
 
 pub fn Zone.contains(self, name: Name) -> Bool { @apex is some(apex) and name.is_within(apex) }
