@@ -63,6 +63,18 @@ fn dkim_mistake(text: Str) -> Text? {
   "The DKIM key \"p={first.first_bytes(max_key_bytes_shown)}{more}\" isn't valid base64."
 }
 
+// Checks a TXT by itself. An SPF record's terms lead to other records, so `spf_checks` reads those.
+fn check_text(record: Record, kind: Kind?, text: Str) -> Problem? {
+  mistake = match kind {
+    some(:spf) => none
+    some(:dmarc) => dmarc_mistake(record.owner, text)
+    some(:dkim) => dkim_mistake(text)
+    none => near_miss(text)
+  }
+
+  mail_records.error(record, try mistake)
+}
+
 // Flags each of these records whose name has another that isn't just a repeat of it.
 fn check_rivals(records: [Record], indexes: [Size], kind: Kind) -> List<Problem> {
   holdings = mail_records.by_owner(records, indexes)
@@ -72,7 +84,7 @@ fn check_rivals(records: [Record], indexes: [Size], kind: Kind) -> List<Problem>
     line = records[if mail_records.is_repeat(record, records[first]) { second } else { first }].line
     message =
       "A name can have only one {kind.title} record, and there's another on line {line + 1}."
-    problems.error(record.line, message)
+    mail_records.error(record, message)
   })
 }
 
@@ -99,34 +111,16 @@ pub fn check(zone: Zone) -> List<Problem> {
   var found = List<Problem>(), spf_records = List<Size>(), dmarc_records = List<Size>()
   for at, record in records {
     text = mail_records.text_of(record) else continue
-    mistake = match mail_records.kind_of(text) {
-      some(:spf) => {
-        spf_records.push(at)
-        none
-      }
-      some(:dmarc) => {
-        dmarc_records.push(at)
-        dmarc_mistake(record.owner, text)
-      }
-      some(:dkim) => dkim_mistake(text)
-      none => near_miss(text)
-    }
-
-    if mistake is some(message) { found.push(problems.error(record.line, message)) }
+    kind = mail_records.kind_of(text)
+    if check_text(record, kind, text) is some(problem) { found.push(problem) }
+    if kind == :spf { spf_records.push(at) }
+    if kind == :dmarc { dmarc_records.push(at) }
   }
 
+  // These need all the records of a kind together.
   found.append(check_rivals(records, spf_records, :spf))
   found.append(spf_checks.check(zone, spf_records))
   found.append(check_rivals(records, dmarc_records, :dmarc))
   found.append(check_dmarc_places(zone, dmarc_records))
-
-  // Outside quotes, spaces are lost and a semicolon starts a comment.
-  for edit problem in found {
-    if problem.severity is :error
-        and zone.listing.record_at(problem.line)?.content.has_unquoted_string == true {
-      problem.message.add(" Are its straight quotes missing?")
-    }
-  }
-
   found
 }

@@ -1,5 +1,6 @@
-// Tells which TXT records are about mail.
+// Tells which TXT records are about mail, and has what their checks share.
 import ./names { Name }
+import ./problems { Problem }
 import ./record_data
 import ./records { Record }
 
@@ -28,6 +29,13 @@ pub fn kind_of(text: Str) -> Kind? {
 }
 
 pub fn kind_of_record(record: Record) -> Kind? { kind_of(try text_of(record)) }
+
+// Makes any error on a TXT that's about mail. Missing quotes may be the cause, since outside them
+// spaces are lost and a semicolon starts a comment.
+pub fn error(record: Record, take message: Text) -> Problem {
+  if record.content.has_unquoted_string { message.add(" Are its straight quotes missing?") }
+  problems.error(record.line, message)
+}
 
 // A name server sends both of two records unless their strings are just the same.
 pub fn is_repeat(record: Record, other: Record) -> Bool {

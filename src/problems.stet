@@ -23,11 +23,11 @@ pub fn unchecked(line: Size, take message: Text) -> Problem {
   Problem { line, severity: :unchecked, message }
 }
 
-// Returns the mark for something that the zone lacks. That's `fault`, unless an $INCLUDE or a
-// $GENERATE may supply what's missing, which leaves it only unchecked.
-pub fn lacking(zone: Zone, take fault: Problem) -> Problem {
-  if not zone.is_partial { return fault }
-  unchecked(fault.line, "Unchecked: as far as this editor reads, {fault.message}")
+// Something that the zone lacks is only unchecked if an $INCLUDE or a $GENERATE may supply it.
+// Returns none if there's no such excuse.
+pub fn excuse_lack(zone: Zone, line: Size, message: Str) -> Problem? {
+  if not zone.is_partial { return none }
+  unchecked(line, "Unchecked: as far as this editor reads, {message}")
 }
 
 pub spec fn has_error_on(problems: [Problem], line: Size) -> Bool {

@@ -6,6 +6,7 @@ import ./explain
 import ./mail_records { Holding }
 import ./names { Name }
 import ./problems { Problem }
+import ./records { Record }
 import ./spf { Term, max_lookups }
 import ./zones { Zone }
 
@@ -83,21 +84,21 @@ fn check_needs(zone: Zone, links: [List<Link>]) -> List<Problem> {
       "This needs more than ten lookups, which is SPF's limit. \"{term}\" takes it over."
     }
 
-    found.push(problems.error(zone.listing.records[at].line, message))
+    found.push(mail_records.error(zone.listing.records[at], message))
   }
 
   found
 }
 
-fn check_link(zone: Zone, link: Link, line: Size) -> Problem? {
+fn check_link(zone: Zone, record: Record, link: Link) -> Problem? {
   match link.lead {
     :nowhere | :record(_) => none
-    :alias_loop => problems.error(line, "\"{link.written}\" leads into an alias loop.")
+    :alias_loop => mail_records.error(record, "\"{link.written}\" leads into an alias loop.")
     :unchecked(unknown) =>
-      problems.unchecked(line, "{explain.unknown(unknown)} The term is \"{link.written}\".")
+      problems.unchecked(record.line, "{explain.unknown(unknown)} The term is \"{link.written}\".")
     :no_record(name) => {
       message = "\"{link.written}\" needs an SPF record, and {name.text} has none."
-      problems.lacking(zone, problems.error(line, message))
+      problems.excuse_lack(zone, record.line, message) else mail_records.error(record, message)
     }
   }
 }
@@ -111,17 +112,17 @@ pub fn check(zone: Zone, indexes: [Size]) -> List<Problem> {
   var finder = Finder.new(zone), found = List<Problem>()
   var links = List.filled(records.size, List<Link>())
   for at in indexes {
-    line = records[at].line
-    policy = spf.policy_of(records[at]) catch e {
-      found.push(problems.error(line, e.message))
+    record = records[at]
+    policy = spf.policy_of(record) catch e {
+      found.push(mail_records.error(record, e.message))
       continue
     }
 
-    found.append(policy.ignored.map(term => problems.warning(line, ignored_message(term))))
+    found.append(policy.ignored.map(term => problems.warning(record.line, ignored_message(term))))
     for term in policy.terms {
       lead = follow(term, zone, holdings, edit finder) else continue
       link = Link { written: term.written, lead }
-      if check_link(zone, link, line) is some(problem) { found.push(problem) }
+      if check_link(zone, record, link) is some(problem) { found.push(problem) }
       links[at].push(link)
     }
   }

@@ -74,7 +74,8 @@ fn dot_hint(target: Target) -> Text {
 fn lacking_target(zone: Zone, record: Record, take message: Text) -> Problem {
   is_needed = record.kind == "CNAME" or record.host() is not none
   severity: Severity = if is_needed { :error } else { :warning }
-  problems.lacking(zone, Problem { line: record.line, severity, message })
+  problems.excuse_lack(zone, record.line, message)
+    else Problem { line: record.line, severity, message }
 }
 
 fn check_missing(zone: Zone, record: Record, target: Target) -> Problem {
