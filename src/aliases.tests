@@ -1,7 +1,7 @@
 import clock { FakeClock }
 import system { FakeDisk }
 import /test/key_codes { ctrl_end }
-import ./lookups { Question }
+import ./lookups
 import ./test_editor { open }
 import ./test_zones { plain_zone }
 
@@ -63,7 +63,7 @@ test "an alias is flagged just when a lookup of its target loops" (pairs: List<(
   zone = zone_of(pairs.map(((name, target)) => "{name.text} 1 CNAME {target.text}").join("\n"))
   flagged = loops(zone).map(problem => problem.line)
   for line, (_, target) in pairs {
-    question = Question { name: names.resolve(target.text, zone.apex) }
-    expect flagged.has(line) == (lookups.answer(zone, question).ending is :alias_loop)
+    asked = names.resolve(target.text, zone.apex)
+    expect flagged.has(line) == (lookups.answer(zone, asked).ending is :alias_loop)
   }
 }

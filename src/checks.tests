@@ -1,5 +1,5 @@
 import ./drawn_zones { DrawnZone }
-import ./lookups { Question }
+import ./lookups
 import ./names
 
 // The claims are only about calls that return, so this looks for a panic in half-typed zones.
@@ -17,7 +17,7 @@ test "a drawn zone can be checked and looked up, with any part of it cut out" (
     expect check(zone).all(problem => problem.line <= (front + back).count("\n"))
     for record in zone.listing.records {
       name = record.content.target?.name else record.owner
-      expect lookups.answer(zone, Question { name }).rows.size <= zone.listing.records.size
+      expect lookups.answer(zone, name).rows.size <= zone.listing.records.size
     }
   }
 }

@@ -1,4 +1,4 @@
-import ./lookups { Question }
+import ./lookups
 
 table Spot  | written: Str {
   a         | "a"
@@ -20,7 +20,7 @@ test "each name leads where a lookup does, whatever was found before it" (
   var finder = Finder.new(zone)
   for spot in asked {
     name = names.resolve(spot.written, apex)
-    answer = lookups.answer(zone, Question { name })
+    answer = lookups.answer(zone, name)
     expect match finder.find(zone, name) {
       :found(owner) =>
         answer.ending is :answered | :no_records and zone.locate(answer.last_name) == :found(owner)

@@ -5,9 +5,10 @@ import extra/tui { Run }
 import ./app { App }
 import ./explain
 import ./lifetimes
-import ./lookups { Answer, Question, Row }
+import ./lookups { Answer, Row }
 import ./names { Name }
 import ./problems
+import ./questions { Question }
 import ./sender_view
 import ./senders
 import ./styles
@@ -32,7 +33,7 @@ fn outcome(answer: Answer, wanted: Str) -> Run {
 
 // Says which addresses a mail server or another host has.
 fn follow_host(zone: Zone, host: Name) -> Run {
-  answer = lookups.answer(zone, Question { name: host })
+  answer = lookups.answer(zone, host)
   if answer.ending is not :answered { return outcome(answer, "address") }
 
   addresses = answer.rows.filter_map(row => {
@@ -110,9 +111,9 @@ fn show_pages(room: Room, heading: Heading, count: Size, show_item: fn(Size)) {
   })
 }
 
-fn show_records(app: App, question: Question, room: Room) {
-  answer = lookups.answer(app.zone(), question)
-  wanted = if question.kind is some(kind) { "{kind} record" } else { "records" }
+fn show_records(app: App, question: Question, kind: Text?, room: Room) {
+  answer = lookups.answer(app.zone(), question.name, kind)
+  wanted = if kind is some(asked) { "{asked} record" } else { "records" }
   heading = Heading.new(app.zone(), question, outcome(answer, wanted))
   show_pages(room, heading, answer.rows.size, at => show_row(app, answer.rows[at]))
 }
@@ -125,15 +126,14 @@ fn show_sender(zone: Zone, question: Question, sender: Addr, room: Room) {
 }
 
 fn show_answer(app: App, typed: Str, room: Room) {
-  question = lookups.read_question(app.zone(), typed) catch e {
+  question = questions.read(app.zone(), typed) catch e {
     show_pages(room, Heading { lines: [] }, 1, _ => ui.text(e.message, style: styles.muted))
     return
   }
 
-  if question.sender is some(sender) {
-    show_sender(app.zone(), question, sender, room)
-  } else {
-    show_records(app, question, room)
+  match question.topic {
+    :records(kind) => show_records(app, question, kind, room)
+    :sender(sender) => show_sender(app.zone(), question, sender, room)
   }
 }
 

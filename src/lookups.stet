@@ -1,20 +1,8 @@
 // Answers a trial lookup from a zone, and follows its aliases.
-import addr { Addr }
 import ./name_rules
 import ./names { Name }
-import ./record_types
 import ./records { Record }
 import ./zones { Place, Unchecked, Zone }
-
-// With no `kind`, it asks for records of every type. With a `sender`, it asks whether that may send
-// the name's mail, which is for `senders.try_sender` to answer.
-pub data Question {
-  name: Name,
-  kind: Text? = none,
-  sender: Addr? = none,
-  // The name was typed with dots, like a full one, but it's taken as relative.
-  may_be_misread: Bool = false,
-}
 
 // A record that answers for `name`. Its own name differs if it's a wildcard.
 pub data Row { name: Name, record: Size }
@@ -54,11 +42,11 @@ pub spec fn is_step(zone: Zone, kind: Text?, row: Row, next: Name) -> Bool {
   }
 }
 
-pub spec fn is_path(zone: Zone, question: Question, rows: [Row], last_name: Name) -> Bool {
-  last = rows.last() else return last_name == question.name
-  rows[0].name == question.name
-    and is_step(zone, question.kind, last, last_name)
-    and every at in 1..rows.size { is_step(zone, question.kind, rows[at - 1], rows[at].name) }
+pub spec fn is_path(zone: Zone, asked: Name, kind: Text?, rows: [Row], last_name: Name) -> Bool {
+  last = rows.last() else return last_name == asked
+  rows[0].name == asked
+    and is_step(zone, kind, last, last_name)
+    and every at in 1..rows.size { is_step(zone, kind, rows[at - 1], rows[at].name) }
 }
 
 // Finds where the answer is.
@@ -76,13 +64,12 @@ fn place_of(zone: Zone, name: Name, kind: Text?) -> Place {
   place
 }
 
-pub fn answer(zone: Zone, question: Question) -> Answer {
-  spec kind = question.kind
-
+// With no `kind`, this gives the records of every type.
+pub fn answer(zone: Zone, asked: Name, kind: Text? = none) -> Answer {
   claim terminates
 
   // The rows start at the name that was asked, follow each alias in turn, and repeat nothing.
-  claim is_path(zone, question, result.rows, result.last_name)
+  claim is_path(zone, asked, kind, result.rows, result.last_name)
   claim every at, row in result.rows {
     every earlier in result.rows[..at] { earlier.record != row.record }
   }
@@ -108,13 +95,13 @@ pub fn answer(zone: Zone, question: Question) -> Answer {
     == (source(zone, result.last_name, kind) is none)
 
   records = zone.listing.records
-  follows_aliases = (question.kind else "")[..] is not "CNAME" | "RRSIG" | "NSEC"
-  var rows = List<Row>(), name = question.name, is_followed = List.filled(records.size, false)
+  follows_aliases = (kind else "")[..] is not "CNAME" | "RRSIG" | "NSEC"
+  var rows = List<Row>(), name = asked, is_followed = List.filled(records.size, false)
   loop {
     decreases is_followed.count(is_done => not is_done)
 
-    // So far the rows are the aliases that lead from the question to `name`.
-    invariant is_path(zone, question, rows, name)
+    // So far the rows are the aliases that lead from `asked` to `name`.
+    invariant is_path(zone, asked, kind, rows, name)
     invariant every at in 0..records.size {
       is_followed[at] == any row in rows { row.record == at }
     }
@@ -127,7 +114,7 @@ pub fn answer(zone: Zone, question: Question) -> Answer {
       every earlier in rows[..at] { earlier.record != row.record }
     }
 
-    node = match place_of(zone, name, question.kind) {
+    node = match place_of(zone, name, kind) {
       :found(owner) => zone.found_node(owner)
       :missing => return Answer { rows, last_name: name, ending: :no_such_name }
       :unchecked(reason) => return Answer { rows, last_name: name, ending: :unchecked(reason) }
@@ -141,56 +128,9 @@ pub fn answer(zone: Zone, question: Question) -> Answer {
       continue
     }
 
-    matches = node.records.filter(at => question.kind is none or question.kind == records[at].kind)
+    matches = node.records.filter(at => kind is none or kind == records[at].kind)
     rows.append(matches.map(record => Row { name, record }))
     ending: Ending = if matches.is_empty() { :no_records } else { :answered }
     return Answer { rows, last_name: name, ending }
   }
-}
-
-// People leave the final dot off a name that they look up, so this can't follow the file's rule. A
-// word with dots is relative only if it doesn't end in the zone's name, and its last label is one
-// that the zone has, as in _sip._tcp. Returns the name, and whether it's taken as relative.
-fn read_name(zone: Zone, word: Str) -> (Name, Bool) {
-  as_full = names.full(word)
-  if word != "@" and (not names.is_relative(word) or zone.contains(as_full)) {
-    return (as_full, false)
-  }
-
-  if word.cut_last('.').1 is some(label) and zone.node(names.resolve(label, zone.apex)) is none {
-    return (as_full, false)
-  }
-
-  (names.resolve(word, zone.apex), true)
-}
-
-pub data BadQuestion { message: Text }
-
-const forms = """
-  Type a name, and a type if you like, as in: www A
-  To try a sender, type NAME from ADDRESS, as in: @ from 192.0.2.1
-  """
-
-// Reads a name, which a type or a sender may follow.
-pub fn read_question(zone: Zone, typed: Str) -> Question {
-  words = typed.words().list()
-  has_sender = words.get(1) is some(word) and word.equals_no_case_ascii("from")
-  is_complete = if has_sender { words.size == 3 } else { words.size is 1 | 2 }
-  if not is_complete { fail BadQuestion { message: forms } }
-
-  (name, is_relative) = read_name(zone, words[0]) catch e {
-    fail BadQuestion { message: "The name {words[0]} {e.message}." }
-  }
-
-  may_be_misread = is_relative and words[0].has('.')
-  if has_sender {
-    sender = addr.parse(words[2])
-      else fail BadQuestion { message: "{words[2]} isn't an address, in IPv4 or IPv6." }
-    return Question { name, sender, may_be_misread }
-  }
-
-  kind = record_types.usual_name(words.get(1) else "ANY")
-  if kind == "ANY" { return Question { name, may_be_misread } }
-  if record_types.fields(kind) is none { fail BadQuestion { message: "There's no type {kind}." } }
-  Question { name, kind, may_be_misread }
 }

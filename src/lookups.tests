@@ -1,7 +1,11 @@
+import ./questions
+
 // Returns each row's name and data, the last name and how the lookup ended.
 fn look_up(lines: Str, typed: Str) -> (List<Text>, Text, Ending) {
   zone = Zone.new("$TTL 1\n{lines}", :given(names.full("example")))
-  found = answer(zone, read_question(zone, typed))
+  question = questions.read(zone, typed)
+  :records(kind) = question.topic else panic("it asks for records")
+  found = answer(zone, question.name, kind)
   rows = found.rows.map(row => {
     "{row.name.text} {zone.listing.records[row.record].content.spelled_out()}"
   })
@@ -22,6 +26,7 @@ expect look_up(chain, "a CNAME") == (["a.example. b.example."], "a.example.", :a
 expect look_up(chain, each("c", "c any")).0 == ["c.example. 192.0.2.1", `c.example. "t"`]
 expect look_up(chain, "a MX").2 == :no_records
 expect look_up(chain, "d").2 == :no_such_name
+expect look_up(chain, "c.google.com") == ([], "c.google.com.", :unchecked(:outside))
 
 test "an alias's own NSEC and RRSIG answer, and not its target's" {
   lines = "a CNAME b\n NSEC b CNAME\n RRSIG CNAME 13 2 1 2 1 7 @ AA==\nb NSEC @ NSEC"
@@ -89,14 +94,5 @@ test "the wildcard examples in RFC 4592, section 2.2.1" {
 
 test "the root zone can have a wildcard" {
   zone = Zone.new("* 1 TXT t", :given(names.root()))
-  expect answer(zone, Question { name: names.full("a.b") }).ending == :answered
-}
-
-test "a typed name needs no final dot" {
-  lines = "_sip._tcp SRV 0 0 1 www\nwww A 192.0.2.1"
-  expect look_up(lines, each("www", "www.example", " WWW.example. ")).1 == "www.example."
-  expect look_up(lines, each("@", "example")).1 == "example."
-  expect look_up(lines, "_sip._tcp").1 == "_sip._tcp.example."
-  expect look_up(lines, "www.google.com") == ([], "www.google.com.", :unchecked(:outside))
-  expect look_up(lines, each("", "a b c", "a..b", "www BOGUS")) fails BadQuestion { .. }
+  expect answer(zone, names.full("a.b")).ending == :answered
 }
