@@ -9,7 +9,7 @@ import ./lookups { Answer, Row }
 import ./names { Name }
 import ./problems
 import ./questions { Question }
-import ./sender_view
+import ./sender_report
 import ./senders
 import ./styles
 import ./zones { Zone }
@@ -120,8 +120,8 @@ fn show_records(app: App, question: Question, kind: Text?, room: Room) {
 
 fn show_sender(zone: Zone, question: Question, sender: Addr, room: Room) {
   tried = senders.try_sender(zone, question.name, sender)
-  heading = Heading.new(zone, question, sender_view.headline(tried, question.name))
-  rows = sender_view.rows(tried)
+  heading = Heading.new(zone, question, sender_report.headline(tried, question.name))
+  rows = sender_report.rows(tried)
   show_pages(room, heading, rows.size, at => ui.text(rows[at]))
 }
 
