@@ -28,6 +28,7 @@ pub type Zone {
     @nodes.has(name) == (@apex is some(apex) and exists(@listing.records, apex, name.text))
   }
   claim every name, node in @nodes { describes(node, @listing.records, name) }
+  claim @is_partial == any entry in @listing.unread { entry.mistake is none }
 
 pub spec fn describes(node: Node, records: [Record], name: Name) -> Bool {
   (every at in node.records { at < records.size and records[at].owner == name })
