@@ -1,4 +1,4 @@
-// The example in README.md.
+// The examples in README.md.
 import clock { FakeClock }
 import system { FakeDisk }
 import /test/key_codes { ctrl_n, ctrl_q, ctrl_s, ctrl_t, end, escape }
@@ -34,4 +34,9 @@ test "a mistake in the demo is found, mended, looked up and saved" {
     == text.replace("example.net\n", "example.net.\n").replace("2027010801", "2027030501")
   _ = editor.press(ctrl_q)
   expect editor.session.has_quit()
+}
+
+test "the demo's mail server may send its mail" {
+  answer = open(demo.utf8_lossy()).look_up("@ from 192.0.2.2")
+  expect answer.contains("The verdict is pass, by mx on line 11.")
 }
