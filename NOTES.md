@@ -6,32 +6,44 @@
 3. A save raises the serial once if the records changed, and leaves it alone if they didn't.
 4. The summary lists every record that really changed, and no other.
 5. An alias that shares its name with an address or mail record is flagged, and so is an alias loop.
-6. A trial lookup answers from the text on the screen, always ends, and calls a name outside the
-   zone unchecked, never right or wrong.
-7. A save never leaves half a file, and never replaces a colleague's changes without telling me.
-8. Enter alone never saves a renamed zone, or a serial when the one before it is unknown.
-9. A sender never gets a verdict that depends on a name outside the zone.
-10. Enter alone never saves away a name's last MX, SPF or DMARC record.
-11. The serial that's written is the one that the save showed me.
-12. A serial that isn't dated never jumps to today's date, unless I type it.
-13. A key never edits the text while the cursor's line is out of view.
-14. `y` never saves until I've been shown every reason why it's needed.
+6. A trial lookup answers from the text on the screen, and always ends. A name outside the zone is
+   unchecked, never right or wrong, and no sender's verdict depends on one.
+7. A save never leaves half a file.
+8. Enter alone never saves over a colleague's changes, renames the zone, writes a serial when the one
+   before it is unknown, or loses a name's last MX, SPF or DMARC record. Those take `y`, which never
+   saves until I've been shown every reason why it's needed.
+9. The serial that's written is the one that the save showed me.
+10. A serial that isn't dated never jumps to today's date, unless I type it.
+11. A key never edits the text while the cursor's line is out of view.
 
-## Other rules
-- A serial is dated if its number has ten digits, and the first eight are a real date in 1990 to 2099.
-  Leading zeros don't count. Raising one from an earlier day gives today's date and 01. Today is the
-  date in UTC at Ctrl-S.
-- A serial that's dated after today counts on with no warning, and so does the day's 99th change.
-- A serial that isn't dated goes up by one, and so does 2099123199. After 4294967295 comes 1.
-- If the clock's year isn't in 1990 to 2099, no serial is dated today, so a dated one just counts on.
-- If a save goes on from a serial that's ahead of the file's, as when an older copy was put back, it
-  moves to today only if both are dated.
-- A typed serial is kept only if the records changed too, and it's ahead of the saved one. So staff
-  can't raise the serial alone to force a zone transfer.
-- A zone with errors may be saved after `y`.
-- Changed records can't be saved unless the text has exactly one SOA that can be read, since there
-  would be no one serial to raise. So a fragment for `$INCLUDE` can have only its comments changed,
-  and a mistyped `$TTL` that the SOA inherits has to be mended first.
+The rules below are those that neither SPEC.md nor README.md gives.
+
+## Reading the file
+- A lifetime comes from the record, or else `$TTL`, or else the last one written. If the SOA has none
+  of those, its minimum acts as `$TTL`, as in BIND.
+- The margin takes no account of a `$TTL` in an included file.
+- A line with a mistake still hands down its name and its lifetime. If the mistake is in one of those,
+  the lines that would inherit it get errors too, apart from the lifetimes in README.md's limits.
+- A mistyped keyword such as `$TLL` hands down nothing, since there's no telling what it was meant to
+  be. The lines below it take an older value, with no mark.
+- Only class IN is read. A type that the editor doesn't know has to be written as `TYPE123 \# …`.
+- Any type may be written by its number. `\#` data isn't decoded, so a target in it gets no mark, and
+  it's an error for A, AAAA, CNAME, DNAME, MX, NS, PTR, SOA and SRV, whose data the checks need. The one
+  exception is a TXT's, which the checks on mail do read.
+
+## Marks and lookups
+- An `$INCLUDE` or a `$GENERATE` is marked unchecked, as is a target that it might supply, unless that
+  seems to have lost its final dot. Each lookup then says that it may be incomplete.
+- If records of one name and type have different lifetimes, each shows its own, with a warning. A
+  server uses just one, but servers differ on which, so reordering them isn't a change.
+- An alias conflicts with every type but RRSIG and NSEC. One that only leads into a loop is flagged too.
+- Names at or below a delegation, or below a DNAME, are unchecked, like those outside the zone.
+  So a target there gets only a `?`, even if it has lost its final dot.
+- The mailbox of an SOA or an RP gets a warning if it has an unescaped dot and no final one.
+- A target of `.` means "none" in MX, SRV, NAPTR, HTTPS and SVCB.
+- A lookup follows aliases unless it asks for CNAME, RRSIG or NSEC. One with no type follows them too.
+
+## What counts as a change
 - Order, letter case in names, repeated records, and other spellings of the same value aren't changes.
   A new lifetime is, and so is a new SOA field other than the serial.
 - Rare types' spellings are matched only so far. NSEC's list of types, LOC's numbers and the like are
@@ -39,39 +51,27 @@
   data. So `port=0443` to `port=443` counts as a change.
 - A line that isn't understood counts as changed if its words change, or what it would inherit.
   An `$INCLUDE` would inherit the name above it, since its file may start with an indented line.
-- `$INCLUDE` and `$GENERATE` are kept but not followed. They're marked unchecked, as is a target that
-  they might supply, and each lookup says that it may be incomplete. But such a target gets a
-  warning if it has dots and no final one, unless there's a record below the name that it makes.
-- DNAME isn't followed either. A conflict or a loop through any of the three is only unchecked, and
-  the margin takes no account of a `$TTL` in an included file.
-- A lifetime comes from the record, or else `$TTL`, or else the last one written. If the SOA has none
-  of those, its minimum acts as `$TTL`, as in BIND.
-- If records of one name and type have different lifetimes, each shows its own, with a warning. A
-  server uses just one, but servers differ on which, so reordering them isn't a change.
-- A line with a mistake still hands down its name and its lifetime. If the mistake is in one of
-  those, the lines that would inherit it get errors too. But a mistyped keyword such as `$TLL` hands down
-  nothing, since there's no telling what it was meant to be. Nor does a record's lifetime that's in quotes
-  or doesn't start with a digit, such as `l200`. The lines below those take an older value, with no mark.
-- Only class IN is read. A type that the editor doesn't know has to be written as `TYPE123 \# …`.
-- Any type may be written by its number. `\#` data isn't decoded, so a target in it gets no mark, and
-  it's an error for A, AAAA, CNAME, DNAME, MX, NS, PTR, SOA and SRV, whose data the checks need. The one
-  exception is a TXT's, which the checks on mail do read.
-- An alias conflicts with every type but RRSIG and NSEC. One that only leads into a loop is flagged too.
-- Names at or below a delegation, or below a DNAME, are unchecked, like those outside the zone.
-  So a target there gets only a `?`, even if it has lost its final dot.
-- The mailbox of an SOA or an RP gets a warning if it has an unescaped dot and no final one.
-- A target of `.` means "none" in MX, SRV, NAPTR, HTTPS and SVCB, and gets no mark. An address in
-  place of a target is an error, even if as a name it would be outside the zone.
-- A lookup follows aliases unless it asks for CNAME, RRSIG or NSEC. One with no type follows them too.
-- A save is compared with what the file holds at that moment, and the serial goes on from there.
-- If the file's SOA can't be read, a save goes past both the number in its serial's place and the
-  serial last opened or saved, or else the one that's typed.
-- That number doesn't count as the file's serial for rules 8 and 12 if the SOA has too few or too many
-  fields, since it may be a period, or half of a serial. Words that an unclosed `(` swallows count as fields.
+- Losses are among the records that can be read, whether or not a lookup would reach them. So cutting
+  a line that isn't understood is no loss, and nor is delegating a name that keeps its MX.
+
+## Serials
+- Leading zeros aren't among a dated serial's ten digits.
+- After 4294967295 comes 1.
+- A serial that gets ahead of the calendar gets no warning.
+- If the clock's year isn't in 1990 to 2099, no serial is dated today, so a dated one just counts on.
+- If a save goes on from a serial that's ahead of the file's, as when an older copy was put back, it
+  moves to today only if both are dated.
+- If the file's SOA has too few or too many fields, the number in its serial's place isn't its serial
+  for rules 8 and 10, since it may be a period, or half of a serial. Words that an unclosed `(` swallows
+  count as fields.
 - If someone else breaks the file's SOA while I have it open, my save doesn't say that the serial may be
   behind, since it goes past the one last opened or saved. It takes `y` for their change.
+
+## Saving
+- A text without exactly one SOA that can be read may still have its comments saved. A mistyped `$TTL`
+  that the SOA inherits keeps it from being read, so that has to be mended before records are saved.
 - If the file's SOA has a mistake but its name can be read, saving another name is still a renaming.
-- The file has to exist and be UTF-8. New lines end as its first line does.
+- The file has to exist to be opened. New lines end as its first line does.
 - A save replaces the file. It keeps the mode and the group, and follows a symbolic link. Other hard
   links keep the old text, and unless root saves it, the file becomes the saver's.
 - A signal or a lost terminal discards unsaved edits, and never writes them to the live zone.
@@ -79,9 +79,9 @@
 ## The screen
 - When rows are short, those that spell out the cursor's line give way first. A lookup that's left open
   can take them all.
-- A reason for `y` has been shown once each part of it has been in view since Ctrl-S, in any order and at
-  any size. Paging that's typed ahead counts. Losses after the third are shown only by their count.
-- While a save's summary is out of view, its serial is repeated above the keys, for rule 11.
+- For rule 8, a reason has been shown once each part of it has been in view since Ctrl-S, in any order
+  and at any size. Paging that's typed ahead counts.
+- While a save's summary is out of view, its serial is repeated above the keys, for rule 9.
 - If an answer's opening lines leave no row for the rest, they're paged with it, and the warning that it
   may be incomplete stays above them.
 
@@ -102,8 +102,5 @@
 - An error asks about quotes if any of the record's strings lacks them.
 - A term's line is the first line of its record.
 - A sender such as `::ffff:192.0.2.1` is taken as IPv4.
-- An eleventh lookup gives error even if its term would be unchecked.
 - The order of MX records doesn't matter. A server that has the address comes first, then one that's
   unchecked, and then one that's an alias loop.
-- Losses are among the records that can be read, whether or not a lookup would reach them. So cutting
-  a line that isn't understood is no loss, and nor is delegating a name that keeps its MX.
